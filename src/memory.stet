@@ -1,0 +1,139 @@
+// A sparse memory image: the bytes at some addresses, and gaps at all the others.
+
+// Both record formats have 32-bit addresses.
+pub const address_count = 0x1_0000_0000
+
+pub type Address = Int where 0 <= it < address_count
+
+// Bytes at consecutive addresses.
+pub data Block { start: Address, bytes: List<u8> } where start + bytes.size <= address_count
+
+// Returns none if the bytes would run past the last address.
+pub fn Block.at(start: Int, bytes: [u8]) -> Block? {
+  if start < 0 or start >= address_count or bytes.size > address_count - start { return none }
+  Block { start, bytes }
+}
+
+// The address after the last byte.
+pub fn Block.end(self) -> Int { @start + @bytes.size }
+
+pub fn Block.byte_at(self, address: Int) -> u8? {
+  if @start <= address < @end() { @bytes[address - @start] } else { none }
+}
+
+pub spec fn Block.puts(self, address: Int, byte: u8) -> Bool {
+  @start <= address < @start + @bytes.size and @bytes[address - @start] == byte
+}
+
+// Whether any of the blocks puts this byte at this address.
+pub spec fn puts(blocks: [Block], address: Int, byte: u8) -> Bool {
+  any block in blocks { block.puts(address, byte) }
+}
+
+// Whether the blocks are in order, with a gap between each and the next, and none is empty.
+pub spec fn are_apart(runs: [Block]) -> Bool {
+  (every run in runs { run.bytes.size > 0 }) and every i in 0..runs.size {
+    every j in i + 1..runs.size { runs[i].start + runs[i].bytes.size < runs[j].start }
+  }
+}
+
+// An image has just one form, so two are equal if they hold the same bytes at the same addresses.
+pub type Image { pub readonly runs: List<Block> }
+  claim are_apart(@runs)
+
+pub Image is Equal
+
+// Two blocks put different bytes at this address.
+pub data Conflict { address: Address, one: u8, other: u8 }
+
+// Combines blocks, which may come in any order, and may overlap where they agree.
+pub fn assemble(blocks: [Block]) -> Image {
+  // The image has every byte that it was given, at its address, and nothing else.
+  claim if succeeds {
+    every address: Int {
+      every byte: u8 {
+        puts(result.runs, address, byte) == puts(blocks, address, byte)
+      }
+    }
+  }
+
+  // Blocks are only refused if they really disagree.
+  claim if fails Conflict { address, one, other } {
+    one != other and puts(blocks, address, one) and puts(blocks, address, other)
+  }
+
+  in_order = blocks.sorted_by(block => block.start)
+  var runs = List<Block>()
+  for done, block in in_order {
+    invariant are_apart(runs)
+    invariant every run in runs {
+      every later in done..in_order.size { run.start <= in_order[later].start }
+    }
+
+    invariant every address: Int {
+      every byte: u8 {
+        puts(runs, address, byte) == puts(in_order[..done], address, byte)
+      }
+    }
+
+    add_in_order(edit runs, block)
+  }
+
+  Image { runs }
+}
+
+// Adds a block that starts no earlier than any of the runs, so it can only touch the last one.
+fn add_in_order(edit runs: List<Block>, block: Block) {
+  proved require are_apart(runs), every run in runs { run.start <= block.start }
+  claim are_apart(runs), every run in runs { run.start <= block.start }
+  claim if succeeds {
+    every address: Int {
+      every byte: u8 {
+        puts(runs, address, byte) == (puts(old runs, address, byte) or block.puts(address, byte))
+      }
+    }
+  }
+
+  claim if fails Conflict { address, one, other } {
+    one != other and puts(old runs, address, one) and block.puts(address, other)
+  }
+
+  if block.bytes.is_empty() { return }
+  if runs.is_empty() or runs[runs.size - 1].end() < block.start {
+    runs.push(block)
+  } else {
+    runs[runs.size - 1].absorb(block)
+  }
+}
+
+// Extends this block with one that starts inside it or right after it.
+fn Block.absorb(edit self, next: Block) {
+  require @start <= next.start <= @end()
+  claim @start == old @start and @bytes.size >= old @bytes.size
+  claim if succeeds {
+    every address: Int {
+      every byte: u8 {
+        @puts(address, byte) == ((old self).puts(address, byte) or next.puts(address, byte))
+      }
+    }
+  }
+
+  claim if fails Conflict { address, one, other } {
+    one != other and (old self).puts(address, one) and next.puts(address, other)
+  }
+
+  overlap = min(@end(), next.end()) - next.start
+  for i in 0..overlap {
+    one = @bytes[next.start - @start + i]
+    other = next.bytes[i]
+    if one != other { fail Conflict { address: next.start + i, one, other } }
+  }
+
+  @bytes.extend(next.bytes[overlap..])
+}
+
+// No image holds two bytes at one address, so `assemble` can't accept blocks that disagree.
+pub proof fn holds_one_byte(image: Image, address: Int, one: u8, other: u8) {
+  require puts(image.runs, address, one), puts(image.runs, address, other)
+  claim one == other
+}
