@@ -1,4 +1,4 @@
-fn block(start: Address, bytes: [u8]) -> Block { Block { start, bytes } }
+import ./samples { block }
 
 test "blocks are sorted, and those that touch are joined" {
   image = assemble([block(9, [9]), block(2, [3, 4]), block(5, []), block(0, [1, 2])])

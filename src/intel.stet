@@ -1,0 +1,87 @@
+// Intel HEX. A record is a colon, a byte count, a 16-bit offset, a type, its data and a checksum.
+import ./memory { Address, Image }
+import ./records { Contents, Damage, Problem, number_in }
+
+// The cases are in the order of their type numbers, 00 to 05.
+table Kind      | size: Int? {
+  bytes         | none
+  end           | 0
+  segment_base  | 2
+  segment_start | 4
+  linear_base   | 2
+  linear_start  | 4
+}
+
+const frame_size = 5  // the count, the offset, the type and the checksum
+const checksum_total = 0
+const segment_size = 0x1_0000
+
+// What a data record's offset is added to. The latest base record sets it.
+type Base = linear(Address) | segment(Address)
+
+type Reader { contents: Contents = Contents {}, base: Base = :linear(0), has_ended: Bool = false }
+
+pub fn read(text: [u8]) -> Contents {
+  var reader = Reader {}
+  last_line = records.each_record(text, (record, line) => reader.add(record, line))
+  if not reader.has_ended { fail Damage { line: last_line, problem: :no_end } }
+  take reader.contents
+}
+
+fn Reader.add(edit self, record: [u8], line: Int) {
+  if @has_ended { fail Problem.after_end }
+  digits = record.strip_prefix(":") else fail Problem.not_a_record
+  frame = records.decode(digits, frame_size, checksum_total)
+  kind = Kind.all.get(frame[3]) else fail Problem.unknown_type
+  body = frame[4..frame.size - 1]
+  if kind.size is some(size) and body.size != size { fail Problem.wrong_shape }
+  match kind {
+    :bytes => @add_data(number_in(frame[1..3]), body, line)
+    :end => @has_ended = true
+    :segment_base => @base = :segment(number_in(body) * 16)
+    :linear_base => @base = :linear(number_in(body) * segment_size)
+    :segment_start => @set_start(number_in(body[..2]) * 16 + number_in(body[2..]))
+    :linear_start => @set_start(number_in(body))
+  }
+}
+
+fn Reader.add_data(edit self, offset: Address, bytes: [u8], line: Int) {
+  match @base {
+    :linear(base) => @contents.add(base + offset, bytes, line)
+    :segment(base) => {
+      // Intel's specification has an offset wrap around to the start of its segment.
+      before_wrap = min(bytes.size, segment_size - offset)
+      @contents.add(base + offset, bytes[..before_wrap], line)
+      @contents.add(base, bytes[before_wrap..], line)
+    }
+  }
+}
+
+fn Reader.set_start(edit self, start: Address) {
+  if @contents.start is some(earlier) and earlier != start { fail Problem.second_start }
+  @contents.start = start
+}
+
+pub fn write(image: Image, start: Address?) -> List<u8> {
+  var out = List<u8>(), segment = 0
+  for row in records.rows(image) {
+    if row.start / segment_size != segment {
+      segment = row.start / segment_size
+      add_record(edit out, :linear_base, 0, u16(segment).be_bytes())
+    }
+
+    add_record(edit out, :bytes, u16(row.start % segment_size), row.bytes)
+  }
+
+  if start is some(address) {
+    add_record(edit out, :linear_start, 0, u32(address).be_bytes())
+  }
+
+  add_record(edit out, :end, 0, [])
+  out
+}
+
+fn add_record(edit out: List<u8>, kind: Kind, offset: u16, body: [u8]) {
+  [high, low] = offset.be_bytes()
+  records.add_line(edit out, ":", [u8(body.size), high, low, u8(Int(kind))], body, checksum_total)
+}

@@ -1,0 +1,131 @@
+// What the two formats share. In both, a line is a record: a marker, and then bytes in hex, the
+// last of which is a checksum.
+import codec
+import ./memory { Address, Block, Image, puts }
+
+// The data of one record, and the line that it's on.
+pub data Piece { block: Block, line: Int }
+
+// What a file holds. Its start address is where the processor should begin to run.
+pub data Contents { pieces: List<Piece> = [], start: Address? = none }
+
+pub table Problem   | message: Str {
+  not_a_record      | "the line isn't a record of this file's format"
+  not_hex           | "the record isn't made of pairs of hex digits"
+  wrong_length      | "the record's length doesn't match its byte count"
+  wrong_checksum    | "the record's checksum is wrong"
+  unknown_type      | "the record's type is unknown"
+  wrong_shape       | "the record has the wrong size for its type"
+  past_last_address | "the record runs past address 0xFFFFFFFF"
+  second_start      | "the file has two different start addresses"
+  after_end         | "there's more after the end record"
+  no_end            | "the file stops with no end record, so it may have been cut short"
+}
+
+pub data Damage { line: Int, problem: Problem }
+
+pub fn Contents.add(edit self, address: Int, bytes: [u8], line: Int) {
+  if bytes.is_empty() { return }
+  block = Block.at(address, bytes) else fail Problem.past_last_address
+  @pieces.push(Piece { block, line })
+}
+
+pub fn Contents.blocks(self) -> List<Block> { @pieces.map(piece => piece.block) }
+
+// Passes on each line that isn't blank, with its number. Returns the last such number, or 1.
+pub fn each_record(text: [u8], handle: fn([u8], Int) fails Problem) -> Int {
+  var line = 0, last = 1
+  for spaced in text.split('\n') {
+    line += 1
+    record = spaced.trim()
+    if record.is_empty() { continue }
+    handle(record, line) catch problem { fail Damage { line, problem } }
+    last = line
+  }
+
+  last
+}
+
+// Decodes a record's digits. Its first byte counts all of its bytes but `uncounted`, and the
+// checksum brings their sum to `total`.
+pub fn decode(digits: [u8], uncounted: u8, total: u8) -> List<u8> {
+  claim if succeeds { result.size > 0 and result.size == result[0] + uncounted }
+  claim if succeeds { result.sum() % 256 == total }
+
+  bytes = codec.from_hex(digits) else fail Problem.not_hex
+  if bytes.is_empty() or bytes.size != Int(bytes[0]) + uncounted { fail Problem.wrong_length }
+  if low_byte_of_sum(bytes) != total { fail Problem.wrong_checksum }
+  bytes
+}
+
+// Adds a line with the marker, the bytes, and the checksum that brings their sum to `total`.
+pub fn add_line(edit out: List<u8>, marker: [u8], head: [u8], body: [u8], total: u8) {
+  out.extend(marker)
+  for byte in head { add_hex(edit out, byte) }
+  for byte in body { add_hex(edit out, byte) }
+  add_hex(edit out, total -% low_byte_of_sum(head) -% low_byte_of_sum(body))
+  out.push('\n')
+}
+
+// Some programmers only accept capitals, which `codec.hex` doesn't write.
+fn add_hex(edit out: List<u8>, byte: u8) {
+  digits = "0123456789ABCDEF"
+  out.extend([digits[byte >> 4], digits[byte & 15]])
+}
+
+fn low_byte_of_sum(bytes: [u8]) -> u8 {
+  claim result == bytes.sum() % 256
+
+  var sum: u8 = 0
+  for byte in bytes { sum = sum +% byte }
+  sum
+}
+
+// The number that an address field holds, with its most significant byte first.
+pub fn number_in(bytes: [u8]) -> Address {
+  require bytes.size <= 4
+
+  var number = 0
+  for byte in bytes { number = number * 256 + byte }
+  number
+}
+
+const row_size = 16
+
+// Cuts an image into the data of its records. None crosses a multiple of 16, so none crosses a
+// 64 KiB boundary, where readers of Intel HEX disagree about the next address.
+pub fn rows(image: Image) -> List<Block> {
+  claim every address: Int {
+    every byte: u8 {
+      puts(result, address, byte) == puts(image.runs, address, byte)
+    }
+  }
+
+  claim every row in result { row.start % 16 + row.bytes.size <= 16 }
+
+  image.runs.flat_map(run => rows_of(run))
+}
+
+fn rows_of(run: Block) -> List<Block> {
+  claim every address: Int {
+    every byte: u8 { puts(result, address, byte) == run.puts(address, byte) }
+  }
+
+  claim every row in result { row.start % 16 + row.bytes.size <= 16 }
+
+  var found = List<Block>(), start = Int(run.start)
+  while start < run.end() {
+    invariant run.start <= start <= run.end()
+    invariant every address: Int {
+      every byte: u8 {
+        puts(found, address, byte) == (address < start and run.puts(address, byte))
+      }
+    }
+
+    end = min(start - start % row_size + row_size, run.end())
+    found.push(Block { start, bytes: run.bytes[start - run.start..end - run.start] })
+    start = end
+  }
+
+  found
+}
