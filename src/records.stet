@@ -18,6 +18,7 @@ pub table Problem   | message: Str {
   wrong_shape       | "the record has the wrong size for its type"
   past_last_address | "the record runs past address 0xFFFFFFFF"
   second_start      | "the file has two different start addresses"
+  wrong_count       | "the count record doesn't match the number of data records before it"
   after_end         | "there's more after the end record"
   no_end            | "the file stops with no end record, so it may have been cut short"
 }

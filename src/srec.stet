@@ -1,0 +1,87 @@
+// Motorola S-records. A record is an S, a type digit, a byte count, an address, its data and a
+// checksum.
+import ./memory { Address, Image }
+import ./records { Contents, Damage, Problem, number_in }
+
+type Role = header | bytes | count | end
+
+table Kind | marker: Str | role: Role | address_size: Int {
+  s0       | "S0"        | :header    | 2
+  s1       | "S1"        | :bytes     | 2
+  s2       | "S2"        | :bytes     | 3
+  s3       | "S3"        | :bytes     | 4
+  s5       | "S5"        | :count     | 2
+  s6       | "S6"        | :count     | 3
+  s7       | "S7"        | :end       | 4
+  s8       | "S8"        | :end       | 3
+  s9       | "S9"        | :end       | 2
+}
+
+const uncounted_size = 1  // The count includes all but itself.
+const checksum_total = 0xff
+
+type Reader { contents: Contents = Contents {}, data_records: Int = 0, latest: Role? = none }
+
+pub fn read(text: [u8]) -> Contents {
+  var reader = Reader {}
+  last_line = records.each_record(text, (record, line) => reader.add(record, line))
+
+  // Some tools write no end record if there's no start address. A final count also shows that no
+  // data is missing.
+  if reader.latest is not some(:end | :count) { fail Damage { line: last_line, problem: :no_end } }
+  take reader.contents
+}
+
+fn Reader.add(edit self, record: [u8], line: Int) {
+  if @latest is some(:end) { fail Problem.after_end }
+  if not record.starts_with("S") { fail Problem.not_a_record }
+  kind =
+    Kind.all.first_where(kind => record.starts_with(kind.marker)) else fail Problem.unknown_type
+  frame = records.decode(record[kind.marker.size..], uncounted_size, checksum_total)
+  address_end = 1 + kind.address_size
+  body = frame.slice(address_end, frame.size - 1) else fail Problem.wrong_shape
+  if kind.role is :count | :end and not body.is_empty() { fail Problem.wrong_shape }
+  address = number_in(frame[1..address_end])
+  match kind.role {
+    :header => {}
+    :bytes => {
+      @contents.add(address, body, line)
+      @data_records += 1
+    }
+    :count => if address != @data_records { fail Problem.wrong_count }
+    // An end record has to hold an address, so a file that has no start address puts 0 there.
+    :end => if address != 0 { @contents.start = address }
+  }
+
+  @latest = kind.role
+}
+
+pub fn write(image: Image, start: Address?) -> List<u8> {
+  rows = records.rows(image)
+  entry = start else 0
+  highest = if rows.last() is some(last) { max(last.end() - 1, entry) } else { entry }
+  data_kind = narrowest(:bytes, highest) else panic("an S3 record holds any address")
+  end_kind = narrowest(:end, highest) else panic("an S7 record holds any address")
+
+  var out = List<u8>()
+  add_record(edit out, :s0, 0, [])
+  for row in rows { add_record(edit out, data_kind, row.start, row.bytes) }
+
+  // The count is optional, and no record can hold one of more than 24 bits.
+  if narrowest(:count, rows.size) is some(kind) { add_record(edit out, kind, rows.size, []) }
+  add_record(edit out, end_kind, entry, [])
+  out
+}
+
+// The kind of record for this role whose address field is the smallest that holds the number.
+fn narrowest(role: Role, number: Int) -> Kind? {
+  Kind.all
+    .filter(kind => kind.role == role and number < 1 << (8 * kind.address_size))
+    .min_by(kind => kind.address_size)
+}
+
+fn add_record(edit out: List<u8>, kind: Kind, address: Address, body: [u8]) {
+  count = u8(kind.address_size + body.size + 1)
+  head = concat([[count], u32(address).be_bytes().last_items(kind.address_size)])
+  records.add_line(edit out, kind.marker, head, body, checksum_total)
+}
