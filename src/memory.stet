@@ -5,6 +5,8 @@ pub const address_count = 0x1_0000_0000
 
 pub type Address = Int where 0 <= it < address_count
 
+pub fn address_text(address: Address) -> Text { "0x{address.hex(8).upper_ascii()}" }
+
 // Bytes at consecutive addresses.
 pub data Block { start: Address, bytes: List<u8> } where start + bytes.size <= address_count
 

@@ -10,6 +10,7 @@ pub data Piece { block: Block, line: Int }
 pub data Contents { pieces: List<Piece> = [], start: Address? = none }
 
 pub table Problem   | message: Str {
+  unknown_format    | "the file is neither Intel HEX nor S-records"
   not_a_record      | "the line isn't a record of this file's format"
   not_hex           | "the record isn't made of pairs of hex digits"
   wrong_length      | "the record's length doesn't match its byte count"
