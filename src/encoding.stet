@@ -1,0 +1,148 @@
+// The types that a field can have, and how the text of a cell becomes a field's bytes.
+import big
+import codec
+import decimal
+import ./memory
+
+pub type Order = little | big
+pub type Width = Int where 1 <= it <= 8  // in bytes
+pub type Length = Int where 1 <= it <= memory.address_count
+pub type Scale = Int where it >= 1
+
+pub data Integer { width: Width, is_signed: Bool, order: Order }
+
+pub type Encoding =
+  | whole(Integer)
+  | scaled(Integer, Scale)  // holds the value times the scale, rounded
+  | f32(Order)
+  | f64(Order)
+  | text(Length)
+  | hex(Length)
+
+pub fn Encoding.size(self) -> Length {
+  match self {
+    :whole(integer) | :scaled(integer, _) => integer.width
+    :f32(_) => 4
+    :f64(_) => 8
+    :text(length) | :hex(length) => length
+  }
+}
+
+// Why a value can't go in a field.
+pub table Misfit | message: Str {
+  empty          | "is empty"
+  not_a_number   | "isn't a number"
+  not_whole      | "isn't a whole number that's written out in full"
+  out_of_range   | "is out of range"
+  not_ascii      | "isn't printable ASCII"
+  too_long       | "is too long"
+  not_hex        | "isn't two hex digits for each byte"
+}
+
+pub fn Encoding.encode(self, value: Str) -> List<u8> {
+  // A value fills its field exactly, so it can't spill into the next address.
+  claim if succeeds { result.size == @size() }
+
+  if value.is_empty() { fail Misfit.empty }
+  match self {
+    :whole(integer) => integer.encode(read_whole(value))
+    :scaled(integer, scale) => integer.encode(read_scaled(value, scale))
+    :f32(order) => order.arrange((value.to_f32() else fail float_misfit(value)).bits().be_bytes())
+    :f64(order) => order.arrange((value.to_float() else fail float_misfit(value)).bits().be_bytes())
+    :text(length) => encode_text(value, length)
+    :hex(length) => {
+      bytes = codec.from_hex(value) else fail Misfit.not_hex
+      if bytes.size != length { fail Misfit.not_hex }
+      bytes
+    }
+  }
+}
+
+fn Order.arrange(self, most_significant_first: [u8]) -> List<u8> {
+  match self {
+    :big => copy most_significant_first
+    :little => most_significant_first.reversed()
+  }
+}
+
+fn float_misfit(value: Str) -> Misfit {
+  if decimal.split(value) is none { :not_a_number } else { :out_of_range }
+}
+
+// The number that a device reads from these bytes.
+pub spec fn Integer.value_of(self, bytes: [u8]) -> Int {
+  unsigned = big_endian(if @order is :big { bytes } else { bytes.reversed() })
+  count = 1 << (8 * @width)
+  if @is_signed and 2 * unsigned >= count { unsigned - count } else { unsigned }
+}
+
+pub spec fn Integer.can_hold(self, number: Int) -> Bool {
+  count = 1 << (8 * @width)
+  if @is_signed { -count <= 2 * number < count } else { 0 <= number < count }
+}
+
+fn Integer.encode(self, number: i128) -> List<u8> {
+  claim succeeds == @can_hold(number)
+  claim if succeeds { result.size == @width and @value_of(result) == number }
+
+  count = i128(1) << (8 * @width)
+  lowest = if @is_signed { -count / 2 } else { 0 }
+  if number < lowest or number >= lowest + count { fail Misfit.out_of_range }
+  unsigned = u64(if number < 0 { number + count } else { number })
+  bytes = big.Nat.from_u64(unsigned).padded_bytes(@width) else panic("the number is in range")
+  @order.arrange(bytes)
+}
+
+fn read_whole(value: Str) -> i128 {
+  if value.lower_ascii().strip_prefix("0x") is some(digits) {
+    number = big.Nat.parse_radix(digits, 16, digits.size) else fail Misfit.not_a_number
+    return number.to_u64() else fail Misfit.out_of_range
+  }
+
+  // A spreadsheet saves a long serial number as 1.23457E+11, which has lost its last digits.
+  written = decimal.split(value) else fail Misfit.not_a_number
+  if written.exponent != 0 or written.significant().1 < 0 { fail Misfit.not_whole }
+  read_scaled(value, 1)
+}
+
+// Every scale, and every number that a field can hold, has at most this many digits.
+const max_digits = 20
+
+// Returns the value times the scale, rounded to the nearest whole number, with a tie going away
+// from zero. It's exact, since a float would round twice.
+fn read_scaled(value: Str, scale: Scale) -> i128 {
+  written = decimal.split(value) else fail Misfit.not_a_number
+  (digits, exponent) = written.significant()
+
+  // These are settled first, so that 1e999999999 isn't worked out.
+  if digits.is_empty() or digits.size + exponent < -max_digits { return 0 }
+  if digits.size + exponent > max_digits { fail Misfit.out_of_range }
+
+  magnitude = big.Nat.parse_decimal(digits, digits.size) else panic("`split` checked the digits")
+  product = big.Integer.from_sign_and_magnitude(written.is_negative, magnitude).mul_int(scale)
+  power = big.Integer.from_int(10).pow(exponent.abs())
+  rounded = if exponent >= 0 {
+    product.mul(power)
+  } else {
+    product.div_rounded(power, :half_up) else panic("a power of ten isn't zero")
+  }
+
+  rounded.to_i128() else fail Misfit.out_of_range
+}
+
+fn encode_text(value: Str, length: Length) -> List<u8> {
+  // All of the text is there, and only zeros follow it.
+  claim if succeeds {
+    result.size == length and result[..value.size] == value.bytes
+  }
+
+  claim if succeeds {
+    every i in value.size..length { result[i] == 0 }
+  }
+
+  if not value.bytes.all(byte => byte is ' '..='~') { fail Misfit.not_ascii }
+  if value.size > length { fail Misfit.too_long }
+  var bytes = copy value.bytes
+  bytes.grow_to(length, 0)
+  bytes
+}
