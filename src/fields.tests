@@ -1,0 +1,50 @@
+test "fields are read in order, and comments are skipped" {
+  layout = read(
+    "\u{feff}# name address type\r\n\r\n序列号\t0x10 text:4 # the label\ngain 0XfC  i16le  scale=100"
+  )
+  i16le = Integer { width: 2, is_signed: true, order: :little }
+  expect layout.fields == [
+    Field { name: "序列号", start: 0x10, encoding: :text(4), type_name: "text:4" },
+    Field {
+      name: "gain",
+      start: 0xfc,
+      encoding: :scaled(i16le, 100),
+      type_name: "i16le scale=100",
+    },
+  ]
+}
+
+test "types" {
+  expect read_type("u8") == :whole(Integer { width: 1, is_signed: false, order: :big })
+  expect read_type("i24be") == :whole(Integer { width: 3, is_signed: true, order: :big })
+  expect read_type("u64le") == :whole(Integer { width: 8, is_signed: false, order: :little })
+  expect read_type("f32be") == :f32(:big)
+  expect read_type("f64le") == :f64(:little)
+  expect read_type("hex:6") == :hex(6)
+  expect read_type(
+    each("u16", "f32", "u12le", "u0le", "u72le", "f16le", "le", "text", "text:0", "word:2")
+  ) is none
+}
+
+fn mistake(text: Str) -> Text {
+  _ = read(text) catch e { return "{e.line}: {e.message}" }
+  "none"
+}
+
+test "fields may touch, but not overlap" {
+  expect mistake("a 0x4 u32le\nb 0x8 u8\nc 0x3 u8\na 0xFFFFFFFC u32le") == "none"
+  expect mistake("a 0x4 u32le\nb " + each("0x7 u8", "0x3 u16le", "0x0 text:16", "0x4 u32le"))
+    == "2: b overlaps a"
+}
+
+test "mistakes are refused, with their line" {
+  expect mistake("# nothing") == "1: no field is declared"
+  expect mistake(each("\na 0x0", "\na 0x0 u8 scale=2 more"))
+    == "2: expected NAME ADDRESS TYPE, and perhaps scale=N"
+  expect mistake("a 1000 u8") == "1: 1000 isn't an address from 0x0 to 0xFFFFFFFF"
+  expect mistake("a 0x100000000 u8") == "1: 0x100000000 isn't an address from 0x0 to 0xFFFFFFFF"
+  expect mistake("a 0x0 int").starts_with("1: int isn't a type")
+  expect mistake("a 0x0 u8 scale=0") == "1: scale=0 isn't scale=N, with a whole number above 0"
+  expect mistake("a 0x0 f32le scale=2") == "1: only an integer field can have a scale"
+  expect mistake("a 0xFFFFFFFF u16le") == "1: a runs past address 0xFFFFFFFF"
+}
