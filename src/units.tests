@@ -1,0 +1,46 @@
+fn batch(text: Str, serial_type: Str = "u16be") -> Batch {
+  read(text, fields.read("serial 0x0 {serial_type}\ngain 0x10 u8 scale=10").fields, "serial")
+}
+
+fn mistake(text: Str, serial_type: Str = "u16be") -> Text {
+  _ = batch(text, serial_type) catch Mistake(e) { return "{e.line}: {e.message}" }
+  "none"
+}
+
+test "columns are found by name, in a table as a spreadsheet saves it" {
+  expect batch("\u{feff}gain, 备注 ,serial,,\r\n1.5,\"a,\nb\", 258 ,,\r\n\r\n0,,7,,\r\n,,,,\r\n")
+    == Batch {
+      units: [
+        Unit { serial: "258", line: 2, values: [[1, 2], [15]] },
+        Unit { serial: "7", line: 5, values: [[0, 7], [0]] },
+      ],
+      unused_columns: ["备注"],
+    }
+}
+
+test "a serial number can't repeat, however it's spelled" {
+  expect mistake("serial,gain\n7,1\n8,1\n7,2") == "4: the serial number 7 repeats 7, on line 2"
+  expect mistake("serial,gain\n7,1\n007,1") == "3: the serial number 007 repeats 7, on line 2"
+  expect mistake("serial,gain\n16,1\n0x10,1") == "3: the serial number 0x10 repeats 16, on line 2"
+  expect mistake("serial,gain\nA1,1\na1,1", "text:4")
+    == "3: the serial number a1 repeats A1, on line 2"
+  expect mistake("serial,gain\n7,1\n007,1", "text:4") == "none"
+}
+
+test "a serial number has to be a plain file name" {
+  serial = each("", "../a", "a/b", ".a", "-a", "a b", "a:b", "1.23457E+11")
+  expect mistake("serial,gain\n{serial},1", "text:12")
+    .starts_with("2: the serial number \"{serial}\" has to")
+}
+
+test "mistakes are refused, with their line" {
+  expect mistake("") == "1: the table is empty"
+  expect mistake("serial,gain\n") == "1: the table has no units"
+  expect mistake("serial,Gain\n1,1") == "1: there's no column called gain"
+  expect mistake("serial,gain,gain\n1,1,2") == "1: there's more than one column called gain"
+  expect mistake("serial,gain\n1,1,5") == "2: the row has 3 cells, but the header has 2"
+  expect mistake("serial,gain\n1") == "2: the row has 1 cell, but the header has 2"
+  expect mistake("serial,gain\n1,1\n2,") == `3: gain (u8 scale=10): "" is empty`
+  expect mistake("serial,gain\n1,25.55") == `2: gain (u8 scale=10): "25.55" is out of range`
+  expect mistake("serial,gain\n1,\"1").starts_with("2: ")
+}
