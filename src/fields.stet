@@ -11,7 +11,7 @@ pub fn Field.end(self) -> Int { @start + @encoding.size() }
 
 pub fn Field.covers(self, address: Int) -> Bool { @start <= address < @end() }
 
-pub type Layout { pub readonly fields: List<Field> = [] }
+pub type Layout { pub readonly fields: List<Field> }
   // No address is in two fields.
   claim every i in 0..@fields.size {
     every j in 0..i {
@@ -19,11 +19,13 @@ pub type Layout { pub readonly fields: List<Field> = [] }
     }
   }
 
+pub fn Layout.empty() -> Layout { Layout { fields: [] } }
+
 // What's wrong with a line of the fields file or of the table of units.
 pub data Mistake { line: Int, message: Text }
 
 pub fn read(text: Str) -> Layout {
-  var layout = Layout {}
+  var layout = Layout.empty()
   for index, line in text.trim_prefix("\u{feff}").lines() {
     words = line.cut('#').0.words().list()
     if not words.is_empty() { layout.add(read_field(words, index + 1), index + 1) }

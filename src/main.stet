@@ -2,22 +2,30 @@
 import cli
 import io
 import system
+import ./fields { Layout }
 import ./firmware { Firmware, Format, Input }
 import ./memory { address_text }
+import ./memory_map
 
 // Combines Intel HEX and S-record files.
 type Command =
-  | merge(files: Files, Merge)  // combine hex files into one, in either format
+  | merge(files: Files, MergeOptions)  // combine hex files into one, in either format
+  | map(files: Files, MapOptions)      // print which addresses are used and which are empty
 
 type Files = List<cli.File> where it.size > 0
 
-data Merge {
+data MergeOptions {
   out: cli.File?,   // the file to write, in place of standard output
   format: Format?,  // by default, that of --out's extension, or else of the first file
 }
 
+data MapOptions {
+  fields: cli.File?,  // the file that declares the fields, to show them too
+}
+
 Command is cli.Cli
-Merge is cli.Cli { out as "-o --out", format as "--format" }
+MapOptions is cli.Cli
+MergeOptions is cli.Cli { out as "-o --out", format as "--format" }
 
 // The ways that a run can fail. Each one holds the message for the user.
 type Failure = refused(Text) | cannot_start(Text) | write_failed(Text)
@@ -39,6 +47,16 @@ fn read_inputs(files: [cli.File]) -> List<Input> {
   })
 }
 
+fn read_text(file: cli.File) -> Text {
+  read_whole(file).into_text()
+    else fail Failure.refused("{file.text()} isn't UTF-8, so save it as that")
+}
+
+fn read_layout(file: cli.File) -> Layout {
+  text = read_text(file)
+  fields.read(text) catch mistake { fail refusal(file, mistake.line, mistake.message) }
+}
+
 fn combine(inputs: [Input]) -> Firmware {
   combined = firmware.combine(inputs) catch clash { fail Failure.refused(clash.message()) }
   if combined.starts is [kept, ..] {
@@ -52,7 +70,7 @@ fn combine(inputs: [Input]) -> Firmware {
   combined
 }
 
-fn merge(files: Files, options: Merge) {
+fn merge(files: Files, options: MergeOptions) {
   inputs = read_inputs(files)
   if options.out is some(out) { refuse_to_replace(files, out) }
   combined = combine(inputs)
@@ -78,9 +96,17 @@ fn format_of_name(file: cli.File?) -> Format? {
   firmware.format_for_extension((try extension).lower_ascii())
 }
 
+fn print_map(files: Files, options: MapOptions) {
+  inputs = read_inputs(files)
+  layout = if options.fields is some(file) { read_layout(file) } else { Layout.empty() }
+  text = memory_map.text(inputs, combine(inputs), layout.fields)
+  io.with_stdout(add => add(text)) catch e { fail Failure.write_failed(e.unquoted()) }
+}
+
 fn run(command: Command) {
   match command {
     :merge(files, options) => merge(files, options)
+    :map(files, options) => print_map(files, options)
   }
 }
 

@@ -8,11 +8,13 @@ const application = "S1060002030405EB\nS1070010FFFFFFFFEC\nS9030000FC\n"
 const merged_ihex = ":050000000102030405EC\n:04001000FFFFFFFFF0\n:00000001FF\n"
 const merged_srec = "S0030000FC\nS10800000102030405E8\nS1070010FFFFFFFFEC\nS5030002FA\nS9030000FC\n"
 
+const declared = "serial 0x10 text:2\ngain 0x13 i16le scale=100\n"
+
 fn with_tool(scene: fn()) {
   scenarios.run(
     main,
     autostart: false,
-    files: [("loader.hex", loader), ("app.s19", application)],
+    files: [("loader.hex", loader), ("app.s19", application), ("fields.txt", declared)],
     scene,
   )
 }
@@ -78,4 +80,53 @@ test "each failure of merge has its message and exit code" with scenarios {
 
 test "whatever fails, a merged file is whole or isn't there" with scenarios {
   with_tool(() => check_all_or_nothing("merge loader.hex app.s19 -o all.hex"))
+}
+
+const map_with_fields = """
+  First       Last             Bytes  Use    Contents
+  0x00000000  0x00000001           2  used   loader.hex
+  0x00000002  0x00000003           2  used   loader.hex, app.s19
+  0x00000004  0x00000004           1  used   app.s19
+  0x00000005  0x0000000F          11  empty
+  0x00000010  0x00000011           2  field  serial (text:2), over app.s19
+  0x00000012  0x00000012           1  used   app.s19
+  0x00000013  0x00000013           1  field  gain (i16le scale=100), over app.s19
+  0x00000014  0x00000014           1  field  gain (i16le scale=100), in a gap
+  0x00000015  0xFFFFFFFF  4294967275  empty
+
+  Bytes used: 10
+
+  """
+
+test "the map shows inputs, overlaps, gaps and fields" with scenarios {
+  with_tool(() => {
+    expect run_command("map loader.hex app.s19 --fields fields.txt")
+      == CommandResult { stdout: map_with_fields }
+  })
+}
+
+test "the map of a file that has only a start address" with scenarios {
+  with_tool(() => {
+    write_file("start.s19", "S9031234B6\n")
+    expect run_command("map start.s19").stdout == """
+      First       Last             Bytes  Use    Contents
+      0x00000000  0xFFFFFFFF  4294967296  empty
+
+      Bytes used: 0
+      Start address: 0x00001234, from start.s19
+
+      """
+  })
+}
+
+test "map refuses what the other commands do" with scenarios {
+  with_tool(() => {
+    write_file("old.hex", ":01000400AA51\n:00000001FF\n")
+    expect run_command("map old.hex app.s19").exit_code == 1
+    write_file("fields.txt", "a 0x0 u16le\nb 0x1 u8")
+    expect run_command("map app.s19 --fields fields.txt") == failed(1, "fields.txt:2: b overlaps a")
+    write_file("fields.txt", [0xd0, 0xf2])
+    expect run_command("map app.s19 --fields fields.txt")
+      == failed(1, "fields.txt isn't UTF-8, so save it as that")
+  })
 }

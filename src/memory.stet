@@ -45,6 +45,13 @@ pub type Image { pub readonly runs: List<Block> }
 
 pub Image is Equal
 
+pub fn Image.is_used(self, address: Int) -> Bool {
+  claim result == any run in @runs { run.start <= address < run.end() }
+
+  later = @runs.partition_point(run => run.start <= address)
+  later > 0 and address < @runs[later - 1].end()
+}
+
 // Two blocks put different bytes at this address.
 pub data Conflict { address: Address, one: u8, other: u8 }
 

@@ -1,0 +1,32 @@
+import ./records { Contents }
+
+type LowAddress = Int where 0 <= it < 24
+type Few = Int where 1 <= it <= 6
+type File = a | b | c
+
+test "each address is listed once, with what fills it" (
+  parts: List<(File, LowAddress, Few)>,
+  field_at: LowAddress,
+  field_size: Few,
+) {
+  inputs = File.all.map(file => {
+    var contents = Contents {}
+    for (owner, start, size) in parts {
+      if owner == file { contents.add(start, List.filled(size, u8(0)), 1) }
+    }
+
+    Input { name: file.name, format: :ihex, contents }
+  })
+
+  found = regions(inputs, fields.read("x 0x{field_at.hex(1)} hex:{field_size}").fields)
+  expect found.sum(region => region.size()) == 1 << 32
+  for address in 0..32 {
+    [region] =
+      found.filter(each => each.first <= address <= each.last) else panic("one region has it")
+    owners = File.all.filter(
+      file => parts.any(((owner, start, size)) => owner == file and start <= address < start + size)
+    )
+    expect region.inputs.join(",") == owners.map(file => file.name).join(",")
+    expect (region.field is not none) == (field_at <= address < field_at + field_size)
+  }
+}
