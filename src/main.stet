@@ -1,18 +1,31 @@
 // The hexstamp command. This module reads and writes the files, and the others only compute.
 import cli
+import error
+import file_trees
 import io
 import system
 import ./fields { Layout }
 import ./firmware { Firmware, Format, Input }
 import ./memory { address_text }
 import ./memory_map
+import ./template { Template }
+import ./units { Batch }
 
-// Combines Intel HEX and S-record files.
+// Combines Intel HEX and S-record files, and stamps each unit's values into its own copy.
 type Command =
+  | stamp(files: Files, StampOptions)  // write a file for each unit, and a map
   | merge(files: Files, MergeOptions)  // combine hex files into one, in either format
   | map(files: Files, MapOptions)      // print which addresses are used and which are empty
 
 type Files = List<cli.File> where it.size > 0
+
+data StampOptions {
+  fields: cli.File,         // the file that declares the fields
+  units: cli.File,          // the CSV table of units
+  out: cli.File,            // the folder to write, which has to be new or empty
+  serial: Text = "serial",  // the column that holds the serial numbers
+  format: Format?,          // by default, that of the first file
+}
 
 data MergeOptions {
   out: cli.File?,   // the file to write, in place of standard output
@@ -24,8 +37,15 @@ data MapOptions {
 }
 
 Command is cli.Cli
+
+StampOptions is cli.Cli {
+  out as "-o --out FOLDER", serial as "--serial COLUMN", format as "--format"
+}
+
 MapOptions is cli.Cli
 MergeOptions is cli.Cli { out as "-o --out", format as "--format" }
+
+const map_name = "map.txt"
 
 // The ways that a run can fail. Each one holds the message for the user.
 type Failure = refused(Text) | cannot_start(Text) | write_failed(Text)
@@ -70,6 +90,63 @@ fn combine(inputs: [Input]) -> Firmware {
   combined
 }
 
+fn stamp(files: Files, options: StampOptions) {
+  inputs = read_inputs(files)
+  layout = read_layout(options.fields)
+  batch = read_batch(options, layout)
+  combined = combine(inputs)
+  format = options.format else inputs[0].format
+  blank = Template.new(combined.image, layout)
+
+  // The folder appears whole or not at all, so a production line never sees part of a batch, or
+  // this batch mixed with another.
+  tree_options = system.TreeOptions {
+    max_total_bytes: Size.largest(),
+    max_entries: batch.units.size + 1,
+    mode: 0o666,
+    allow_empty_target: true,
+  }
+
+  file_trees.save_tree_with(options.out.path(), tree_options, tree => {
+    tree.add_file(map_name, add => add(memory_map.text(inputs, combined, layout.fields)))
+    for unit in batch.units {
+      text = format.write(blank.stamp(unit.values), combined.start())
+      tree.add_file("{unit.serial}.{format.extension}", add => add(text))
+    }
+  }) catch e {
+    fail batch_failure(options.out, e)
+  }
+
+  print("Wrote {batch.units.size.with_noun("unit", "units")} and {map_name}\n")
+}
+
+fn read_batch(options: StampOptions, layout: Layout) -> Batch {
+  if not layout.fields.any(field => field.name == options.serial) {
+    fail Failure.refused(
+      "{options.fields.text()} has no field called {options.serial}, so declare one, or name another with --serial"
+    )
+  }
+
+  text = read_text(options.units)
+  batch = units.read(text, layout.fields, options.serial) catch mistake {
+    fail refusal(options.units, mistake.line, mistake.message)
+  }
+
+  if not batch.unused_columns.is_empty() {
+    note("these columns have no field, and aren't stamped: {batch.unused_columns.join(", ")}")
+  }
+
+  batch
+}
+
+fn batch_failure(out: cli.File, e: error.Error) -> Failure {
+  if e.code == "exists" {
+    return :cannot_start("{out.text()} already exists, and isn't an empty folder")
+  }
+
+  :write_failed("can't write the batch: {e.operator_message()}")
+}
+
 fn merge(files: Files, options: MergeOptions) {
   inputs = read_inputs(files)
   if options.out is some(out) { refuse_to_replace(files, out) }
@@ -99,15 +176,19 @@ fn format_of_name(file: cli.File?) -> Format? {
 fn print_map(files: Files, options: MapOptions) {
   inputs = read_inputs(files)
   layout = if options.fields is some(file) { read_layout(file) } else { Layout.empty() }
-  text = memory_map.text(inputs, combine(inputs), layout.fields)
-  io.with_stdout(add => add(text)) catch e { fail Failure.write_failed(e.unquoted()) }
+  print(memory_map.text(inputs, combine(inputs), layout.fields))
 }
 
 fn run(command: Command) {
   match command {
+    :stamp(files, options) => stamp(files, options)
     :merge(files, options) => merge(files, options)
     :map(files, options) => print_map(files, options)
   }
+}
+
+fn print(text: Str) {
+  io.with_stdout(add => add(text)) catch e { fail Failure.write_failed(e.unquoted()) }
 }
 
 fn note(message: Str) { io.print_error("hexstamp: note: {message}") }

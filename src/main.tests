@@ -1,5 +1,7 @@
 // These tests run the real main on a simulated machine.
-import server/scenarios { CommandResult, check_all_or_nothing, read_file, run_command, write_file }
+import server/scenarios {
+  CommandResult, check_all_or_nothing, check_concurrent, read_file, run_command, write_file,
+}
 
 // The loader has 01 02 03 04 at 0. The application has 03 04 05 at 2, and FF FF FF FF at 0x10.
 const loader = ":0400000001020304F2\n:00000001FF\n"
@@ -9,12 +11,18 @@ const merged_ihex = ":050000000102030405EC\n:04001000FFFFFFFFF0\n:00000001FF\n"
 const merged_srec = "S0030000FC\nS10800000102030405E8\nS1070010FFFFFFFFEC\nS5030002FA\nS9030000FC\n"
 
 const declared = "serial 0x10 text:2\ngain 0x13 i16le scale=100\n"
+const unit_table = "serial,gain\nA1,1.5\nB,-0.02\n"
 
 fn with_tool(scene: fn()) {
   scenarios.run(
     main,
     autostart: false,
-    files: [("loader.hex", loader), ("app.s19", application), ("fields.txt", declared)],
+    files: [
+      ("loader.hex", loader),
+      ("app.s19", application),
+      ("fields.txt", declared),
+      ("units.csv", unit_table),
+    ],
     scene,
   )
 }
@@ -129,4 +137,70 @@ test "map refuses what the other commands do" with scenarios {
     expect run_command("map app.s19 --fields fields.txt")
       == failed(1, "fields.txt isn't UTF-8, so save it as that")
   })
+}
+
+const stamp_command = "stamp loader.hex app.s19 --fields fields.txt --units units.csv -o batch"
+
+test "stamp writes a file for each unit, and the map" with scenarios {
+  with_tool(() => {
+    expect run_command(stamp_command) == CommandResult { stdout: "Wrote 2 units and map.txt\n" }
+    expect read_file("batch/A1.hex")
+      == ":050000000102030405EC\n:050010004131FF9600E4\n:00000001FF\n"
+    expect read_file("batch/B.hex") == ":050000000102030405EC\n:050010004200FFFEFFAD\n:00000001FF\n"
+    expect read_file("batch/map.txt") == map_with_fields
+  })
+}
+
+test "stamp takes another format and serial column, and reports columns that it leaves out"
+    with scenarios {
+  with_tool(() => {
+    write_file("fields.txt", "编号 0x5 u8")
+    write_file("units.csv", "编号,gain,date\n6,1,\n")
+    expect run_command("{stamp_command} --serial 编号 --format srec") == CommandResult {
+      stdout: "Wrote 1 unit and map.txt\n",
+      stderr: "hexstamp: note: these columns have no field, and aren't stamped: gain, date\n",
+    }
+
+    expect read_file("batch/6.srec")
+      == "S0030000FC\nS1090000010203040506E1\nS1070010FFFFFFFFEC\nS5030002FA\nS9030000FC\n"
+  })
+}
+
+test "one bad row stops the whole batch" with scenarios {
+  with_tool(() => {
+    write_file("units.csv", "{unit_table}C,327.68\n")
+    expect run_command(stamp_command)
+      == failed(1, `units.csv:4: gain (i16le scale=100): "327.68" is out of range`)
+    expect read_file("batch/A1.hex") is none
+  })
+}
+
+test "the serial number has to be stamped" with scenarios {
+  with_tool(() => {
+    write_file("fields.txt", "gain 0x13 f32le")
+    expect run_command(stamp_command) == failed(
+      1,
+      "fields.txt has no field called serial, so declare one, or name another with --serial",
+    )
+  })
+}
+
+test "an earlier batch is left alone" with scenarios {
+  with_tool(() => {
+    expect run_command(stamp_command).exit_code == 0
+    before = read_file("batch/A1.hex")
+    write_file("units.csv", "serial,gain\nA1,2\nC,3\n")
+    expect run_command(stamp_command)
+      == failed(2, "batch already exists, and isn't an empty folder")
+    expect read_file("batch/A1.hex") == before
+    expect read_file("batch/C.hex") is none
+  })
+}
+
+test "whatever fails, a batch is whole or isn't there" with scenarios {
+  with_tool(() => check_all_or_nothing(stamp_command))
+}
+
+test "two runs at once don't mix their batches" with scenarios {
+  with_tool(() => check_concurrent(stamp_command, "{stamp_command} --format srec", busy: ["busy"]))
 }
