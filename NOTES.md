@@ -18,3 +18,26 @@
 5. A damaged or unfinished hex file is refused.
 6. No two units of a batch get the same serial number.
 7. A batch is written whole or not at all, and never over an input or an earlier batch.
+
+## Other rules
+- An input's contents decide its format. Small letters in hex digits, blank lines, CR LF and a
+  byte-order mark are accepted. A file may have no data records.
+- A file has to finish with its end record. For S-records, a final count record will also do. Any
+  count has to be right.
+- In Intel HEX, the latest base record (type 02 or 04) applies. Data wraps around within a type 02
+  segment, and carries on past a type 04 base's 64 KiB. Data past 0xFFFFFFFF is refused.
+- One file can't have two different start addresses. A CS:IP start (type 03) is written as a linear
+  one (type 05). In S-records, a start address of 0 means that there's none.
+- Output has capitals, LF line ends and at most 16 bytes in a record. S-records use the narrowest
+  addresses that fit, and an empty header, so an input's S0 text is dropped.
+- The map covers all 32-bit addresses, since the size of the chip isn't known. All units share it.
+- A field's address has to begin with 0x. Two fields may have one name, to stamp a column twice.
+- The serial column has to have a field. A serial number has ASCII letters, digits, `-`, `_` and
+  `.`, and begins with a letter or a digit. Two that differ only in case, or that encode alike, as
+  7 and 007 do in an integer, are repeats. Earlier batches aren't checked.
+- Cells are trimmed, empty rows are skipped, and an empty cell in a field's column is refused.
+  Columns that have no field are listed in a note on standard error. A table with no units is refused.
+- An integer field with no scale refuses a fraction, and a number such as 1.23457E+11, which is how
+  a spreadsheet damages a long number. `0x` gives a number, so 0xFFFF doesn't fit an `i16le`.
+- `merge -o` replaces an existing file, unless it's an input. `stamp -o` needs the folder's parent
+  to exist, and can't be `.`, since the finished folder is renamed into place.
