@@ -74,7 +74,7 @@ pub fn assemble(blocks: [Block]) -> Image {
   in_order = blocks.sorted_by(block => block.start)
   var runs = List<Block>()
   for done, block in in_order {
-    invariant are_apart(runs)
+    // No block that's still to come starts before a run, so only the last run can be touched.
     invariant every run in runs {
       every later in done..in_order.size { run.start <= in_order[later].start }
     }

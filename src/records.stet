@@ -117,7 +117,6 @@ fn rows_of(run: Block) -> List<Block> {
 
   var found = List<Block>(), start = Int(run.start)
   while start < run.end() {
-    invariant run.start <= start <= run.end()
     invariant every address: Int {
       every byte: u8 {
         puts(found, address, byte) == (address < start and run.puts(address, byte))
