@@ -52,7 +52,7 @@ Proved, for every input:
 - Once records have been read, combining them is refused just when two put different bytes at one
   address. Otherwise the image has all of their bytes, at their addresses, and no others.
 - In a stamped image, each field holds the bytes that were encoded for it, and every other byte and
-  gap is the firmware's. No two fields overlap.
+  gap is the firmware's. No two fields overlap, and values of their sizes can always be stamped.
 - Cutting an image into records moves, adds and loses no byte.
 - A record whose bytes don't match its count or its checksum isn't decoded.
 - An integer is refused just when its field can't hold it, and otherwise its bytes stand for that
@@ -63,6 +63,6 @@ Only tested:
 - Working out a record's address, writing its line, and noticing that a file was cut short. These
   are compared with a separate model and with GNU objcopy, on images of up to 16 MiB.
 - Reading the fields file, finding each unit's cells, and reading and scaling their numbers.
-- That each unit's image goes in its own file, and the map.
+- The commands that join these steps up, so that each unit's image goes in its own file, and the map.
 - That a batch is whole or absent after a kill, a power cut, a failing disk or a second run at the
   same time, and that no input or earlier batch is replaced.

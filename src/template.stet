@@ -68,6 +68,9 @@ pub fn Template.stamp(self, values: [List<u8>]) -> Image {
     }
   }
 
+  // Values of the right sizes can always be stamped.
+  claim never panics
+
   // Each field holds its value.
   claim every i, field in @layout.fields {
     every offset, byte in values[i] { puts(result.runs, field.start + offset, byte) }
