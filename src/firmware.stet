@@ -1,6 +1,6 @@
 // Hex files of either format, and the firmware that several of them make up.
 import ./intel
-import ./memory { Address, Image, address_text }
+import ./memory { Address, Image, address_text, puts }
 import ./records { Contents, Damage }
 import ./srec
 
@@ -53,7 +53,57 @@ pub fn Clash.message(self) -> Text {
 
 fn Origin.message(self) -> Text { "{@input}:{@line} has 0x{Int(@byte).hex(2).upper_ascii()}" }
 
+// Whether any of the inputs puts this byte at this address.
+pub spec fn any_puts(inputs: [Input], address: Int, byte: u8) -> Bool {
+  any input in inputs { input.contents.puts(address, byte) }
+}
+
+// Whether no two records, of one input or of two, put different bytes at one address.
+pub spec fn agree(inputs: [Input]) -> Bool {
+  every address: Int {
+    every one: u8 {
+      every other: u8 {
+        if any_puts(inputs, address, one) and any_puts(inputs, address, other) { one == other }
+      }
+    }
+  }
+}
+
+pub spec fn first_start(inputs: [Input]) -> Address? {
+  (try inputs.first_where(input => input.contents.start is not none)).contents.start
+}
+
+// Whether the input and the line that it names really have its byte at this address.
+spec fn Origin.is_in(self, inputs: [Input], address: Int) -> Bool {
+  any input in inputs {
+    input.name == @input and any piece in input.contents.pieces {
+      piece.line == @line and piece.block.puts(address, @byte)
+    }
+  }
+}
+
 pub fn combine(inputs: [Input]) -> Firmware {
+  // The image has every byte of every input, at its address, and nothing else.
+  claim if succeeds {
+    every address: Int {
+      every byte: u8 {
+        puts(result.image.runs, address, byte) == any_puts(inputs, address, byte)
+      }
+    }
+  }
+
+  // Inputs that disagree are never accepted.
+  claim if succeeds { agree(inputs) }
+
+  // Inputs are only refused for two lines that really disagree.
+  claim if fails Clash { address, first, second } {
+    first.byte != second.byte and first.is_in(inputs, address) and second.is_in(inputs, address)
+  }
+
+  // The first input that has a start address gives it.
+  claim if succeeds { result.start() == first_start(inputs) }
+  claim never panics
+
   image = memory.assemble(inputs.flat_map(input => input.contents.blocks())) catch conflict {
     fail clash_at(inputs, conflict.address)
   }
@@ -69,9 +119,33 @@ pub fn combine(inputs: [Input]) -> Firmware {
 }
 
 fn clash_at(inputs: [Input], address: Address) -> Clash {
+  proved require any one: u8 {
+    any other: u8 {
+      one != other and any_puts(inputs, address, one) and any_puts(inputs, address, other)
+    }
+  }
+
+  claim result.address == address and result.first.byte != result.second.byte
+  claim result.first.is_in(inputs, address) and result.second.is_in(inputs, address)
+  claim never panics
+
   var origins = List<Origin>()
-  for input in inputs {
-    for piece in input.contents.pieces {
+  for done, input in inputs {
+    invariant every origin in origins { origin.is_in(inputs, address) }
+    invariant every byte: u8 {
+      if any_puts(inputs[..done], address, byte) {
+        any origin in origins { origin.byte == byte }
+      }
+    }
+
+    for seen, piece in input.contents.pieces {
+      invariant every byte: u8 {
+        if any_puts(inputs[..done], address, byte)
+            or any earlier in input.contents.pieces[..seen] { earlier.block.puts(address, byte) } {
+          any origin in origins { origin.byte == byte }
+        }
+      }
+
       if piece.block.byte_at(address) is some(byte) {
         origins.push(Origin { input: input.name, line: piece.line, byte })
       }

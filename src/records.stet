@@ -32,7 +32,18 @@ pub fn Contents.add(edit self, address: Int, bytes: [u8], line: Int) {
   @pieces.push(Piece { block, line })
 }
 
-pub fn Contents.blocks(self) -> List<Block> { @pieces.map(piece => piece.block) }
+// Whether any record puts this byte at this address.
+pub spec fn Contents.puts(self, address: Int, byte: u8) -> Bool {
+  any piece in @pieces { piece.block.puts(address, byte) }
+}
+
+pub fn Contents.blocks(self) -> List<Block> {
+  claim every address: Int {
+    every byte: u8 { puts(result, address, byte) == @puts(address, byte) }
+  }
+
+  @pieces.map(piece => piece.block)
+}
 
 // Passes on each line that isn't blank, with its number. Returns the last such number, or 1.
 pub fn each_record(text: [u8], handle: fn([u8], Int) fails Problem) -> Int {
