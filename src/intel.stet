@@ -23,8 +23,14 @@ type Reader { contents: Contents = Contents {}, base: Base = :linear(0), has_end
 
 pub fn read(text: [u8]) -> Contents {
   var reader = Reader {}
-  last_line = records.each_record(text, (record, line) => reader.add(record, line))
-  if not reader.has_ended { fail Damage { line: last_line, problem: :no_end } }
+  lines = records.lines(text)
+  for line in lines {
+    reader.add(line.record, line.number) catch problem {
+      fail Damage { line: line.number, problem }
+    }
+  }
+
+  if not reader.has_ended { fail records.cut_short(lines) }
   take reader.contents
 }
 

@@ -1,6 +1,7 @@
 // What the two formats share. In both, a line is a record: a marker, and then bytes in hex, the
 // last of which is a checksum.
 import codec
+import ./hex_rules { bytes_of, capital_hex, records_in, with_checksum }
 import ./memory { Address, Block, Image, puts }
 
 // The data of one record, and the line that it's on.
@@ -45,18 +46,24 @@ pub fn Contents.blocks(self) -> List<Block> {
   @pieces.map(piece => piece.block)
 }
 
-// Passes on each line that isn't blank, with its number. Returns the last such number, or 1.
-pub fn each_record(text: [u8], handle: fn([u8], Int) fails Problem) -> Int {
-  var line = 0, last = 1
+// A line that isn't blank, without the spaces around it.
+pub data Line { number: Int, record: [u8] }
+
+pub fn lines(text: [u8]) -> List<Line> {
+  claim result.map(line => line.record) == records_in(text)
+
+  var found = List<Line>(), number = 0
   for spaced in text.split('\n') {
-    line += 1
+    number += 1
     record = spaced.trim()
-    if record.is_empty() { continue }
-    handle(record, line) catch problem { fail Damage { line, problem } }
-    last = line
+    if not record.is_empty() { found.push(Line { number, record }) }
   }
 
-  last
+  found
+}
+
+pub fn cut_short(file: [Line]) -> Damage {
+  Damage { line: file.last()?.number else 1, problem: :no_end }
 }
 
 // Decodes a record's digits. Its first byte counts all of its bytes but `uncounted`, and the
@@ -64,7 +71,17 @@ pub fn each_record(text: [u8], handle: fn([u8], Int) fails Problem) -> Int {
 pub fn decode(digits: [u8], uncounted: u8, total: u8) -> List<u8> {
   claim if succeeds { result.size > 0 and result.size == result[0] + uncounted }
   claim if succeeds { result.sum() % 256 == total }
+  claim if succeeds { bytes_of(digits) == result }
 
+  // Nothing else is refused.
+  claim if bytes_of(digits) is some(bytes)
+      and bytes.size > 0
+      and bytes.size == bytes[0] + uncounted
+      and bytes.sum() % 256 == total {
+    succeeds
+  }
+
+  proof hex_rules.codec_reads_hex(digits)
   bytes = codec.from_hex(digits) else fail Problem.not_hex
   if bytes.is_empty() or bytes.size != Int(bytes[0]) + uncounted { fail Problem.wrong_length }
   if low_byte_of_sum(bytes) != total { fail Problem.wrong_checksum }
@@ -73,17 +90,22 @@ pub fn decode(digits: [u8], uncounted: u8, total: u8) -> List<u8> {
 
 // Adds a line with the marker, the bytes, and the checksum that brings their sum to `total`.
 pub fn add_line(edit out: List<u8>, marker: [u8], head: [u8], body: [u8], total: u8) {
+  claim out == old out + marker + capital_hex(with_checksum(head + body, total)) + ['\n']
+
   out.extend(marker)
-  for byte in head { add_hex(edit out, byte) }
-  for byte in body { add_hex(edit out, byte) }
-  add_hex(edit out, total -% low_byte_of_sum(head) -% low_byte_of_sum(body))
+  add_digits(edit out, head)
+  add_digits(edit out, body)
+  add_digits(edit out, [total -% low_byte_of_sum(head) -% low_byte_of_sum(body)])
   out.push('\n')
+  proof hex_rules.capital_hex_joins(head, body)
 }
 
 // Some programmers only accept capitals, which `codec.hex` doesn't write.
-fn add_hex(edit out: List<u8>, byte: u8) {
+fn add_digits(edit out: List<u8>, bytes: [u8]) {
+  claim out == old out + capital_hex(bytes)
+
   digits = "0123456789ABCDEF"
-  out.extend([digits[byte >> 4], digits[byte & 15]])
+  for byte in bytes { out.extend([digits[byte >> 4], digits[byte & 15]]) }
 }
 
 fn low_byte_of_sum(bytes: [u8]) -> u8 {
@@ -97,6 +119,7 @@ fn low_byte_of_sum(bytes: [u8]) -> u8 {
 // The number that an address field holds, with its most significant byte first.
 pub fn number_in(bytes: [u8]) -> Address {
   require bytes.size <= 4
+  claim result == big_endian(bytes)
 
   var number = 0
   for byte in bytes { number = number * 256 + byte }

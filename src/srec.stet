@@ -24,11 +24,16 @@ type Reader { contents: Contents = Contents {}, data_records: Int = 0, latest: R
 
 pub fn read(text: [u8]) -> Contents {
   var reader = Reader {}
-  last_line = records.each_record(text, (record, line) => reader.add(record, line))
+  lines = records.lines(text)
+  for line in lines {
+    reader.add(line.record, line.number) catch problem {
+      fail Damage { line: line.number, problem }
+    }
+  }
 
   // Some tools write no end record if there's no start address. A final count also shows that no
   // data is missing.
-  if reader.latest is not some(:end | :count) { fail Damage { line: last_line, problem: :no_end } }
+  if reader.latest is not some(:end | :count) { fail records.cut_short(lines) }
   take reader.contents
 }
 
