@@ -3,6 +3,24 @@
 // they judge, so keep them apart from those.
 import codec
 
+pub spec data Placed { address: Int, byte: u8 }
+
+// What a file says: each byte with its address, in the file's order, and any start address.
+pub spec data Meaning { bytes: List<Placed>, start: Int? }
+
+// Returns none if a byte is past the last address.
+pub spec fn Meaning.with_bytes(self, more: [Placed]) -> Meaning? {
+  if any placed in more { placed.address > 0xffff_ffff } { return none }
+  Meaning { ..self, bytes: @bytes + more }
+}
+
+pub spec fn placed_from(address: Int, bytes: [u8]) -> List<Placed> {
+  claim result.size == bytes.size
+  claim every i in 0..bytes.size { result[i] == Placed { address: address + i, byte: bytes[i] } }
+
+  range_list(0, bytes.size).map(i => Placed { address: address + i, byte: bytes[i] })
+}
+
 // The lines that aren't blank, without the spaces around them.
 pub spec fn records_in(text: [u8]) -> List<[u8]> {
   text.parts('\n').map(line => line.trim()).filter(line => line.size > 0)

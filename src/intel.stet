@@ -1,4 +1,6 @@
 // Intel HEX. A record is a colon, a byte count, a 16-bit offset, a type, its data and a checksum.
+import ./hex_rules { placed_from, records_in }
+import ./intel_rules { State, state_after }
 import ./memory { Address, Image }
 import ./records { Contents, Damage, Problem, number_in }
 
@@ -21,10 +23,33 @@ type Base = linear(Address) | segment(Address)
 
 type Reader { contents: Contents = Contents {}, base: Base = :linear(0), has_ended: Bool = false }
 
+spec fn Reader.state(self) -> State {
+  base = match @base {
+    :linear(address) | :segment(address) => address
+  }
+
+  State {
+    meaning: @contents.meaning(),
+    base,
+    is_segment: @base is :segment(_),
+    has_ended: @has_ended,
+  }
+}
+
 pub fn read(text: [u8]) -> Contents {
+  // A file is refused just when it's damaged or unfinished, and otherwise it's read as it's meant.
+  claim if succeeds {
+    intel_rules.meaning(text) == result.meaning()
+  } else {
+    intel_rules.meaning(text) is none
+  }
+
   var reader = Reader {}
   lines = records.lines(text)
-  for line in lines {
+  for done, line in lines {
+    invariant state_after(records_in(text)[..done]) == reader.state()
+
+    proof intel_rules.damage_stays(records_in(text), done + 1)
     reader.add(line.record, line.number) catch problem {
       fail Damage { line: line.number, problem }
     }
@@ -35,6 +60,9 @@ pub fn read(text: [u8]) -> Contents {
 }
 
 fn Reader.add(edit self, record: [u8], line: Int) {
+  spec expected = (old self).state().after(record)
+  claim if succeeds { expected == @state() } else { expected is none }
+
   if @has_ended { fail Problem.after_end }
   digits = record.strip_prefix(":") else fail Problem.not_a_record
   frame = records.decode(digits, frame_size, checksum_total)
@@ -52,6 +80,10 @@ fn Reader.add(edit self, record: [u8], line: Int) {
 }
 
 fn Reader.add_data(edit self, offset: Address, bytes: [u8], line: Int) {
+  proved require offset < 0x1_0000, bytes.size < 256
+  spec expected = (old self).state().after_fields(0, offset, bytes)
+  claim if succeeds { expected == @state() } else { expected is none }
+
   match @base {
     :linear(base) => @contents.add(base + offset, bytes, line)
     :segment(base) => {

@@ -1,7 +1,7 @@
 // What the two formats share. In both, a line is a record: a marker, and then bytes in hex, the
 // last of which is a checksum.
 import codec
-import ./hex_rules { bytes_of, capital_hex, records_in, with_checksum }
+import ./hex_rules { Meaning, bytes_of, placed_from, capital_hex, records_in, with_checksum }
 import ./memory { Address, Block, Image, puts }
 
 // The data of one record, and the line that it's on.
@@ -27,7 +27,18 @@ pub table Problem   | message: Str {
 
 pub data Damage { line: Int, problem: Problem }
 
+pub spec fn Contents.meaning(self) -> Meaning {
+  Meaning {
+    bytes: @pieces.flat_map(piece => placed_from(piece.block.start, piece.block.bytes)),
+    start: @start,
+  }
+}
+
 pub fn Contents.add(edit self, address: Int, bytes: [u8], line: Int) {
+  proved require address >= 0
+  spec expected = (old self).meaning().with_bytes(placed_from(address, bytes))
+  claim if succeeds { expected == @meaning() } else { expected is none }
+
   if bytes.is_empty() { return }
   block = Block.at(address, bytes) else fail Problem.past_last_address
   @pieces.push(Piece { block, line })
