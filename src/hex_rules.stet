@@ -8,6 +8,10 @@ pub spec data Placed { address: Int, byte: u8 }
 // What a file says: each byte with its address, in the file's order, and any start address.
 pub spec data Meaning { bytes: List<Placed>, start: Int? }
 
+pub spec fn Meaning.puts(self, address: Int, byte: u8) -> Bool {
+  any placed in @bytes { placed.address == address and placed.byte == byte }
+}
+
 // Returns none if a byte is past the last address.
 pub spec fn Meaning.with_bytes(self, more: [Placed]) -> Meaning? {
   if any placed in more { placed.address > 0xffff_ffff } { return none }

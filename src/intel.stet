@@ -1,8 +1,8 @@
 // Intel HEX. A record is a colon, a byte count, a 16-bit offset, a type, its data and a checksum.
-import ./hex_rules { placed_from, records_in }
+import ./hex_rules { Meaning, capital_hex, ends_a_line, placed_from, records_in, with_checksum }
 import ./intel_rules { State, state_after }
 import ./memory { Address, Image }
-import ./records { Contents, Damage, Problem, number_in }
+import ./records { Contents, Damage, Problem, number_in, placed_by }
 
 // The cases are in the order of their type numbers, 00 to 05.
 table Kind      | size: Int? {
@@ -101,8 +101,24 @@ fn Reader.set_start(edit self, start: Address) {
 }
 
 pub fn write(image: Image, start: Address?) -> List<u8> {
+  // The file is a valid one, and says just what it was given.
+  claim intel_rules.meaning(result) is some(meaning)
+    and records.holds(meaning, image)
+    and meaning.start == start
+  claim result.first() == ':'
+  claim never panics
+
+  rows = records.rows(image)
   var out = List<u8>(), segment = 0
-  for row in records.rows(image) {
+  for done, row in rows {
+    invariant ends_a_line(out) and (out.size == 0 or out[0] == ':')
+    invariant state_after(records_in(out)) == State {
+      meaning: Meaning { bytes: placed_by(rows[..done]), start: none },
+      base: segment * 0x1_0000,
+      is_segment: false,
+      has_ended: false,
+    }
+
     if row.start / segment_size != segment {
       segment = row.start / segment_size
       add_record(edit out, :linear_base, 0, u16(segment).be_bytes())
@@ -116,10 +132,22 @@ pub fn write(image: Image, start: Address?) -> List<u8> {
   }
 
   add_record(edit out, :end, 0, [])
+  proof records.puts_what_is_placed(Meaning { bytes: placed_by(rows), start }, rows)
   out
 }
 
 fn add_record(edit out: List<u8>, kind: Kind, offset: u16, body: [u8]) {
+  proved require ends_a_line(out), body.size < 256
+  claim ends_a_line(out) and out.first() == ((old out).first() else ':')
+  claim if state_after(records_in(old out)) is some(state) and not state.has_ended {
+    state_after(records_in(out)) == state.after_fields(Int(kind), offset, body)
+  }
+
   [high, low] = offset.be_bytes()
-  records.add_line(edit out, ":", [u8(body.size), high, low, u8(Int(kind))], body, checksum_total)
+  head = [u8(body.size), high, low, u8(Int(kind))]
+  spec frame = with_checksum(head + body, 0)
+  spec record = [':'] + capital_hex(frame)
+  proof hex_rules.line_is_a_record(out, record)
+  records.add_line(edit out, ":", head, body, checksum_total)
+  prove records_in(out) == records_in(old out) + [record]
 }

@@ -1,7 +1,9 @@
 // What the two formats share. In both, a line is a record: a marker, and then bytes in hex, the
 // last of which is a checksum.
 import codec
-import ./hex_rules { Meaning, bytes_of, placed_from, capital_hex, records_in, with_checksum }
+import ./hex_rules {
+  Meaning, Placed, bytes_of, placed_from, capital_hex, records_in, with_checksum,
+}
 import ./memory { Address, Block, Image, puts }
 
 // The data of one record, and the line that it's on.
@@ -135,6 +137,26 @@ pub fn number_in(bytes: [u8]) -> Address {
   var number = 0
   for byte in bytes { number = number * 256 + byte }
   number
+}
+
+pub spec fn placed_by(blocks: [Block]) -> List<Placed> {
+  blocks.flat_map(block => placed_from(block.start, block.bytes))
+}
+
+// Whether a file with this meaning has all of the image's bytes, at their addresses, and no others.
+pub spec fn holds(meaning: Meaning, image: Image) -> Bool {
+  every address: Int {
+    every byte: u8 {
+      meaning.puts(address, byte) == puts(image.runs, address, byte)
+    }
+  }
+}
+
+pub proof fn puts_what_is_placed(meaning: Meaning, blocks: [Block]) {
+  require meaning.bytes == placed_by(blocks)
+  claim every address: Int {
+    every byte: u8 { meaning.puts(address, byte) == puts(blocks, address, byte) }
+  }
 }
 
 const row_size = 16
