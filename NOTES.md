@@ -8,6 +8,11 @@
 - **Whose start address counts?** A loader and an application usually each have one, and a file can
   hold only one. It isn't a byte at an address, so a difference isn't refused: the first input that
   has one gives it, and the command says which ones it left out.
+- **Should S-records of mixed widths be refused?** No checksum covers the digit after the S. If it's
+  damaged from 3 to 2, say, the record is still valid, and its bytes land at another address. Tools
+  do mix S1, S2 and S3 in one file, so that's accepted, and only the map shows it. Unless the file has
+  a count record, the same goes for a header that becomes data, and for data that becomes a header
+  with the address 0.
 
 ## Rules that must always hold
 1. Inputs that put different bytes at one address are refused. Inputs that agree are never refused
@@ -23,7 +28,7 @@
 - An input's contents decide its format. Small letters in hex digits, blank lines, CR LF and a
   byte-order mark are accepted. A file may have no data records.
 - A file has to finish with its end record. For S-records, a final count record will also do. Any
-  count has to be right.
+  count has to be right, and a header's address has to be 0.
 - In Intel HEX, the latest base record (type 02 or 04) applies. Data wraps around within a type 02
   segment, and carries on past a type 04 base's 64 KiB. Data past 0xFFFFFFFF is refused.
 - One file can't have two different start addresses. A CS:IP start (type 03) is written as a linear

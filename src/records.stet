@@ -20,6 +20,7 @@ pub table Problem   | message: Str {
   wrong_checksum    | "the record's checksum is wrong"
   unknown_type      | "the record's type is unknown"
   wrong_shape       | "the record has the wrong size for its type"
+  header_address    | "the header record's address isn't 0, so it may be a damaged data record"
   past_last_address | "the record runs past address 0xFFFFFFFF"
   second_start      | "the file has two different start addresses"
   wrong_count       | "the count record doesn't match the number of data records before it"

@@ -48,7 +48,8 @@ fn Reader.add(edit self, record: [u8], line: Int) {
   if kind.role is :count | :end and not body.is_empty() { fail Problem.wrong_shape }
   address = number_in(frame[1..address_end])
   match kind.role {
-    :header => {}
+    // No checksum covers the type digit, so one wrong bit can make a header of a data record.
+    :header => if address != 0 { fail Problem.header_address }
     :bytes => {
       @contents.add(address, body, line)
       @data_records += 1

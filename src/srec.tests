@@ -31,6 +31,43 @@ test "damage is refused, with its line" {
   expect read("S1041234AA0B\n") fails Damage { line: 1, problem: :no_end }
 }
 
+// No checksum covers the type digit, and many tools write no count that would show the loss.
+test "a data record that's damaged into a header is refused" {
+  record = each("S1041234AA0B", "S205123456BBA3", "S30612345678CC19")
+  expect read("S0030000FC\nS0{record[2..]}\n{end}") fails Damage {
+    line: 2,
+    problem: :header_address,
+  }
+}
+
+const counted = "S00600004844521B\nS1051234AABB4F\nS5030001FB"
+const sample = "{counted}\nS9031234B6\n"
+
+test "a file that's cut short is refused, unless it stops at its count" {
+  size = each(0..sample.size - 1)
+  if sample[..size].trim() == counted {
+    expect read(sample[..size]).blocks() == read(sample).blocks()
+  } else {
+    expect read(sample[..size]) fails Damage { .. }
+  }
+}
+
+// These changes of a type digit give valid files. The first two move bytes, which NOTES.md asks
+// about. The third makes the count a data record with no bytes, which does no harm.
+const valid_changes: List<Text> = ["S2051234", "S3051234", "S1030001"]
+
+test "no other change to one character goes unnoticed" {
+  var text = copy sample.bytes
+  at = each(0..text.size)
+  for byte in "0123456789ABCDEF:S \n".bytes {
+    text[at] = byte
+    if text.trim() != sample.bytes.trim()
+        and not valid_changes.any(change => text.contains(change)) {
+      expect read(text) fails Damage { .. }
+    }
+  }
+}
+
 fn written(address: Address, start: Address?) -> Text {
   write(image_of([block(address, [0xaa])]), start).utf8_lossy()
 }
