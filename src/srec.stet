@@ -1,7 +1,9 @@
 // Motorola S-records. A record is an S, a type digit, a byte count, an address, its data and a
 // checksum.
+import ./hex_rules { records_in }
 import ./memory { Address, Image }
 import ./records { Contents, Damage, Problem, number_in }
+import ./srec_rules { State, state_after }
 
 type Role = header | bytes | count | end
 
@@ -21,11 +23,31 @@ const uncounted_size = 1  // The count includes all but itself.
 const checksum_total = 0xff
 
 type Reader { contents: Contents = Contents {}, data_records: Int = 0, latest: Role? = none }
+  claim @latest is some(:end) or @contents.start is none
+
+spec fn Reader.state(self) -> State {
+  State {
+    meaning: @contents.meaning(),
+    data_records: @data_records,
+    may_stop: @latest is some(:end | :count),
+    has_ended: @latest is some(:end),
+  }
+}
 
 pub fn read(text: [u8]) -> Contents {
+  // A file is refused just when it's damaged or unfinished, and otherwise it's read as it's meant.
+  claim if succeeds {
+    srec_rules.meaning(text) == result.meaning()
+  } else {
+    srec_rules.meaning(text) is none
+  }
+
   var reader = Reader {}
   lines = records.lines(text)
-  for line in lines {
+  for done, line in lines {
+    invariant state_after(records_in(text)[..done]) == reader.state()
+
+    proof srec_rules.damage_stays(records_in(text), done + 1)
     reader.add(line.record, line.number) catch problem {
       fail Damage { line: line.number, problem }
     }
@@ -38,6 +60,9 @@ pub fn read(text: [u8]) -> Contents {
 }
 
 fn Reader.add(edit self, record: [u8], line: Int) {
+  spec expected = (old self).state().after(record)
+  claim if succeeds { expected == @state() } else { expected is none }
+
   if @latest is some(:end) { fail Problem.after_end }
   if not record.starts_with("S") { fail Problem.not_a_record }
   kind =
