@@ -160,6 +160,13 @@ pub proof fn puts_what_is_placed(meaning: Meaning, blocks: [Block]) {
   }
 }
 
+// Whether each block ends before the later ones begin, and none is empty.
+pub spec fn are_in_order(blocks: [Block]) -> Bool {
+  (every block in blocks { block.bytes.size > 0 }) and every i in 0..blocks.size {
+    every j in i + 1..blocks.size { blocks[i].start + blocks[i].bytes.size <= blocks[j].start }
+  }
+}
+
 const row_size = 16
 
 // Cuts an image into the data of its records. None crosses a multiple of 16, so none crosses a
@@ -172,8 +179,18 @@ pub fn rows(image: Image) -> List<Block> {
   }
 
   claim every row in result { row.start % 16 + row.bytes.size <= 16 }
+  claim are_in_order(result)
 
-  image.runs.flat_map(run => rows_of(run))
+  var found = List<Block>()
+  for done, run in image.runs {
+    invariant every row in found {
+      every later in done..image.runs.size { row.end() <= image.runs[later].start }
+    }
+
+    found.append(rows_of(run))
+  }
+
+  found
 }
 
 fn rows_of(run: Block) -> List<Block> {
@@ -182,15 +199,11 @@ fn rows_of(run: Block) -> List<Block> {
   }
 
   claim every row in result { row.start % 16 + row.bytes.size <= 16 }
+  claim are_in_order(result)
+  claim every row in result { run.start <= row.start and row.end() <= run.end() }
 
   var found = List<Block>(), start = Int(run.start)
   while start < run.end() {
-    invariant every address: Int {
-      every byte: u8 {
-        puts(found, address, byte) == (address < start and run.puts(address, byte))
-      }
-    }
-
     end = min(start - start % row_size + row_size, run.end())
     found.push(Block { start, bytes: run.bytes[start - run.start..end - run.start] })
     start = end

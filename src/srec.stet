@@ -1,8 +1,8 @@
 // Motorola S-records. A record is an S, a type digit, a byte count, an address, its data and a
 // checksum.
-import ./hex_rules { records_in }
+import ./hex_rules { Meaning, capital_hex, ends_a_line, records_in, with_checksum }
 import ./memory { Address, Image }
-import ./records { Contents, Damage, Problem, number_in }
+import ./records { Contents, Damage, Problem, number_in, placed_by }
 import ./srec_rules { State, state_after }
 
 type Role = header | bytes | count | end
@@ -88,6 +88,13 @@ fn Reader.add(edit self, record: [u8], line: Int) {
 }
 
 pub fn write(image: Image, start: Address?) -> List<u8> {
+  // The file is a valid one, and says just what it was given, except that 0 means no start address.
+  claim srec_rules.meaning(result) is some(meaning)
+    and records.holds(meaning, image)
+    and meaning.start == if start == 0 { none } else { start }
+  claim result.first() == 'S'
+  claim never panics
+
   rows = records.rows(image)
   entry = start else 0
   highest = if rows.last() is some(last) { max(last.end() - 1, entry) } else { entry }
@@ -96,23 +103,61 @@ pub fn write(image: Image, start: Address?) -> List<u8> {
 
   var out = List<u8>()
   add_record(edit out, :s0, 0, [])
-  for row in rows { add_record(edit out, data_kind, row.start, row.bytes) }
+  for done, row in rows {
+    invariant ends_a_line(out) and out.first() == 'S'
+    invariant state_after(records_in(out)) == State {
+      meaning: Meaning { bytes: placed_by(rows[..done]), start: none },
+      data_records: done,
+      may_stop: false,
+      has_ended: false,
+    }
+
+    add_record(edit out, data_kind, row.start, row.bytes)
+  }
 
   // The count is optional, and no record can hold one of more than 24 bits.
   if narrowest(:count, rows.size) is some(kind) { add_record(edit out, kind, rows.size, []) }
   add_record(edit out, end_kind, entry, [])
+  proof records.puts_what_is_placed(
+    Meaning { bytes: placed_by(rows), start: if entry == 0 { none } else { entry } },
+    rows,
+  )
   out
 }
 
+spec fn Kind.can_hold(self, number: Int) -> Bool { number < pow256(@address_size) }
+
 // The kind of record for this role whose address field is the smallest that holds the number.
 fn narrowest(role: Role, number: Int) -> Kind? {
+  claim if result is some(kind) { kind.role == role and kind.can_hold(number) }
+  claim every other: Kind {
+    if other.role == role and other.can_hold(number) {
+      result is some(kind) and kind.address_size <= other.address_size
+    }
+  }
+
   Kind.all
     .filter(kind => kind.role == role and number < 1 << (8 * kind.address_size))
     .min_by(kind => kind.address_size)
 }
 
 fn add_record(edit out: List<u8>, kind: Kind, address: Address, body: [u8]) {
+  proved require ends_a_line(out), kind.can_hold(address), body.size <= 250
+  claim ends_a_line(out) and out.first() == ((old out).first() else 'S')
+  claim if state_after(records_in(old out)) is some(state) and not state.has_ended {
+    state_after(records_in(out)) == state.after_fields(kind.marker[1], address, body)
+  }
+
   count = u8(kind.address_size + body.size + 1)
   head = concat([[count], u32(address).be_bytes().last_items(kind.address_size)])
+  spec frame = with_checksum(head + body, 255)
+  spec record = kind.marker.bytes + capital_hex(frame)
+  proof hex_rules.line_is_a_record(out, record)
+  prove srec_rules.address_size(record[1]) == kind.address_size
+  prove big_endian(head[1..]) == address
+  prove record[2..] == capital_hex(frame)
+    and frame[1..1 + kind.address_size] == head[1..]
+    and frame[1 + kind.address_size..frame.size - 1] == body
   records.add_line(edit out, kind.marker, head, body, checksum_total)
+  prove records_in(out) == records_in(old out) + [record]
 }
