@@ -1,8 +1,11 @@
 // Hex files of either format, and the firmware that several of them make up.
+import ./hex_rules { Meaning }
 import ./intel
+import ./intel_rules
 import ./memory { Address, Image, address_text, puts }
 import ./records { Contents, Damage }
 import ./srec
+import ./srec_rules
 
 pub table Format | extension: Str {
   ihex           | "hex"
@@ -15,7 +18,20 @@ pub table format_for_extension(extension: Str) -> Format? {
   else                                       => none
 }
 
+// What a file of this format says, or none if it's damaged or unfinished.
+pub spec fn Format.meaning(self, text: [u8]) -> Meaning? {
+  match self {
+    :ihex => intel_rules.meaning(text)
+    :srec => srec_rules.meaning(text)
+  }
+}
+
 pub fn Format.write(self, image: Image, start: Address?) -> List<u8> {
+  claim @meaning(result) is some(meaning)
+    and records.holds(meaning, image)
+    and meaning.start == if self is :srec and start == 0 { none } else { start }
+  claim result.first() == if self is :ihex { ':' } else { 'S' }
+
   match self {
     :ihex => intel.write(image, start)
     :srec => srec.write(image, start)
@@ -28,11 +44,46 @@ const byte_order_mark = "\u{feff}"
 
 // The contents decide the format, since files of both formats are often named .hex.
 pub fn Input.read(name: Str, file: [u8]) -> Input {
+  spec unmarked = if file.starts_with([0xef, 0xbb, 0xbf]) { file[3..] } else { file }
+
+  // The input has just the bytes that the file puts, at their addresses.
+  claim if succeeds {
+    result.name == name
+      and result.format.meaning(unmarked) is some(meaning)
+      and meaning == result.contents.meaning()
+      and every address: Int {
+        every byte: u8 {
+          result.contents.puts(address, byte) == meaning.puts(address, byte)
+        }
+      }
+  }
+
+  // A file that begins with a record is only refused if it isn't valid.
+  claim if unmarked.trim_start().first() == ':' and intel_rules.meaning(unmarked) is not none {
+    succeeds and result.format is :ihex
+  }
+
+  claim if unmarked.trim_start().first() == 'S' and srec_rules.meaning(unmarked) is not none {
+    succeeds and result.format is :srec
+  }
+
+  claim never panics
+
   text = file.strip_prefix(byte_order_mark) else file
   match text.trim_start().first() {
     some(':') => Input { name, format: :ihex, contents: intel.read(text) }
     some('S') => Input { name, format: :srec, contents: srec.read(text) }
     else => fail Damage { line: 1, problem: :unknown_format }
+  }
+}
+
+// Whatever is written reads back, with every byte at its address and every gap still a gap.
+pub proof fn converting_moves_no_byte(image: Image, start: Address?, format: Format) {
+  claim every address: Int {
+    every byte: u8 {
+      Input.read("", format.write(image, start)).contents.puts(address, byte)
+        == puts(image.runs, address, byte)
+    }
   }
 }
 

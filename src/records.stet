@@ -31,6 +31,10 @@ pub table Problem   | message: Str {
 pub data Damage { line: Int, problem: Problem }
 
 pub spec fn Contents.meaning(self) -> Meaning {
+  claim every address: Int {
+    every byte: u8 { result.puts(address, byte) == @puts(address, byte) }
+  }
+
   Meaning {
     bytes: @pieces.flat_map(piece => placed_from(piece.block.start, piece.block.bytes)),
     start: @start,
