@@ -3,6 +3,7 @@ import big
 import codec
 import decimal
 import ./memory
+import ./number_rules
 
 pub type Order = little | big
 pub type Width = Int where 1 <= it <= 8  // in bytes
@@ -111,12 +112,32 @@ const max_digits = 20
 // Returns the value times the scale, rounded to the nearest whole number, with a tie going away
 // from zero. It's exact, since a float would round twice.
 fn read_scaled(value: Str, scale: Scale) -> i128 {
+  claim if succeeds {
+    decimal.split(value) is some(written) and result == number_rules.scaled(written, scale)
+  }
+
+  // A number is only refused if no field can hold it.
+  claim if fails and decimal.split(value) is some(written) {
+    number_rules.scaled(written, scale).abs() >= 1 << 64
+  }
+
   written = decimal.split(value) else fail Misfit.not_a_number
   (digits, exponent) = written.significant()
+  proof number_rules.significant_is_the_same(written, scale)
 
   // These are settled first, so that 1e999999999 isn't worked out.
-  if digits.is_empty() or digits.size + exponent < -max_digits { return 0 }
-  if digits.size + exponent > max_digits { fail Misfit.out_of_range }
+  if digits.is_empty() or digits.size + exponent < -max_digits {
+    prove digits.is_empty() or number_rules.scaled(written, scale) == 0 by {
+      if not digits.is_empty() { number_rules.tiny_is_zero(digits, scale, exponent) }
+    }
+
+    return 0
+  }
+
+  if digits.size + exponent > max_digits {
+    proof number_rules.huge_never_fits(digits, scale, exponent)
+    fail Misfit.out_of_range
+  }
 
   magnitude = big.Nat.parse_decimal(digits, digits.size) else panic("`split` checked the digits")
   product = big.Integer.from_sign_and_magnitude(written.is_negative, magnitude).mul_int(scale)
@@ -125,6 +146,20 @@ fn read_scaled(value: Str, scale: Scale) -> i128 {
     product.mul(power)
   } else {
     product.div_rounded(power, :half_up) else panic("a power of ten isn't zero")
+  }
+
+  proof number_rules.power_of_ten(exponent.abs())
+  prove power.value() == pow10(exponent.abs())
+  spec units = value_of_digits(digits, 10) * scale
+  prove product.value() == if written.is_negative { -units } else { units }
+  prove rounded.value() == number_rules.scaled(written, scale) by {
+    if exponent < 0 {
+      number_rules.nearest_is_unique(
+        units,
+        -exponent,
+        if written.is_negative { -rounded.value() } else { rounded.value() },
+      )
+    }
   }
 
   rounded.to_i128() else fail Misfit.out_of_range

@@ -1,0 +1,121 @@
+// The number that a cell stands for, in exact arithmetic. This is only for claims, and shares just
+// `decimal.split` with the code that it judges.
+import big
+import decimal { Written }
+
+// The cell's number times the scale, rounded to the nearest, with a tie going away from zero.
+pub spec fn scaled(written: Written, scale: Int) -> Int {
+  digits = value_of_digits(written.whole.bytes + written.fraction.bytes, 10)
+  magnitude = nearest(digits * scale, written.exponent - written.fraction.size)
+  if written.is_negative { -magnitude } else { magnitude }
+}
+
+// The whole number that's nearest to `units` times 10 to the `exponent`, with a tie going up.
+pub spec fn nearest(units: Int, exponent: Int) -> Int {
+  if exponent >= 0 { return units * pow10(exponent) }
+  (2 * units + pow10(-exponent)) / (2 * pow10(-exponent))
+}
+
+// A calibration value is never off by more than half of the field's smallest step.
+pub proof fn is_within_half_a_step(units: Int, places: Int) {
+  require units >= 0, places >= 0
+  claim -pow10(places) < 2 * (nearest(units, -places) * pow10(places) - units) <= pow10(places)
+}
+
+// Only one whole number is that close.
+pub proof fn nearest_is_unique(units: Int, places: Int, close: Int) {
+  require units >= 0, places >= 0
+  require -pow10(places) < 2 * (close * pow10(places) - units) <= pow10(places)
+  claim nearest(units, -places) == close
+}
+
+proof fn zero_moves_to_exponent(units: Int, exponent: Int) {
+  require units >= 0
+  claim nearest(units * 10, exponent) == nearest(units, exponent + 1)
+}
+
+// Zeros at either end of the digits can be left out.
+pub proof fn zeros_are_dropped(digits: [u8], from: Int, to: Int, scale: Int, exponent: Int) {
+  require 0 <= from <= to <= digits.size, scale >= 1
+  require every i in 0..from { digits[i] == '0' }
+  require every i in to..digits.size { digits[i] == '0' }
+  claim nearest(value_of_digits(digits, 10) * scale, exponent)
+    == nearest(value_of_digits(digits[from..to], 10) * scale, exponent + digits.size - to)
+
+  if to < digits.size {
+    shorter = digits[..digits.size - 1]
+    zeros_are_dropped(shorter, from, to, scale, exponent + 1)
+    zero_moves_to_exponent(value_of_digits(shorter, 10) * scale, exponent)
+  } else {
+    leading_zeros_are_dropped(digits, from)
+  }
+}
+
+proof fn leading_zeros_are_dropped(digits: [u8], count: Int) {
+  require 0 <= count <= digits.size, every i in 0..count { digits[i] == '0' }
+  claim value_of_digits(digits, 10) == value_of_digits(digits[count..], 10)
+
+  if digits.size > 0 {
+    leading_zeros_are_dropped(digits[..digits.size - 1], min(count, digits.size - 1))
+  }
+}
+
+proof fn size_bounds_value(digits: [u8]) {
+  require every digit in digits { '0' <= digit <= '9' }
+  claim value_of_digits(digits, 10) < pow10(digits.size)
+  claim if digits.size > 0 and digits[0] != '0' {
+    value_of_digits(digits, 10) >= pow10(digits.size - 1)
+  }
+
+  if digits.size > 0 { size_bounds_value(digits[..digits.size - 1]) }
+}
+
+// A number with 20 zeros after its point is too small for any scale to bring it to a half.
+pub proof fn tiny_is_zero(digits: [u8], scale: Int, exponent: Int) {
+  require every digit in digits { '0' <= digit <= '9' }
+  require 1 <= scale < 1 << 63, digits.size + exponent < -20
+  claim nearest(value_of_digits(digits, 10) * scale, exponent) == 0
+
+  size_bounds_value(digits)
+  pow10_of_sum(digits.size, 20)
+  pow10_grows(digits.size + 20, -exponent)
+}
+
+// A number with more than 20 digits before its point is too large for any field.
+pub proof fn huge_never_fits(digits: [u8], scale: Int, exponent: Int) {
+  require every digit in digits { '0' <= digit <= '9' }
+  require digits.size > 0, digits[0] != '0', scale >= 1, digits.size + exponent > 20
+  claim nearest(value_of_digits(digits, 10) * scale, exponent) >= 1 << 64
+
+  size_bounds_value(digits)
+  if exponent >= 0 {
+    pow10_of_sum(digits.size - 1, exponent)
+    pow10_grows(20, digits.size - 1 + exponent)
+  } else {
+    pow10_of_sum(20, -exponent)
+    pow10_grows(20 - exponent, digits.size - 1)
+  }
+}
+
+// `significant` gives the same number, with no zero at either end of its digits.
+pub proof fn significant_is_the_same(written: Written, scale: Int) {
+  require scale >= 1, every c in written.whole.bytes + written.fraction.bytes { '0' <= c <= '9' }
+  claim if written.significant() returns (digits, exponent) {
+    magnitude = nearest(value_of_digits(digits, 10) * scale, exponent)
+    scaled(written, scale) == (if written.is_negative { -magnitude } else { magnitude })
+      and (every c in digits.bytes { '0' <= c <= '9' })
+      and (digits.size == 0 or digits[0] != '0')
+  }
+
+  all = written.whole.bytes + written.fraction.bytes
+  to = all.trim_end_chars("0").size
+  zeros_are_dropped(
+    all,
+    to - all.trim_chars("0").size,
+    to,
+    scale,
+    written.exponent - written.fraction.size,
+  )
+}
+
+pub proof fn power_of_ten(exponent: Int) { claim big.power(10, exponent) == pow10(exponent) }
