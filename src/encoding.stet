@@ -2,6 +2,7 @@
 import big
 import codec
 import decimal
+import ./hex_rules
 import ./memory
 import ./number_rules
 
@@ -40,9 +41,40 @@ pub table Misfit | message: Str {
   not_hex        | "isn't two hex digits for each byte"
 }
 
+// Whether a field of this type can hold this cell.
+pub spec fn Encoding.accepts(self, cell: Str) -> Bool {
+  cell.size > 0 and match self {
+    :whole(integer) => number_rules.whole(cell) is some(number) and integer.can_hold(number)
+    :scaled(integer, scale) =>
+      decimal.split(cell) is some(written) and integer.can_hold(number_rules.scaled(written, scale))
+    :f32(_) => cell.to_f32() is not none
+    :f64(_) => cell.to_float() is not none
+    :text(length) => cell.size <= length and every byte in cell.bytes { ' ' <= byte <= '~' }
+    :hex(length) => hex_rules.bytes_of(cell) is some(bytes) and bytes.size == length
+  }
+}
+
+// Whether a device that reads these bytes from a field of this type gets this cell's value.
+pub spec fn Encoding.stands_for(self, bytes: [u8], cell: Str) -> Bool {
+  bytes.size == @size() and match self {
+    :whole(integer) => number_rules.whole(cell) == integer.value_of(bytes)
+    :scaled(integer, scale) => decimal.split(cell) is some(written)
+      and number_rules.scaled(written, scale) == integer.value_of(bytes)
+    :f32(order) => cell.to_f32() is some(number) and order.value_of(bytes) == number.bits()
+    :f64(order) => cell.to_float() is some(number) and order.value_of(bytes) == number.bits()
+    :text(_) => cell.bytes.is_prefix_of(bytes)
+      and every i in cell.size..bytes.size { bytes[i] == 0 }
+    :hex(_) => hex_rules.bytes_of(cell) == bytes
+  }
+}
+
 pub fn Encoding.encode(self, value: Str) -> List<u8> {
   // A value fills its field exactly, so it can't spill into the next address.
   claim if succeeds { result.size == @size() }
+
+  // It's refused just when it doesn't fit, and is never wrapped or cut short.
+  claim succeeds == @accepts(value)
+  claim if succeeds { @stands_for(result, value) }
 
   if value.is_empty() { fail Misfit.empty }
   match self {
@@ -52,6 +84,7 @@ pub fn Encoding.encode(self, value: Str) -> List<u8> {
     :f64(order) => order.arrange((value.to_float() else fail float_misfit(value)).bits().be_bytes())
     :text(length) => encode_text(value, length)
     :hex(length) => {
+      proof hex_rules.codec_reads_hex(value)
       bytes = codec.from_hex(value) else fail Misfit.not_hex
       if bytes.size != length { fail Misfit.not_hex }
       bytes
@@ -60,6 +93,9 @@ pub fn Encoding.encode(self, value: Str) -> List<u8> {
 }
 
 fn Order.arrange(self, most_significant_first: [u8]) -> List<u8> {
+  claim result.size == most_significant_first.size
+  claim @value_of(result) == big_endian(most_significant_first)
+
   match self {
     :big => copy most_significant_first
     :little => most_significant_first.reversed()
@@ -70,9 +106,13 @@ fn float_misfit(value: Str) -> Misfit {
   if decimal.split(value) is none { :not_a_number } else { :out_of_range }
 }
 
+pub spec fn Order.value_of(self, bytes: [u8]) -> Int {
+  big_endian(if self is :big { bytes } else { bytes.reversed() })
+}
+
 // The number that a device reads from these bytes.
 pub spec fn Integer.value_of(self, bytes: [u8]) -> Int {
-  unsigned = big_endian(if @order is :big { bytes } else { bytes.reversed() })
+  unsigned = @order.value_of(bytes)
   count = 1 << (8 * @width)
   if @is_signed and 2 * unsigned >= count { unsigned - count } else { unsigned }
 }
@@ -95,14 +135,19 @@ fn Integer.encode(self, number: i128) -> List<u8> {
 }
 
 fn read_whole(value: Str) -> i128 {
-  if value.lower_ascii().strip_prefix("0x") is some(digits) {
-    number = big.Nat.parse_radix(digits, 16, digits.size) else fail Misfit.not_a_number
-    return number.to_u64() else fail Misfit.out_of_range
+  claim if succeeds { number_rules.whole(value) == result }
+  claim if fails and number_rules.whole(value) is some(number) { number.abs() >= 1 << 64 }
+
+  if (value.strip_prefix("0x") else value.strip_prefix("0X")) is some(digits) {
+    is_hex = not digits.is_empty() and digits.bytes.all(digit => digit.to_digit(16) is not none)
+    if not is_hex { fail Misfit.not_a_number }
+    return digits.bytes.parse_digits_u64(16) else fail Misfit.out_of_range
   }
 
   // A spreadsheet saves a long serial number as 1.23457E+11, which has lost its last digits.
   written = decimal.split(value) else fail Misfit.not_a_number
   if written.exponent != 0 or written.significant().1 < 0 { fail Misfit.not_whole }
+  proof number_rules.whole_is_not_rounded(written)
   read_scaled(value, 1)
 }
 
@@ -166,6 +211,8 @@ fn read_scaled(value: Str, scale: Scale) -> i128 {
 }
 
 fn encode_text(value: Str, length: Length) -> List<u8> {
+  claim succeeds == (value.size <= length and every byte in value.bytes { ' ' <= byte <= '~' })
+
   // All of the text is there, and only zeros follow it.
   claim if succeeds {
     result.size == length and result[..value.size] == value.bytes

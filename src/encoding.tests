@@ -6,12 +6,17 @@ const i64le = Integer { width: 8, is_signed: true, order: :little }
 fn hex(encoding: Encoding, value: Str) -> Text { codec.hex(encoding.encode(value)) }
 
 test "whole numbers are written in decimal or hex" {
-  expect hex(:whole(u16le), each("4660", "+4660", "004660", "4660.00", "0x1234", "0X1234"))
-    == "3412"
+  expect hex(
+    :whole(u16le),
+    each("4660", "+4660", "004660", "4660.00", "0x1234", "0X1234", "0x000000000000000001234"),
+  ) == "3412"
   expect hex(:whole(i16be), "-2") == "fffe"
   expect hex(:whole(u16le), each("0", "-0", "0.0")) == "0000"
   expect hex(:whole(u16le), each("1.5", "1.2E+3")) fails :not_whole
-  expect hex(:whole(u16le), each("ten", "0x", "0x-1", "1,000", "-", "１")) fails :not_a_number
+  expect hex(
+    :whole(u16le),
+    each("ten", "0x", "0x-1", "0x+1", "0x1g", "0x1_0", "1,000", "-", "１"),
+  ) fails :not_a_number
   expect hex(:whole(u16le), "") fails :empty
 }
 

@@ -3,6 +3,21 @@
 import big
 import decimal { Written }
 
+// The number in a cell for a field with no scale: hex digits after 0x, or a decimal that has
+// neither an exponent nor a fraction.
+pub spec fn whole(cell: Str) -> Int? {
+  if cell.starts_with("0x") or cell.starts_with("0X") {
+    digits = cell.bytes[2..]
+    if digits.size == 0 or any digit in digits { digit_of(digit) >= 16 } { return none }
+    return value_of_digits(digits, 16)
+  }
+
+  written = try decimal.split(cell)
+  if written.exponent != 0 or any digit in written.fraction.bytes { digit != '0' } { return none }
+  magnitude = value_of_digits(written.whole, 10)
+  if written.is_negative { -magnitude } else { magnitude }
+}
+
 // The cell's number times the scale, rounded to the nearest, with a tie going away from zero.
 pub spec fn scaled(written: Written, scale: Int) -> Int {
   digits = value_of_digits(written.whole.bytes + written.fraction.bytes, 10)
@@ -119,3 +134,17 @@ pub proof fn significant_is_the_same(written: Written, scale: Int) {
 }
 
 pub proof fn power_of_ten(exponent: Int) { claim big.power(10, exponent) == pow10(exponent) }
+
+// Zeros after the point change nothing.
+pub proof fn whole_is_not_rounded(written: Written) {
+  require written.exponent == 0, every digit in written.fraction.bytes { digit == '0' }
+  claim scaled(written, 1)
+    == if written.is_negative {
+      -value_of_digits(written.whole, 10)
+    } else {
+      value_of_digits(written.whole, 10)
+    }
+
+  digits = written.whole.bytes + written.fraction.bytes
+  zeros_are_dropped(digits, 0, written.whole.size, 1, -written.fraction.size)
+}
