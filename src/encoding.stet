@@ -43,6 +43,7 @@ pub table Misfit | message: Str {
 
 // Whether a field of this type can hold this cell.
 pub spec fn Encoding.accepts(self, cell: Str) -> Bool {
+  opaque
   cell.size > 0 and match self {
     :whole(integer) => number_rules.whole(cell) is some(number) and integer.can_hold(number)
     :scaled(integer, scale) =>
@@ -56,6 +57,7 @@ pub spec fn Encoding.accepts(self, cell: Str) -> Bool {
 
 // Whether a device that reads these bytes from a field of this type gets this cell's value.
 pub spec fn Encoding.stands_for(self, bytes: [u8], cell: Str) -> Bool {
+  opaque
   bytes.size == @size() and match self {
     :whole(integer) => number_rules.whole(cell) == integer.value_of(bytes)
     :scaled(integer, scale) => decimal.split(cell) is some(written)

@@ -15,6 +15,25 @@ pub fn read(text: Str, declared: [Field], serial_column: Str) -> Batch {
     }
   }
 
+  // Nor do they get the same file, even where case is ignored.
+  claim if succeeds {
+    every i, unit in result.units {
+      is_plain_name(unit.serial) and every earlier in result.units[..i] {
+        earlier.serial.lower_ascii() != unit.serial.lower_ascii()
+      }
+    }
+  }
+
+  // Every row after the header becomes a unit, which has that row's values.
+  claim if succeeds and read_rows(text) returns rows {
+    rows.size == result.units.size + 1 and every i, unit in result.units {
+      unit.is_from(rows[i + 1], rows[0], declared, serial_column)
+    }
+  }
+
+  // A table is only refused for one of the reasons that NOTES.md gives.
+  claim if read_rows(text) returns rows and is_valid(rows, declared, serial_column) { succeeds }
+
   rows = read_rows(text)
   header = rows.first() else fail Mistake { line: 1, message: "the table is empty" }
   serial_at = header.column(serial_column)
@@ -23,7 +42,21 @@ pub fn read(text: Str, declared: [Field], serial_column: Str) -> Batch {
     fail Mistake { line: header.line, message: "the table has no units" }
   }
 
-  units = rows[1..].map(row => {
+  prove every f, field in declared {
+    header.cells.find_where(title => title == field.name) == columns[f]
+  }
+
+  var units = List<Unit>()
+  for done, row in rows[1..] {
+    invariant units.size == done
+    invariant every i, unit in units {
+      is_plain_name(unit.serial) and unit.is_from(rows[i + 1], header, declared, serial_column)
+    }
+
+    prove if is_valid(rows, declared, serial_column) {
+      rows[done + 1].fits(header, declared, serial_column)
+    }
+
     if row.cells.size != header.cells.size {
       fail Mistake {
         line: row.line,
@@ -31,8 +64,12 @@ pub fn read(text: Str, declared: [Field], serial_column: Str) -> Batch {
       }
     }
 
-    Unit { serial: row.serial(serial_at), line: row.line, values: row.values(declared, columns) }
-  })
+    units.push(Unit {
+      serial: row.serial(serial_at),
+      line: row.line,
+      values: row.values(declared, columns),
+    })
+  }
 
   // Names that differ only in case are one file on Windows, and 7 and 007 are one number.
   refuse_repeats(units, units.map(unit => unit.serial.lower_ascii().into_bytes()))
@@ -54,6 +91,59 @@ pub spec fn differ_in_field(units: [Unit], field: Int) -> Bool {
 
 type Row { line: Int, cells: List<Text> }
 
+// This row's cell in the column that the header gives this name.
+spec fn Row.cell(self, header: Row, name: Str) -> Text? {
+  @cells.get(try header.cells.find_where(title => title == name))
+}
+
+spec fn Unit.is_from(self, row: Row, header: Row, declared: [Field], serial_column: Str) -> Bool {
+  @line == row.line
+    and row.cell(header, serial_column) == @serial
+    and @values.size == declared.size
+    and every f, field in declared {
+      row.cell(header, field.name) is some(cell) and field.encoding.stands_for(@values[f], cell)
+    }
+}
+
+spec fn is_plain_name(name: [u8]) -> Bool {
+  name.size > 0
+    and name[0] is not ('-' | '_' | '.')
+    and every byte in name { byte is '0'..='9' | 'A'..='Z' | 'a'..='z' | '-' | '_' | '.' }
+}
+
+spec fn is_valid(rows: [Row], declared: [Field], serial_column: Str) -> Bool {
+  rows.size >= 2
+    and rows[0].has_one(serial_column)
+    and (every field in declared { rows[0].has_one(field.name) })
+    and every i in 1..rows.size {
+      rows[i].fits(rows[0], declared, serial_column) and every j in 1..i {
+        rows[i].cell(rows[0], serial_column) is some(one)
+          and rows[j].cell(rows[0], serial_column) is some(other)
+          and are_distinct(one, other, declared, serial_column)
+      }
+    }
+}
+
+spec fn Row.has_one(self, name: Str) -> Bool { @cells.count(title => title == name) == 1 }
+
+spec fn Row.fits(self, header: Row, declared: [Field], serial_column: Str) -> Bool {
+  @cells.size == header.cells.size
+    and @cell(header, serial_column) is some(serial)
+    and is_plain_name(serial)
+    and every field in declared {
+      @cell(header, field.name) is some(cell) and field.encoding.accepts(cell)
+    }
+}
+
+// Whether two serial numbers differ in more than case, and no bytes can stand for both.
+spec fn are_distinct(one: Str, other: Str, declared: [Field], serial_column: Str) -> Bool {
+  one.lower_ascii() != other.lower_ascii() and every field in declared {
+    field.name != serial_column or every bytes: List<u8> {
+      not (field.encoding.stands_for(bytes, one) and field.encoding.stands_for(bytes, other))
+    }
+  }
+}
+
 // Skips rows that have only empty cells, which spreadsheets often leave at the end.
 fn read_rows(text: Str) -> List<Row> {
   var reader = csv.reader(text, ','), rows = List<Row>()
@@ -66,6 +156,9 @@ fn read_rows(text: Str) -> List<Row> {
 }
 
 fn Row.column(self, name: Str) -> Int {
+  claim succeeds == @has_one(name)
+  claim if succeeds { @cells.find_where(title => title == name) == result }
+
   at = @cells.find_where(cell => cell == name)
     else fail Mistake { line: @line, message: "there's no column called {name}" }
   if @cells.count(cell => cell == name) > 1 {
@@ -77,6 +170,10 @@ fn Row.column(self, name: Str) -> Int {
 
 // A serial number also names its unit's file.
 fn Row.serial(self, column: Int) -> Text {
+  proved require 0 <= column < @cells.size
+  claim succeeds == is_plain_name(@cells[column])
+  claim if succeeds { result == @cells[column] }
+
   serial = @cells[column]
   is_name = serial.get(0) is some(first)
     and is_letter_or_digit(first)
@@ -94,6 +191,14 @@ fn Row.serial(self, column: Int) -> Text {
 fn is_letter_or_digit(byte: u8) -> Bool { byte.is_letter() or byte.is_digit() }
 
 fn Row.values(self, declared: [Field], columns: [Int]) -> List<List<u8>> {
+  proved require columns.size == declared.size,
+    every column in columns { 0 <= column < @cells.size }
+  claim succeeds == every f, field in declared { field.encoding.accepts(@cells[columns[f]]) }
+  claim if succeeds {
+    result.size == declared.size
+      and every f, field in declared { field.encoding.stands_for(result[f], @cells[columns[f]]) }
+  }
+
   var values = List<List<u8>>()
   for f, field in declared {
     cell = @cells[columns[f]]

@@ -44,3 +44,41 @@ test "mistakes are refused, with their line" {
   expect mistake("serial,gain\n1,25.55") == `2: gain (u8 scale=10): "25.55" is out of range`
   expect mistake("serial,gain\n1,\"1").starts_with("2: ")
 }
+
+// How a cell is written, and what it holds.
+table Cell  | written: Str | value: Str {
+  empty     | ""           | ""
+  spaces    | " \t"        | ""
+  plain     | "1.5"        | "1.5"
+  padded    | " a b "      | "a b"
+  chinese   | "深圳"       | "深圳"
+  comma     | `"1,5"`      | "1,5"
+  quote     | `"a""b"`     | `a"b`
+  two_lines | "\"a\nb\""   | "a\nb"
+}
+
+// The claims on `read` begin where `read_rows` ends.
+test "every row that isn't empty is found, with its cells and its line" (
+  written: List<List<Cell>>,
+  has_cr: Bool,
+  has_last_line_end: Bool,
+) {
+  line_end = if has_cr { "\r\n" } else { "\n" }
+  var text = "", expected = List<Row>()
+  for i, cells in written {
+    if cells.any(cell => not cell.value.is_empty()) {
+      expected.push(Row { line: text.count("\n") + 1, cells: cells.map(cell => copy cell.value) })
+    }
+
+    text += cells.map(cell => cell.written).join(",")
+    if has_last_line_end or i + 1 < written.size { text += line_end }
+  }
+
+  expect read_rows(text) == expected
+}
+
+test "a serial number can't repeat in any of its fields" {
+  declared = fields.read("serial 0x0 text:4\nserial 0x4 u8").fields
+  expect read("serial\n7\n8", declared, "serial").units.size == 2
+  expect read("serial\n7\n8\n07", declared, "serial") fails Mistake { line: 4, .. }
+}
