@@ -2,7 +2,7 @@
 import printf
 import ./fields { Field }
 import ./firmware { Firmware, Input }
-import ./memory { Address, Image, address_count, address_text }
+import ./memory { Address, Image, address_count, address_text, puts }
 
 // Addresses that the same inputs fill, and that are all in one field or in none.
 pub data Region { first: Address, last: Address, inputs: List<Text>, field: Field? }
@@ -15,33 +15,146 @@ fn Region.use(self) -> Use {
   if @field is not none { :field } else if @inputs.is_empty() { :empty } else { :used }
 }
 
+spec fn fills(input: Input, address: Int) -> Bool {
+  any piece in input.contents.pieces {
+    piece.block.start <= address < piece.block.start + piece.block.bytes.size
+  }
+}
+
+// Whether the region names just the inputs and the field that are at this address.
+spec fn Region.describes(self, address: Int, inputs: [Input], declared: [Field]) -> Bool {
+  @inputs == inputs.filter(input => fills(input, address)).map(input => input.name)
+    and @field == declared.first_where(field => field.covers(address))
+}
+
+// An address that's in a field or an input is never shown as empty, and every other one is.
+pub proof fn use_is_right(region: Region, address: Int, inputs: [Input], declared: [Field]) {
+  require region.describes(address, inputs, declared)
+  claim (region.use() is :field) == any field in declared { field.covers(address) }
+  claim if region.use() is not :field {
+    (region.use() is :used) == any input in inputs { fills(input, address) }
+  }
+}
+
 type Layer { name: Text, image: Image }
 
-// The inputs have to be ones that `firmware.combine` accepts.
-pub fn regions(inputs: [Input], declared: [Field]) -> List<Region> {
-  layers = inputs.map(input => {
-    image = memory.assemble(input.contents.blocks()) catch _ { panic("the inputs were combined") }
-    Layer { name: input.name, image }
-  })
+fn Layer.of(input: Input) -> Layer {
+  claim result.name == input.name
+  claim every address: Int { result.image.is_used(address) == fills(input, address) }
 
-  var edges: List<Int> = [0, address_count]
-  for field in declared { edges.extend([field.start, field.end()]) }
-  for layer in layers {
-    for run in layer.image.runs { edges.extend([run.start, run.end()]) }
+  image = memory.assemble(input.contents.blocks()) catch _ { panic("the inputs were combined") }
+  prove every run in image.runs {
+    every address in run.start..run.end() {
+      puts(image.runs, address, run.bytes[address - run.start])
+    }
+  }
+
+  prove every piece in input.contents.pieces {
+    every address in piece.block.start..piece.block.end() {
+      input.contents.puts(address, piece.block.bytes[address - piece.block.start])
+    }
+  }
+
+  Layer { name: input.name, image }
+}
+
+fn Layer.edges(self) -> List<Int> {
+  claim every edge in result { 0 <= edge <= address_count }
+  claim every run in @image.runs { result.has(run.start) and result.has(run.end()) }
+
+  @image.runs.flat_map(run => [run.start, run.end()])
+}
+
+proof fn layers_name_inputs(layers: [Layer], inputs: [Input], address: Int) {
+  require layers.size == inputs.size
+  require every i, layer in layers {
+    layer.name == inputs[i].name and layer.image.is_used(address) == fills(inputs[i], address)
+  }
+
+  claim layers.filter(layer => layer.image.is_used(address)).map(layer => layer.name)
+    == inputs.filter(input => fills(input, address)).map(input => input.name)
+
+  if layers.size > 0 {
+    layers_name_inputs(layers[..layers.size - 1], inputs[..inputs.size - 1], address)
+  }
+}
+
+// The addresses at which a run or a field begins or ends, in order, and the two ends of memory.
+fn edges_of(layers: [Layer], declared: [Field]) -> List<Int> {
+  claim result.size >= 2 and result[0] == 0 and result[result.size - 1] == address_count
+  claim every j in 0..result.size {
+    every i in 0..j { result[i] < result[j] }
+  }
+
+  claim every field in declared { result.has(field.start) and result.has(field.end()) }
+  claim every layer in layers {
+    every run in layer.image.runs { result.has(run.start) and result.has(run.end()) }
+  }
+
+  of_fields: List<Int> = declared.flat_map(field => [field.start, field.end()])
+  of_runs: List<Int> = layers.flat_map(layer => layer.edges())
+  var edges = of_fields + of_runs
+  edges.extend([0, address_count])
+  prove every edge in edges { 0 <= edge <= address_count }
+  prove every field in declared { edges.has(field.start) and edges.has(field.end()) }
+  prove every layer in layers {
+    every run in layer.image.runs { edges.has(run.start) and edges.has(run.end()) }
   }
 
   edges.sort()
   edges.dedup()
-  List.filled_by(edges.size - 1, i => Region {
-    first: edges[i],
-    last: edges[i + 1] - 1,
-    inputs: layers.filter_map(layer => if layer.image.is_used(edges[i]) {
-      layer.name
-    } else {
-      none
-    }),
-    field: declared.first_where(field => field.covers(edges[i])),
-  })
+  prove edges.has(0) and edges.has(address_count)
+  edges
+}
+
+// Describes the addresses from `start` up to `end`, by looking at the first of them.
+fn region_between(start: Int, end: Int, layers: [Layer], declared: [Field]) -> Region {
+  proved require 0 <= start < end <= address_count
+  proved require every field in declared {
+    not start < field.start < end and not start < field.end() < end
+  }
+
+  proved require every layer in layers {
+    every run in layer.image.runs { not start < run.start < end and not start < run.end() < end }
+  }
+
+  claim result.first == start and result.last == end - 1
+  claim every address in start..end {
+    result.inputs == layers.filter(layer => layer.image.is_used(address)).map(layer => layer.name)
+      and result.field == declared.first_where(field => field.covers(address))
+  }
+
+  Region {
+    first: start,
+    last: end - 1,
+    inputs: layers.filter_map(layer => if layer.image.is_used(start) { layer.name } else { none }),
+    field: declared.first_where(field => field.covers(start)),
+  }
+}
+
+// The inputs have to be ones that `firmware.combine` accepts.
+pub fn regions(inputs: [Input], declared: [Field]) -> List<Region> {
+  // The regions run from the first address to the last, each beginning where the one before ends.
+  claim result.size > 0 and result[0].first == 0 and result[result.size - 1].last == 0xffff_ffff
+  claim every i, region in result {
+    region.first <= region.last and (i == 0 or region.first == result[i - 1].last + 1)
+  }
+
+  // What a region says is true of every address in it.
+  claim every region in result {
+    every address in region.first..=region.last { region.describes(address, inputs, declared) }
+  }
+
+  layers = inputs.map(input => Layer.of(input))
+  prove every address: Int {
+    layers.filter(layer => layer.image.is_used(address)).map(layer => layer.name)
+      == inputs.filter(input => fills(input, address)).map(input => input.name)
+  } by {
+    layers_name_inputs(layers, inputs, address)
+  }
+
+  edges = edges_of(layers, declared)
+  List.filled_by(edges.size - 1, i => region_between(edges[i], edges[i + 1], layers, declared))
 }
 
 pub fn text(inputs: [Input], combined: Firmware, declared: [Field]) -> Text {
