@@ -45,6 +45,17 @@ StampOptions is cli.Cli {
 MapOptions is cli.Cli
 MergeOptions is cli.Cli { out as "-o --out", format as "--format" }
 
+// Files are only written by these calls, so the claims about them leave out no other way.
+claim never uses files except [
+  files.read,
+  file_trees.save_tree_with,
+  file_trees.TreeWriter.add_file,
+  io.save_or_print,
+]
+
+// A batch never replaces what's in its folder, such as an input or an earlier batch.
+claim before file_trees.save_tree_with(_, options, _) { not options.replace_target }
+
 const map_name = "map.txt"
 
 // The ways that a run can fail. Each one holds the message for the user.
@@ -91,6 +102,16 @@ fn combine(inputs: [Input]) -> Firmware {
 }
 
 fn stamp(files: Files, options: StampOptions) {
+  // Nothing is written until every input and every row has been accepted.
+  claim before file_trees.save_tree_with(_, _, _) {
+    firmware.combine returned _ and units.read returned _
+  }
+
+  // The serial column has a field, so the claim that units differ in it isn't empty.
+  claim before units.read(_, declared, serial_column) {
+    any field in declared { field.name == serial_column }
+  }
+
   inputs = read_inputs(files)
   layout = read_layout(options.fields)
   batch = read_batch(options, layout)
@@ -148,6 +169,9 @@ fn batch_failure(out: cli.File, e: error.Error) -> Failure {
 }
 
 fn merge(files: Files, options: MergeOptions) {
+  // A file is only saved after it has been compared with the inputs.
+  claim before io.save_or_print(_, _) { options.out is none or refuse_to_replace returned _ }
+
   inputs = read_inputs(files)
   if options.out is some(out) { refuse_to_replace(files, out) }
   combined = combine(inputs)
@@ -159,6 +183,8 @@ fn merge(files: Files, options: MergeOptions) {
 }
 
 fn refuse_to_replace(files: [cli.File], out: cli.File) {
+  claim if succeeds { io.is_same_file never returned true }
+
   is_input = files.any(file => io.is_same_file(file.path(), out.path())) catch e {
     fail Failure.write_failed(e.unquoted())
   }

@@ -197,6 +197,45 @@ test "an earlier batch is left alone" with scenarios {
   })
 }
 
+test "a batch never replaces an input, or a folder of them" with scenarios {
+  with_tool(() => {
+    write_file("inputs/loader.hex", loader)
+    command = "stamp inputs/loader.hex app.s19 --fields fields.txt --units units.csv -o"
+    for out in ["inputs", "inputs/loader.hex", "units.csv"] {
+      expect run_command("{command} {out}")
+        == failed(2, "{out} already exists, and isn't an empty folder")
+    }
+
+    expect read_file("inputs/loader.hex") == loader
+    expect read_file("units.csv") == unit_table
+  })
+}
+
+test "each unit's file and the map have the start address" with scenarios {
+  with_tool(() => {
+    write_file("app.s19", "S9031234B6\n")
+    expect run_command(stamp_command).exit_code == 0
+    for name in ["A1", "B"] {
+      expect (read_file("batch/{name}.hex") else "").ends_with(":0400000500001234B1\n:00000001FF\n")
+    }
+
+    expect (read_file("batch/map.txt") else "").ends_with(
+      "Start address: 0x00001234, from app.s19\n"
+    )
+  })
+}
+
+test "inputs that disagree stop the batch, even under a field" with scenarios {
+  with_tool(() => {
+    write_file("loader.hex", ":01001000AA45\n:00000001FF\n")
+    expect run_command(stamp_command) == failed(
+      1,
+      "the inputs disagree at 0x00000010: loader.hex:1 has 0xAA, but app.s19:2 has 0xFF",
+    )
+    expect read_file("batch/map.txt") is none
+  })
+}
+
 test "whatever fails, a batch is whole or isn't there" with scenarios {
   with_tool(() => check_all_or_nothing(stamp_command))
 }

@@ -29,6 +29,17 @@ ln -s loader.hex link.hex
 expect_exit 2 "$PROGRAM" merge loader.hex -o link.hex
 expect_text err 'is one of the inputs'
 
+ln loader.hex same.hex
+expect_exit 2 "$PROGRAM" merge loader.hex -o same.hex
+expect_text err 'is one of the inputs'
+
+# A batch may go in a folder that's already there, if it's empty.
+echo 'serial 0x10 u8' > fields.txt
+printf 'serial\n7\n' > units.csv
+mkdir batch
+expect_exit 0 "$PROGRAM" stamp loader.hex --fields fields.txt --units units.csv -o batch
+expect_text batch/7.hex :0100100007E8
+
 expect_exit 2 "$PROGRAM" merge missing
 expect_text err 'no such file or folder'
 
