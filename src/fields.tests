@@ -16,6 +16,7 @@ test "fields are read in order, and comments are skipped" {
 
 test "types" {
   expect read_type("u8") == :whole(Integer { width: 1, is_signed: false, order: :big })
+  expect read_type("i8") == :whole(Integer { width: 1, is_signed: true, order: :big })
   expect read_type("i24be") == :whole(Integer { width: 3, is_signed: true, order: :big })
   expect read_type("u64le") == :whole(Integer { width: 8, is_signed: false, order: :little })
   expect read_type("f32be") == :f32(:big)
@@ -47,4 +48,45 @@ test "mistakes are refused, with their line" {
   expect mistake("a 0x0 u8 scale=0") == "1: scale=0 isn't scale=N, with a whole number above 0"
   expect mistake("a 0x0 f32le scale=2") == "1: only an integer field can have a scale"
   expect mistake("a 0xFFFFFFFF u16le") == "1: a runs past address 0xFFFFFFFF"
+}
+
+fn type_name(encoding: Encoding) -> Text {
+  match encoding {
+    :whole(integer) => integer_name(integer)
+    :scaled(integer, scale) => "{integer_name(integer)} scale={scale}"
+    :f32(order) => "f32{order_name(order)}"
+    :f64(order) => "f64{order_name(order)}"
+    :text(length) => "text:{length}"
+    :hex(length) => "hex:{length}"
+  }
+}
+
+fn integer_name(integer: Integer) -> Text {
+  sign = if integer.is_signed { "i" } else { "u" }
+  "{sign}{integer.width * 8}{order_name(integer.order)}"
+}
+
+fn order_name(order: Order) -> Str {
+  if order is :little { "le" } else { "be" }
+}
+
+// Fields that are this close to one of two addresses often touch or overlap.
+type Offset = Int where 0 <= it < 32
+
+test "declared fields read back, unless one overlaps another or the end of memory" (
+  declared: List<(Bool, Offset, Encoding)>,
+) {
+  var text = "", expected = List<Field>()
+  for i, (is_high, offset, encoding) in declared {
+    start = if is_high { 0xffff_ffff - offset } else { 0x800_0000 + offset }
+    end = start + encoding.size()
+    text += "f{i} 0x{start.hex(8)} {type_name(encoding)}\n"
+    if end > 1 << 32 or expected.any(other => max(start, other.start) < min(end, other.end())) {
+      expect mistake(text).starts_with("{i + 1}: f{i} ")
+      return
+    }
+
+    expected.push(Field { name: "f{i}", start, encoding, type_name: type_name(encoding) })
+    expect read(text).fields == expected
+  }
 }

@@ -18,40 +18,92 @@ def intel_line(kind, offset, data):
     return f":{frame.hex()}{-sum(frame) & 255:02x}\n"
 
 
-def write_intel(blocks):
-    lines = [
-        intel_line(4, 0, (start >> 16).to_bytes(2, "big")) + intel_line(0, start & 0xFFFF, data)
-        for start, data in blocks
-    ]
+def write_intel(rng, blocks, entry):
+    lines = []
+    for start, data in blocks:
+        if start < 0x10_0000 and rng.random() < 0.5:
+            # Any segment will do, as long as the data doesn't wrap around in it.
+            segment = max(0, start // 16 - rng.randrange(0xF00))
+            kind, base, offset = 2, segment, start - segment * 16
+        else:
+            kind, base, offset = 4, start >> 16, start & 0xFFFF
+        lines += [intel_line(kind, 0, base.to_bytes(2, "big")), intel_line(0, offset, data)]
+    if entry:
+        lines.append(intel_line(5, 0, entry.to_bytes(4, "big")))
     return "".join(lines) + intel_line(1, 0, b"")
 
 
-def write_srec(blocks):
-    frames = [bytes([len(data) + 5]) + start.to_bytes(4, "big") + data for start, data in blocks]
-    return "".join(f"S3{frame.hex()}{~sum(frame) & 255:02x}\n" for frame in frames) + "S9030000FC\n"
+def address_size(address):
+    return max(2, (address.bit_length() + 7) // 8)
+
+
+def srec_line(kind, size, address, data):
+    frame = bytes([size + len(data) + 1]) + address.to_bytes(size, "big") + data
+    return f"S{kind}{frame.hex()}{~sum(frame) & 255:02x}\n"
+
+
+def write_srec(rng, blocks, entry):
+    lines = []
+    for start, data in blocks:
+        size = rng.randint(address_size(start + len(data)), 4)
+        lines.append(srec_line(size - 1, size, start, data))
+    size = address_size(entry or 0)
+    return "".join(lines) + srec_line(11 - size, size, entry or 0, b"")
 
 
 def read(text):
-    memory, base = {}, 0
+    """Returns a file's bytes and its start address, and checks NOTES.md's rules for output."""
+    assert text == text.upper() and "\r" not in text
+    memory, base, entry, sizes = {}, 0, None, set()
     for line in text.splitlines():
         if line[0] == ":":
             frame = bytes.fromhex(line[1:])
             assert sum(frame) % 256 == 0 and len(frame) == frame[0] + 5, line
             if frame[3] == 4:
                 base = int.from_bytes(frame[4:6], "big") << 16
+            if frame[3] == 5:
+                entry = int.from_bytes(frame[4:8], "big")
             start = base + int.from_bytes(frame[1:3], "big")
             data = frame[4:-1] if frame[3] == 0 else b""
         else:
             frame = bytes.fromhex(line[2:])
             assert sum(frame) % 256 == 255 and len(frame) == frame[0] + 1, line
+            if line[1] in "789":
+                entry = int.from_bytes(frame[1:-1], "big") or None
+                sizes.add(11 - int(line[1]))
             if line[1] not in "123":
                 continue
             data_at = int(line[1]) + 2
+            sizes.add(data_at - 1)
             start, data = int.from_bytes(frame[1:data_at], "big"), frame[data_at:-1]
+        assert len(data) <= 16 and start % 0x1_0000 + len(data) <= 0x1_0000, line
         for address, byte in enumerate(data, start):
             assert address not in memory, line
             memory[address] = byte
-    return memory
+    assert text[0] == ":" or sizes == {address_size(max([*memory, entry or 0]))}
+    return memory, entry
+
+
+def expected_map(owners, fields):
+    """Returns the use and the contents of every address that isn't empty."""
+    uses = {address: f"used {', '.join(names)}" for address, names in owners.items()}
+    for address, field in fields.items():
+        place = f"over {', '.join(owners[address])}" if address in owners else "in a gap"
+        uses[address] = f"field {field}, {place}"
+    return uses
+
+
+def read_map(table):
+    """Returns the same from a map's rows, and checks that they list each address once."""
+    uses, next_address = {}, 0
+    for first, last, size, *words in map(str.split, table.splitlines()[1:]):
+        addresses = range(int(first, 16), int(last, 16) + 1)
+        assert addresses.start == next_address and len(addresses) == int(size) > 0, first
+        next_address = addresses.stop
+        if words != ["empty"]:
+            uses.update(dict.fromkeys(addresses, " ".join(words)))
+    assert next_address == 1 << 32
+    return uses
 
 
 def whole(rng):
@@ -81,7 +133,7 @@ def check_batch(seed):
     """Returns whether the inputs agreed."""
     rng = random.Random(seed)
     edges = EDGES[: rng.randint(1, len(EDGES))]
-    firmware, agree = {}, True
+    firmware, owners, entries, agree = {}, {}, [], True
     for name, write in [("a.hex", write_intel), ("b.s37", write_srec)]:
         blocks = []
         for _ in range(rng.randrange(12)):
@@ -90,21 +142,28 @@ def check_batch(seed):
             blocks.append((start, data))
             for address, byte in enumerate(data, start):
                 agree &= firmware.setdefault(address, byte) == byte
-        Path(name).write_text(write(blocks))
+        for address in {start + i for start, data in blocks for i in range(len(data))}:
+            owners.setdefault(address, []).append(name)
+        entry = rng.choice([None, rng.choice(EDGES) - rng.randrange(2)])
+        if entry:
+            entries.append((entry, name))
+        Path(name).write_text(write(rng, blocks, entry))
 
     names = ["serial"] + [f"c{i}" for i in range(len(COLUMNS))]
     types = ["text:8"] + [kind for kind, _ in COLUMNS]
     starts = [rng.choice(edges) + 8 * slot - 3 for slot in rng.sample(range(-8, 8), len(names))]
     Path("fields").write_text("".join(f"{n} {s:#x} {t}\n" for n, s, t in zip(names, starts, types)))
 
-    rows, expected = [names], {}
+    rows, expected, fields = [names], {}, {}
     for serial in ["U1", "U2", "12345678"]:
         values = [(serial, serial.encode().ljust(8, b"\0"))] + [make(rng) for _, make in COLUMNS]
         rows.append([cell for cell, _ in values])
         expected[serial] = dict(firmware)
-        for start, (_, data) in zip(starts, values):
+        for name, kind, start, (_, data) in zip(names, types, starts, values):
             expected[serial].update(enumerate(data, start))
-    Path("units").write_text("".join(",".join(row) + "\n" for row in rows))
+            fields.update(dict.fromkeys(range(start, start + len(data)), f"{name} ({kind})"))
+    order = rng.sample(range(len(names)), len(names))
+    Path("units").write_text("".join(",".join(row[i] for i in order) + "\n" for row in rows))
 
     out = Path(f"batch{seed}")
     arguments = f"stamp a.hex b.s37 --fields fields --units units -o {out} --format".split()
@@ -115,13 +174,14 @@ def check_batch(seed):
         return False
 
     assert run.returncode == 0, (seed, run)
-    found = {file.stem: read(file.read_text()) for file in out.iterdir() if file.name != "map.txt"}
-    assert found == expected, seed
-    listed = set()
-    for row in map(str.split, (out / "map.txt").read_text().splitlines()):
-        if row and row[0].startswith("0x") and row[3] != "empty":
-            listed.update(range(int(row[0], 16), int(row[1], 16) + 1))
-    assert listed == expected["U1"].keys(), seed
+    found = {file.stem: read(file.read_bytes().decode()) for file in out.iterdir() if file.name != "map.txt"}
+    entry, entry_input = entries[0] if entries else (None, None)
+    assert found == {serial: (memory, entry) for serial, memory in expected.items()}, seed
+
+    table, summary = (out / "map.txt").read_text().split("\n\n")
+    assert read_map(table) == expected_map(owners, fields), seed
+    entry_line = f"Start address: 0x{entry:08X}, from {entry_input}\n" if entry else ""
+    assert summary == f"Bytes used: {len(expected['U1'])}\n{entry_line}", seed
     return True
 
 
