@@ -9,7 +9,12 @@ pub data Field { name: Text, start: Address, encoding: Encoding, type_name: Text
 // The address after the field's last byte.
 pub fn Field.end(self) -> Int { @start + @encoding.size() }
 
-pub fn Field.covers(self, address: Int) -> Bool { @start <= address < @end() }
+pub fn Field.covers(self, address: Int) -> Bool {
+  // The claims about stamping and the map rest on this, and would follow it into a mistake.
+  claim result == (0 <= address - @start < @encoding.size())
+
+  @start <= address < @end()
+}
 
 pub type Layout { pub readonly fields: List<Field> }
   // No address is in two fields.
