@@ -70,6 +70,8 @@ fn refusal(file: cli.File, line: Int, message: Str) -> Failure {
 }
 
 fn read_inputs(files: [cli.File]) -> List<Input> {
+  claim if succeeds { result.size == files.size }
+
   files.map(file => {
     text = read_whole(file)
     Input.read(file.text(), text) catch damage {
@@ -183,7 +185,9 @@ fn merge(files: Files, options: MergeOptions) {
 }
 
 fn refuse_to_replace(files: [cli.File], out: cli.File) {
-  claim if succeeds { io.is_same_file never returned true }
+  claim if succeeds {
+    io.is_same_file.calls.size == files.size and io.is_same_file never returned true
+  }
 
   is_input = files.any(file => io.is_same_file(file.path(), out.path())) catch e {
     fail Failure.write_failed(e.unquoted())

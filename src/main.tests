@@ -86,6 +86,16 @@ test "each failure of merge has its message and exit code" with scenarios {
   })
 }
 
+test "none of the inputs can be the output" with scenarios {
+  with_tool(() => {
+    write_file("third.hex", loader)
+    for out in ["loader.hex", "app.s19", "third.hex"] {
+      expect run_command("merge loader.hex app.s19 third.hex -o {out}")
+        == failed(2, "{out} is one of the inputs")
+    }
+  })
+}
+
 test "whatever fails, a merged file is whole or isn't there" with scenarios {
   with_tool(() => check_all_or_nothing("merge loader.hex app.s19 -o all.hex"))
 }
@@ -163,6 +173,14 @@ test "stamp takes another format and serial column, and reports columns that it 
 
     expect read_file("batch/6.srec")
       == "S0030000FC\nS1090000010203040506E1\nS1070010FFFFFFFFEC\nS5030002FA\nS9030000FC\n"
+  })
+}
+
+test "stamp writes the first file's format" with scenarios {
+  with_tool(() => {
+    expect run_command(stamp_command.replace("loader.hex app.s19", "app.s19 loader.hex")).exit_code
+      == 0
+    expect read_file("batch/B.srec") is some(text) and text.starts_with("S0")
   })
 }
 
