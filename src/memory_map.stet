@@ -39,6 +39,8 @@ pub proof fn use_is_right(region: Region, address: Int, inputs: [Input], declare
 type Layer { name: Text, image: Image }
 
 fn Layer.of(input: Input) -> Layer {
+  proved require firmware.agree([input])
+  claim never panics
   claim result.name == input.name
   claim every address: Int { result.image.is_used(address) == fills(input, address) }
 
@@ -132,8 +134,10 @@ fn region_between(start: Int, end: Int, layers: [Layer], declared: [Field]) -> R
   }
 }
 
-// The inputs have to be ones that `firmware.combine` accepts.
 pub fn regions(inputs: [Input], declared: [Field]) -> List<Region> {
+  proved require firmware.agree(inputs)
+  claim never panics
+
   // The regions run from the first address to the last, each beginning where the one before ends.
   claim result.size > 0 and result[0].first == 0 and result[result.size - 1].last == 0xffff_ffff
   claim every i, region in result {
@@ -158,6 +162,8 @@ pub fn regions(inputs: [Input], declared: [Field]) -> List<Region> {
 }
 
 pub fn text(inputs: [Input], combined: Firmware, declared: [Field]) -> Text {
+  proved require firmware.agree(inputs)
+
   var out = row("First", "Last", "Bytes", "Use", "Contents"), used = 0
   for region in regions(inputs, declared) {
     out += row(
