@@ -49,20 +49,43 @@ or the one that `--serial` names. NOTES.md has the finer rules.
 
 ## What's proved, and what's tested
 Proved, for every input:
-- Once records have been read, combining them is refused just when two put different bytes at one
-  address. Otherwise the image has all of their bytes, at their addresses, and no others.
-- In a stamped image, each field holds the bytes that were encoded for it, and every other byte and
-  gap is the firmware's. No two fields overlap, and values of their sizes can always be stamped.
-- Cutting an image into records moves, adds and loses no byte.
-- A record whose bytes don't match its count or its checksum isn't decoded.
-- An integer is refused just when its field can't hold it, and otherwise its bytes stand for that
-  number. Text is never cut short, and every value is exactly as long as its field.
-- No two units of a batch get the same bytes in a serial number's field.
+- **Reading.** A hex file is refused just when it breaks its format's rules, as with a wrong checksum
+  or no end. Otherwise each byte gets the address that the file gives it, with base records, the wrap
+  in a segment and all three widths of S-record. Those rules are written out apart from the code, in
+  src/hex_rules.stet, src/intel_rules.stet and src/srec_rules.stet.
+- **Writing.** What's written is valid by the same rules, checksums included. It has every byte of
+  the image at its address, and no others, and it reads back the same. It has the start address too,
+  unless that's 0 in S-records.
+- **Combining.** Inputs are refused just when two records put different bytes at one address, and
+  the refusal names two such records. Otherwise the image has every byte of every input, and no
+  others, and the first input that has a start address gives it.
+- **Values.** A cell is refused just when its field can't hold it. Otherwise an integer's bytes stand
+  for the cell's number, which is scaled exactly and rounded once, with a tie going away from zero.
+  Text and hex are there in full, and a float's bits are in the declared byte order.
+- **Units.** Once the CSV has been split into rows, each row after the header becomes a unit, and
+  each of its fields gets that row's cell in the column of that name. A table that keeps NOTES.md's
+  rules is accepted. No two units get the same bytes in a serial number's field, or serial numbers
+  that differ only in case.
+- **Stamping.** In a stamped image, each field holds the bytes that were encoded for it, and every
+  other byte and gap is the firmware's. No two fields overlap, and values of their sizes can always
+  be stamped.
+- **The map's** regions list every address once, in order, each with its right use, inputs and field.
+- **Saving.** `stamp` starts to write only after the inputs and the table have been accepted, and
+  never asks for its folder to be replaced.
 
-Only tested:
-- Working out a record's address, writing its line, and noticing that a file was cut short. These
-  are compared with a separate model and with GNU objcopy, on images of up to 16 MiB.
-- Reading the fields file, finding each unit's cells, and reading and scaling their numbers.
-- The commands that join these steps up, so that each unit's image goes in its own file, and the map.
+The proofs rely on Stet's own libraries, and assume that memory doesn't run out. They stop at these
+jobs, which are only tested:
+- That the written rules are the real formats. The built program is compared with a separate model,
+  and with GNU objcopy on images of up to 16 MiB.
+- Reading the fields file, splitting the CSV into rows and cells, splitting a decimal into its sign,
+  digits and exponent, and finding the nearest float.
+- The commands that join the proved steps up, so that each unit's image goes in its own file.
+- Printing the map and its total, the line numbers in messages, and that the S-records written are
+  the narrowest that fit.
 - That a batch is whole or absent after a kill, a power cut, a failing disk or a second run at the
   same time, and that no input or earlier batch is replaced.
+
+Checked at run time: that each value passed to stamping has its field's size.
+
+Damage that leaves a valid file can't be noticed, such as a lost line of Intel HEX or some changes
+to an S-record's type digit. NOTES.md has a question about the second.
