@@ -26,8 +26,10 @@ pub spec fn placed_from(address: Int, bytes: [u8]) -> List<Placed> {
 }
 
 // The lines that aren't blank, without the spaces around them.
-pub spec fn records_in(text: [u8]) -> List<[u8]> {
-  text.parts('\n').map(line => line.trim()).filter(line => line.size > 0)
+pub spec fn records_in(text: [u8]) -> List<[u8]> { without_blanks(text.parts('\n')) }
+
+pub spec fn without_blanks(lines: [[u8]]) -> List<[u8]> {
+  lines.map(line => line.trim()).filter(line => line.size > 0)
 }
 
 // The bytes that these pairs of hex digits stand for.

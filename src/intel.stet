@@ -44,18 +44,18 @@ pub fn read(text: [u8]) -> Contents {
     intel_rules.meaning(text) is none
   }
 
-  var reader = Reader {}
-  lines = records.lines(text)
-  for done, line in lines {
+  var reader = Reader {}, lines = records.lines(text)
+  spec var done = 0
+  while lines.next() is some(record) {
+    invariant 0 <= done <= records_in(text).size and lines.remaining() == records_in(text)[done..]
     invariant state_after(records_in(text)[..done]) == reader.state()
 
-    proof intel_rules.damage_stays(records_in(text), done + 1)
-    reader.add(line.record, line.number) catch problem {
-      fail Damage { line: line.number, problem }
-    }
+    spec done += 1
+    proof intel_rules.damage_stays(records_in(text), done)
+    reader.add(record, lines.number) catch problem { fail Damage { line: lines.number, problem } }
   }
 
-  if not reader.has_ended { fail records.cut_short(lines) }
+  if not reader.has_ended { fail Damage { line: lines.number, problem: :no_end } }
   take reader.contents
 }
 

@@ -64,24 +64,38 @@ pub fn Contents.blocks(self) -> List<Block> {
   @pieces.map(piece => piece.block)
 }
 
-// A line that isn't blank, without the spaces around it.
-pub data Line { number: Int, record: [u8] }
+// The lines of a file that aren't blank. `number` is that of the latest one, or 1 before the first.
+pub type Lines { rest: ByteParts, seen: Int = 0, pub readonly number: Int = 1 }
+  claim @seen + @rest.remaining().size <= Size.largest() + 1
 
-pub fn lines(text: [u8]) -> List<Line> {
-  claim result.map(line => line.record) == records_in(text)
+pub spec fn Lines.remaining(self) -> List<[u8]> { hex_rules.without_blanks(@rest.remaining()) }
 
-  var found = List<Line>(), number = 0
-  for spaced in text.split('\n') {
-    number += 1
-    record = spaced.trim()
-    if not record.is_empty() { found.push(Line { number, record }) }
-  }
+pub fn lines(text: [u8]) -> Lines {
+  claim result.remaining() == records_in(text)
 
-  found
+  Lines { rest: text.split('\n') }
 }
 
-pub fn cut_short(file: [Line]) -> Damage {
-  Damage { line: file.last()?.number else 1, problem: :no_end }
+// Returns the next record, without the spaces around it.
+pub fn Lines.next(edit self) -> [u8]? {
+  claim if result is some(record) {
+    (old self).remaining() == [record] + @remaining()
+  } else {
+    (old self).remaining().size == 0
+  }
+
+  while @rest.next() is some(spaced) {
+    invariant @remaining() == (old self).remaining()
+
+    @seen += 1
+    record = spaced.trim()
+    if not record.is_empty() {
+      @number = @seen
+      return record
+    }
+  }
+
+  none
 }
 
 // Decodes a record's digits. Its first byte counts all of its bytes but `uncounted`, and the

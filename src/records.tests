@@ -1,9 +1,13 @@
+import ./intel
+
 test "blank lines are skipped, but counted" {
-  expect lines("\r\n a \r\n\t\nb").map(line => "{line.number}:{line.record.utf8_lossy()}").join(" ")
-    == "2:a 4:b"
+  var file = lines("\r\n a \r\n\t\nb")
+  expect file.next() == "a".bytes and file.number == 2
+  expect file.next() == "b".bytes and file.number == 4
+  expect file.next() is none
 }
 
 test "a file that's cut short is blamed on its last record" {
-  expect cut_short(lines("a\n\nb\n\n")) == Damage { line: 3, problem: :no_end }
-  expect cut_short(lines("\n\n")) == Damage { line: 1, problem: :no_end }
+  expect intel.read("\n:01000100AA54\n\n\n") fails Damage { line: 2, problem: :no_end }
+  expect intel.read("\n\n") fails Damage { line: 1, problem: :no_end }
 }

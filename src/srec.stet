@@ -42,20 +42,23 @@ pub fn read(text: [u8]) -> Contents {
     srec_rules.meaning(text) is none
   }
 
-  var reader = Reader {}
-  lines = records.lines(text)
-  for done, line in lines {
+  var reader = Reader {}, lines = records.lines(text)
+  spec var done = 0
+  while lines.next() is some(record) {
+    invariant 0 <= done <= records_in(text).size and lines.remaining() == records_in(text)[done..]
     invariant state_after(records_in(text)[..done]) == reader.state()
 
-    proof srec_rules.damage_stays(records_in(text), done + 1)
-    reader.add(line.record, line.number) catch problem {
-      fail Damage { line: line.number, problem }
-    }
+    spec done += 1
+    proof srec_rules.damage_stays(records_in(text), done)
+    reader.add(record, lines.number) catch problem { fail Damage { line: lines.number, problem } }
   }
 
   // Some tools write no end record if there's no start address. A final count also shows that no
   // data is missing.
-  if reader.latest is not some(:end | :count) { fail records.cut_short(lines) }
+  if reader.latest is not some(:end | :count) {
+    fail Damage { line: lines.number, problem: :no_end }
+  }
+
   take reader.contents
 }
 
