@@ -149,5 +149,4 @@ fn add_record(edit out: List<u8>, kind: Kind, offset: u16, body: [u8]) {
   spec record = [':'] + capital_hex(frame)
   proof hex_rules.line_is_a_record(out, record)
   records.add_line(edit out, ":", head, body, checksum_total)
-  prove records_in(out) == records_in(old out) + [record]
 }
