@@ -176,6 +176,15 @@ test "stamp takes another format and serial column, and reports columns that it 
   })
 }
 
+test "stamp reports a column that has values but no name" with scenarios {
+  with_tool(() => {
+    // The decimal comma in 1,5 pushes the 5 into one of the blank columns that a spreadsheet left.
+    write_file("units.csv", "serial,gain,,\nA1,1,5,\nB,2,,\n")
+    expect run_command(stamp_command).stderr
+      == "hexstamp: note: these columns have no field, and aren't stamped: column 3 (no name)\n"
+  })
+}
+
 test "stamp writes the first file's format" with scenarios {
   with_tool(() => {
     expect run_command(stamp_command.replace("loader.hex app.s19", "app.s19 loader.hex")).exit_code
