@@ -156,7 +156,8 @@ fn read_batch(options: StampOptions, layout: Layout) -> Batch {
   }
 
   if not batch.unused_columns.is_empty() {
-    note("these columns have no field, and aren't stamped: {batch.unused_columns.join(", ")}")
+    labels = batch.unused_columns.map(column => column.label())
+    note("these columns have no field, and aren't stamped: {labels.join(", ")}")
   }
 
   batch

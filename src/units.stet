@@ -5,7 +5,14 @@ import ./fields { Field, Mistake }
 // `values` has the bytes of each field, in the order that they were declared.
 pub data Unit { serial: Text, line: Int, values: List<List<u8>> }
 
-pub data Batch { units: List<Unit>, unused_columns: List<Text> }
+// `at` counts from 0, and `title` is empty if the header gives the column no name.
+pub data Column { at: Size, title: Text }
+
+pub fn Column.label(self) -> Text {
+  if @title.is_empty() { "column {@at + 1} (no name)" } else { @title }
+}
+
+pub data Batch { units: List<Unit>, unused_columns: List<Column> }
 
 pub fn read(text: Str, declared: [Field], serial_column: Str) -> Batch {
   // No two units get the same bytes in a field that holds the serial number.
@@ -29,6 +36,11 @@ pub fn read(text: Str, declared: [Field], serial_column: Str) -> Batch {
     rows.size == result.units.size + 1 and every i, unit in result.units {
       unit.is_from(rows[i + 1], rows[0], declared, serial_column)
     }
+  }
+
+  // Nothing in the table is left out silently: each cell has a field, or its column is reported.
+  claim if succeeds and read_rows(text) returns rows {
+    accounts_for_cells(rows, declared, result.unused_columns)
   }
 
   // A table is only refused for one of the reasons that NOTES.md gives.
@@ -77,10 +89,23 @@ pub fn read(text: Str, declared: [Field], serial_column: Str) -> Batch {
     if field.name == serial_column { refuse_repeats(units, units.map(unit => unit.values[f])) }
   }
 
-  unused_columns = header.cells.filter(
-    name => not name.is_empty() and not declared.any(field => field.name == name)
-  )
-  Batch { units, unused_columns }
+  Batch { units, unused_columns: unused_columns(rows, declared) }
+}
+
+// Leaves out blank columns, which spreadsheets often add at the right.
+fn unused_columns(rows: [Row], declared: [Field]) -> List<Column> {
+  proved require rows.size > 0, every row in rows { row.cells.size == rows[0].cells.size }
+  claim accounts_for_cells(rows, declared, result)
+
+  var unused = List<Column>()
+  for at, title in rows[0].cells {
+    is_blank = title.is_empty()
+    if not is_blank and not declared.any(field => field.name == title) {
+      unused.push(Column { at, title })
+    }
+  }
+
+  unused
 }
 
 pub spec fn differ_in_field(units: [Unit], field: Int) -> Bool {
@@ -103,6 +128,16 @@ spec fn Unit.is_from(self, row: Row, header: Row, declared: [Field], serial_colu
     and every f, field in declared {
       row.cell(header, field.name) is some(cell) and field.encoding.stands_for(@values[f], cell)
     }
+}
+
+spec fn accounts_for_cells(rows: [Row], declared: [Field], unused: [Column]) -> Bool {
+  every row in rows {
+    every at, cell in row.cells {
+      cell.is_empty()
+        or (any field in declared { rows[0].cells.get(at) == field.name })
+        or any column in unused { column.at == at }
+    }
+  }
 }
 
 spec fn is_plain_name(name: [u8]) -> Bool {

@@ -14,7 +14,7 @@ test "columns are found by name, in a table as a spreadsheet saves it" {
         Unit { serial: "258", line: 2, values: [[1, 2], [15]] },
         Unit { serial: "7", line: 5, values: [[0, 7], [0]] },
       ],
-      unused_columns: ["备注"],
+      unused_columns: [Column { at: 1, title: "备注" }],
     }
 }
 
