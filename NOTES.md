@@ -41,7 +41,9 @@
   `.`, and begins with a letter or a digit. Two that differ only in case, or that encode alike, as
   7 and 007 do in an integer, are repeats. Earlier batches aren't checked.
 - Cells are trimmed, empty rows are skipped, and an empty cell in a field's column is refused.
-  Columns that have no field are listed in a note on standard error. A table with no units is refused.
+  A table with no units is refused.
+- Columns that have no field are listed in a note on standard error, unless they're wholly blank.
+  One that has values but no name is listed by its number.
 - An integer field with no scale refuses a fraction, and a number such as 1.23457E+11, which is how
   a spreadsheet damages a long number. `0x` gives a number, so 0xFFFF doesn't fit an `i16le`.
 - `merge -o` replaces an existing file, unless it's an input. `stamp -o` needs the folder's parent

@@ -99,7 +99,7 @@ fn unused_columns(rows: [Row], declared: [Field]) -> List<Column> {
 
   var unused = List<Column>()
   for at, title in rows[0].cells {
-    is_blank = title.is_empty()
+    is_blank = rows.all(row => row.cells[at].is_empty())
     if not is_blank and not declared.any(field => field.name == title) {
       unused.push(Column { at, title })
     }
