@@ -20,6 +20,11 @@ test "whole numbers are written in decimal or hex" {
   expect hex(:whole(u16le), "") fails :empty
 }
 
+test "a whole number has no exponent, not even 0" {
+  // The first is 0x12E0 without its 0x, and the second is how a spreadsheet may show 1.004.
+  expect hex(:whole(u16le), each("12E0", "1.00E+00", "7e-00")) fails :not_whole
+}
+
 test "the ends of a range fit, and the next numbers don't" {
   expect hex(:whole(u16le), "65535") == "ffff"
   expect hex(:whole(u16le), each("65536", "-1")) fails :out_of_range
