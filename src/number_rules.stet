@@ -12,8 +12,9 @@ pub spec fn whole(cell: Str) -> Int? {
     return value_of_digits(digits, 16)
   }
 
+  if any byte in cell.bytes { byte is not ('0'..='9' | '+' | '-' | '.') } { return none }
   written = try decimal.split(cell)
-  if written.exponent != 0 or any digit in written.fraction.bytes { digit != '0' } { return none }
+  if any digit in written.fraction.bytes { digit != '0' } { return none }
   magnitude = value_of_digits(written.whole, 10)
   if written.is_negative { -magnitude } else { magnitude }
 }
