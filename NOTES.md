@@ -44,7 +44,7 @@
   A table with no units is refused.
 - Columns that have no field are listed in a note on standard error, unless they're wholly blank.
   One that has values but no name is listed by its number.
-- An integer field with no scale refuses a fraction, and a number such as 1.23457E+11, which is how
-  a spreadsheet damages a long number. `0x` gives a number, so 0xFFFF doesn't fit an `i16le`.
+- An integer field with no scale refuses a fraction, and any exponent, since 1.23457E+11 is how a
+  spreadsheet damages a long number. `0x` gives a number, so 0xFFFF doesn't fit an `i16le`.
 - `merge -o` replaces an existing file, unless it's an input. `stamp -o` needs the folder's parent
   to exist, and can't be `.`, since the finished folder is renamed into place.

@@ -148,7 +148,8 @@ fn read_whole(value: Str) -> i128 {
 
   // A spreadsheet saves a long serial number as 1.23457E+11, which has lost its last digits.
   written = decimal.split(value) else fail Misfit.not_a_number
-  if written.exponent != 0 or written.significant().1 < 0 { fail Misfit.not_whole }
+  has_exponent = value.has('e') or value.has('E')
+  if has_exponent or written.significant().1 < 0 { fail Misfit.not_whole }
   proof number_rules.whole_is_not_rounded(written)
   read_scaled(value, 1)
 }
