@@ -50,6 +50,11 @@ test "mistakes are refused, with their line" {
   expect mistake("a 0xFFFFFFFF u16le") == "1: a runs past address 0xFFFFFFFF"
 }
 
+test "a comment can't swallow the lines after a lone CR" {
+  expect mistake("serial 0x0 text:4 # the label\rgain 0x4 u8\r")
+    == "1: a CR isn't followed by an LF"
+}
+
 fn type_name(encoding: Encoding) -> Text {
   match encoding {
     :whole(integer) => integer_name(integer)
