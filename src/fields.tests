@@ -95,3 +95,40 @@ test "declared fields read back, unless one overlaps another or the end of memor
     expect read(text).fields == expected
   }
 }
+
+// The ways that editors and transfers end a line. Reading may refuse the unusual ones.
+table LineEnd | written: Str | is_usual: Bool {
+  lf          | "\n"         | true
+  cr_lf       | "\r\n"       | true
+  cr          | "\r"         | false
+  cr_cr_lf    | "\r\r\n"     | false
+  lf_cr       | "\n\r"       | false
+}
+
+table Comment | written: Str {
+  absent      | ""
+  spaced      | "  # 增益"
+  tight       | "#"
+  like_field  | "# old 0x0 u8"
+}
+
+test "no field is lost, whatever the comments and line ends" (
+  lines: List<(Bool, Comment, LineEnd)>,
+) {
+  var text = "first 0x0 u8\n", names: List<Text> = ["first"]
+  for i, (has_field, comment, line_end) in lines {
+    if has_field {
+      text += "f{i} 0x{(i + 1).hex(1)} u8"
+      names.push("f{i}")
+    }
+
+    text += comment.written + line_end.written
+  }
+
+  layout = read(text) catch _ {
+    expect lines.any(((_, _, line_end)) => not line_end.is_usual)
+    return
+  }
+
+  expect layout.fields.map(field => field.name) == names
+}
