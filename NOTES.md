@@ -36,6 +36,7 @@
 - Output has capitals, LF line ends and at most 16 bytes in a record. S-records use the narrowest
   addresses that fit, and an empty header, so an input's S0 text is dropped.
 - The map covers all 32-bit addresses, since the size of the chip isn't known. All units share it.
+- In every input, lines end in LF or CR LF. A file whose lines end in CR alone is refused.
 - A field's address has to begin with 0x. Two fields may have one name, to stamp a column twice.
 - The serial column has to have a field. A serial number has ASCII letters, digits, `-`, `_` and
   `.`, and begins with a letter or a digit. Two that differ only in case, or that encode alike, as

@@ -32,6 +32,11 @@ pub data Mistake { line: Int, message: Text }
 pub fn read(text: Str) -> Layout {
   var layout = Layout.empty()
   for index, line in text.trim_prefix("\u{feff}").lines() {
+    // An editor shows a new line there, which a comment would swallow.
+    if line.trim().has('\r') {
+      fail Mistake { line: index + 1, message: "a CR isn't followed by an LF" }
+    }
+
     words = line.cut('#').0.words().list()
     if not words.is_empty() { layout.add(read_field(words, index + 1), index + 1) }
   }
