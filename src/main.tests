@@ -185,6 +185,14 @@ test "stamp reports a column that has values but no name" with scenarios {
   })
 }
 
+test "a note is one line, whatever a heading holds" with scenarios {
+  with_tool(() => {
+    write_file("units.csv", "serial,gain,\"temp\n(C)\",\u{1b}[8m,offset\nA1,1,,,\n")
+    expect run_command(stamp_command).stderr
+      == "hexstamp: note: these columns have no field, and aren't stamped: temp\\n(C), \\x1b[8m, offset\n"
+  })
+}
+
 test "stamp writes the first file's format" with scenarios {
   with_tool(() => {
     expect run_command(stamp_command.replace("loader.hex app.s19", "app.s19 loader.hex")).exit_code
