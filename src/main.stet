@@ -222,7 +222,7 @@ fn print(text: Str) {
   io.with_stdout(add => add(text)) catch e { fail Failure.write_failed(e.unquoted()) }
 }
 
-fn note(message: Str) { io.print_error("hexstamp: note: {message}") }
+fn note(message: Str) { Log.line("hexstamp: note: {system.unquoted_line(message)}") }
 
 // Prints the message on standard error, with any control characters escaped, and returns the code.
 fn report(exit_code: u8, message: Str) -> u8 {

@@ -189,7 +189,7 @@ test "a note is one line, whatever a heading holds" with scenarios {
   with_tool(() => {
     write_file("units.csv", "serial,gain,\"temp\n(C)\",\u{1b}[8m,offset\nA1,1,,,\n")
     expect run_command(stamp_command).stderr
-      == "hexstamp: note: these columns have no field, and aren't stamped: temp\\n(C), \\x1b[8m, offset\n"
+      == "hexstamp: note: these columns have no field, and aren't stamped: temp\\x0a(C), \\x1b[8m, offset\n"
   })
 }
 
