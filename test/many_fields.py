@@ -1,0 +1,47 @@
+#!/usr/bin/env python3
+"""Checks that the time for many fields adds to the time for a large image, and doesn't multiply it.
+
+A thermal sensor of 80 by 60 pixels may have a calibration value for each.
+"""
+import os
+import resource
+import shutil
+import subprocess
+from pathlib import Path
+
+PIXELS = 80 * 60
+BASE = 0x0800_0000
+
+
+def write_image(name, count, size, step):
+    """Writes `count` records of `size` bytes, `step` addresses apart."""
+    lines = []
+    for address in range(BASE, BASE + count * step, step):
+        frame = bytes([size + 5]) + address.to_bytes(4, "big") + bytes(size)
+        lines.append(f"S3{frame.hex()}{~sum(frame) & 255:02x}\n")
+    Path(name).write_text("".join(lines) + "S70500000000FA\n")
+
+
+def write_fields(name, addresses):
+    columns = ["serial"] + [f"p{i}" for i in range(1, len(addresses))]
+    Path(name).write_text("".join(f"{c} {a:#x} u16le\n" for c, a in zip(columns, addresses)))
+    Path(f"{name}.csv").write_text(",".join(columns) + "\n" + ",".join("1" for _ in columns) + "\n")
+
+
+def seconds(image, fields):
+    """Returns the program's own CPU time, which a busy machine or a slow disk hardly changes."""
+    command = f"stamp {image} --fields {fields} --units {fields}.csv -o batch"
+    before = resource.getrusage(resource.RUSAGE_CHILDREN).ru_utime
+    subprocess.run([os.environ["PROGRAM"], *command.split()], check=True, capture_output=True)
+    shutil.rmtree("batch")
+    return resource.getrusage(resource.RUSAGE_CHILDREN).ru_utime - before
+
+
+write_image("empty", 0, 1, 1)
+write_image("full", 1 << 17, 128, 128)
+write_fields("one", [0])
+write_fields("in_gap", range(0, 2 * PIXELS, 2))
+
+apart = seconds("full", "one") + seconds("empty", "in_gap")
+together = seconds("full", "in_gap")
+assert together < 3 * apart + 0.5, f"{together:.1f} s together, but {apart:.1f} s apart"
