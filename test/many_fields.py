@@ -1,7 +1,7 @@
 #!/usr/bin/env python3
 """Checks that the time for many fields adds to the time for a large image, and doesn't multiply it.
 
-A thermal sensor of 80 by 60 pixels may have a calibration value for each.
+A thermal sensor of 160 by 120 pixels may have a calibration value for each.
 """
 import os
 import resource
@@ -9,7 +9,7 @@ import shutil
 import subprocess
 from pathlib import Path
 
-PIXELS = 80 * 60
+PIXELS = 160 * 120
 BASE = 0x0800_0000
 
 
@@ -39,9 +39,17 @@ def seconds(image, fields):
 
 write_image("empty", 0, 1, 1)
 write_image("full", 1 << 17, 128, 128)
+write_image("sparse", 200_000, 16, 32)
 write_fields("one", [0])
-write_fields("in_gap", range(0, 2 * PIXELS, 2))
+write_fields("before", range(0, 2 * PIXELS, 2))
+write_fields("spread_over", range(BASE, BASE + 301 * PIXELS, 301))
+write_fields("after_in_reverse", range(2 * BASE + 2 * PIXELS, 2 * BASE, -2))
 
-apart = seconds("full", "one") + seconds("empty", "in_gap")
-together = seconds("full", "in_gap")
-assert together < 3 * apart + 0.5, f"{together:.1f} s together, but {apart:.1f} s apart"
+for fields in ["before", "spread_over", "after_in_reverse"]:
+    fields_alone = seconds("empty", fields)
+    for image in ["full", "sparse"]:
+        apart = seconds(image, "one") + fields_alone
+        together = seconds(image, fields)
+        assert together < 2 * apart + 0.5, (
+            f"{image} and {fields} took {together:.1f} s together, but {apart:.1f} s apart"
+        )
