@@ -17,14 +17,27 @@ pub fn Field.covers(self, address: Int) -> Bool {
 }
 
 pub type Layout { pub readonly fields: List<Field> }
-  // No address is in two fields.
+  // The fields are in the order of their addresses, and no address is in two of them.
   claim every i in 0..@fields.size {
-    every j in 0..i {
-      @fields[j].end() <= @fields[i].start or @fields[i].end() <= @fields[j].start
-    }
+    every j in 0..i { @fields[j].end() <= @fields[i].start }
   }
 
 pub fn Layout.empty() -> Layout { Layout { fields: [] } }
+
+pub fn Layout.field_at(self, address: Int) -> Field? {
+  claim result == @fields.first_where(field => field.covers(address))
+
+  field = try @fields.get(@count_before(address))
+  if field.covers(address) { field } else { none }
+}
+
+// How many fields lie wholly below this address.
+fn Layout.count_before(self, address: Int) -> Int {
+  claim 0 <= result <= @fields.size
+  claim every i, field in @fields { (i < result) == (field.end() <= address) }
+
+  @fields.partition_point(field => field.end() <= address)
+}
 
 // What's wrong with a line of the fields file or of the table of units.
 pub data Mistake { line: Int, message: Text }
@@ -46,12 +59,16 @@ pub fn read(text: Str) -> Layout {
 }
 
 fn Layout.add(edit self, take field: Field, line: Int) {
-  if @fields.first_where(other => other.start < field.end() and field.start < other.end())
-      is some(other) {
-    fail Mistake { line, message: "{field.name} overlaps {other.name}" }
+  // Only a field that really overlaps another is refused.
+  claim fails
+    == any other in old @fields { other.start < field.end() and field.start < other.end() }
+
+  at = @count_before(field.start)
+  if @fields.get(at) is some(next) and next.start < field.end() {
+    fail Mistake { line, message: "{field.name} overlaps {next.name}" }
   }
 
-  @fields.push(field)
+  @fields.insert(at, field)
 }
 
 fn read_field(words: [Str], line: Int) -> Field {

@@ -1,4 +1,4 @@
-test "fields are read in order, and comments are skipped" {
+test "fields are read, and comments are skipped" {
   layout = read(
     "\u{feff}# name address type\r\n\r\n序列号\t0x10 text:4 # the label\ngain 0XfC  i16le  scale=100"
   )
@@ -92,7 +92,7 @@ test "declared fields read back, unless one overlaps another or the end of memor
     }
 
     expected.push(Field { name: "f{i}", start, encoding, type_name: type_name(encoding) })
-    expect read(text).fields == expected
+    expect read(text).fields == expected.sorted_by(field => field.start)
   }
 }
 

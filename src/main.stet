@@ -131,7 +131,7 @@ fn stamp(files: Files, options: StampOptions) {
   }
 
   file_trees.save_tree_with(options.out.path(), tree_options, tree => {
-    tree.add_file(map_name, add => add(memory_map.text(inputs, combined, layout.fields)))
+    tree.add_file(map_name, add => add(memory_map.text(inputs, combined, layout)))
     for unit in batch.units {
       text = format.write(blank.stamp(unit.values), combined.start())
       tree.add_file("{unit.serial}.{format.extension}", add => add(text))
@@ -207,7 +207,7 @@ fn format_of_name(file: cli.File?) -> Format? {
 fn print_map(files: Files, options: MapOptions) {
   inputs = read_inputs(files)
   layout = if options.fields is some(file) { read_layout(file) } else { Layout.empty() }
-  print(memory_map.text(inputs, combine(inputs), layout.fields))
+  print(memory_map.text(inputs, combine(inputs), layout))
 }
 
 fn run(command: Command) {

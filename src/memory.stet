@@ -52,6 +52,28 @@ pub fn Image.is_used(self, address: Int) -> Bool {
   later > 0 and address < @runs[later - 1].end()
 }
 
+// The bytes at the addresses from `start` up to `end`.
+pub fn Image.between(self, start: Int, end: Int) -> List<Block> {
+  claim every address: Int {
+    every byte: u8 {
+      puts(result, address, byte) == (puts(@runs, address, byte) and start <= address < end)
+    }
+  }
+
+  first = @runs.partition_point(run => run.end() <= start)
+  var parts = List<Block>()
+  for run in @runs[first..] {
+    if run.start >= end { break }
+    from = max(start, run.start)
+    to = min(end, run.end())
+    if from < to {
+      parts.push(Block { start: from, bytes: run.bytes[from - run.start..to - run.start] })
+    }
+  }
+
+  parts
+}
+
 // Two blocks put different bytes at this address.
 pub data Conflict { address: Address, one: u8, other: u8 }
 

@@ -1,6 +1,6 @@
 // The map of used and empty addresses. It lists every address once.
 import printf
-import ./fields { Field }
+import ./fields { Field, Layout }
 import ./firmware { Firmware, Input }
 import ./memory { Address, Image, address_count, address_text, puts }
 
@@ -110,9 +110,9 @@ fn edges_of(layers: [Layer], declared: [Field]) -> List<Int> {
 }
 
 // Describes the addresses from `start` up to `end`, by looking at the first of them.
-fn region_between(start: Int, end: Int, layers: [Layer], declared: [Field]) -> Region {
+fn region_between(start: Int, end: Int, layers: [Layer], layout: Layout) -> Region {
   proved require 0 <= start < end <= address_count
-  proved require every field in declared {
+  proved require every field in layout.fields {
     not start < field.start < end and not start < field.end() < end
   }
 
@@ -123,18 +123,18 @@ fn region_between(start: Int, end: Int, layers: [Layer], declared: [Field]) -> R
   claim result.first == start and result.last == end - 1
   claim every address in start..end {
     result.inputs == layers.filter(layer => layer.image.is_used(address)).map(layer => layer.name)
-      and result.field == declared.first_where(field => field.covers(address))
+      and result.field == layout.fields.first_where(field => field.covers(address))
   }
 
   Region {
     first: start,
     last: end - 1,
     inputs: layers.filter_map(layer => if layer.image.is_used(start) { layer.name } else { none }),
-    field: declared.first_where(field => field.covers(start)),
+    field: layout.field_at(start),
   }
 }
 
-pub fn regions(inputs: [Input], declared: [Field]) -> List<Region> {
+pub fn regions(inputs: [Input], layout: Layout) -> List<Region> {
   proved require firmware.agree(inputs)
   claim never panics
 
@@ -146,7 +146,7 @@ pub fn regions(inputs: [Input], declared: [Field]) -> List<Region> {
 
   // What a region says is true of every address in it.
   claim every region in result {
-    every address in region.first..=region.last { region.describes(address, inputs, declared) }
+    every address in region.first..=region.last { region.describes(address, inputs, layout.fields) }
   }
 
   layers = inputs.map(input => Layer.of(input))
@@ -157,15 +157,22 @@ pub fn regions(inputs: [Input], declared: [Field]) -> List<Region> {
     layers_name_inputs(layers, inputs, address)
   }
 
-  edges = edges_of(layers, declared)
-  List.filled_by(edges.size - 1, i => region_between(edges[i], edges[i + 1], layers, declared))
+  edges = edges_of(layers, layout.fields)
+  List.filled_by(edges.size - 1, i => {
+    region = region_between(edges[i], edges[i + 1], layers, layout)
+    prove every address in region.first..=region.last {
+      region.describes(address, inputs, layout.fields)
+    }
+
+    region
+  })
 }
 
-pub fn text(inputs: [Input], combined: Firmware, declared: [Field]) -> Text {
+pub fn text(inputs: [Input], combined: Firmware, layout: Layout) -> Text {
   proved require firmware.agree(inputs)
 
   var out = row("First", "Last", "Bytes", "Use", "Contents"), used = 0
-  for region in regions(inputs, declared) {
+  for region in regions(inputs, layout) {
     out += row(
       address_text(region.first),
       address_text(region.last),

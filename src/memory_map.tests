@@ -18,7 +18,7 @@ test "each address is listed once, with what fills it" (
     Input { name: file.name, format: :ihex, contents }
   })
 
-  found = regions(inputs, fields.read("x 0x{field_at.hex(1)} hex:{field_size}").fields)
+  found = regions(inputs, fields.read("x 0x{field_at.hex(1)} hex:{field_size}"))
   expect found.sum(region => region.size()) == 1 << 32
   for address in 0..32 {
     [region] =

@@ -1,6 +1,6 @@
 // Stamping: the firmware, with one unit's values in its fields.
 import ./fields { Field, Layout }
-import ./memory { Block, Image, puts }
+import ./memory { Block, Image, address_count, puts }
 
 // `kept` is what every unit's copy shares: the firmware's bytes outside the fields.
 pub type Template { pub readonly firmware: Image, pub readonly layout: Layout, kept: List<Block> }
@@ -18,41 +18,24 @@ pub spec fn is_declared(declared: [Field], address: Int) -> Bool {
 pub fn Template.new(firmware: Image, layout: Layout) -> Template {
   claim result.firmware == firmware and result.layout == layout
 
-  var kept = copy firmware.runs
+  var kept = List<Block>(), start = 0
   for done, field in layout.fields {
+    invariant start == if done == 0 { 0 } else { layout.fields[done - 1].end() }
     invariant every address: Int {
       every byte: u8 {
         puts(kept, address, byte)
           == (puts(firmware.runs, address, byte)
-            and not is_declared(layout.fields[..done], address))
+            and address < start
+            and not is_declared(layout.fields, address))
       }
     }
 
-    kept = kept.flat_map(block => outside(block, field))
+    kept.append(firmware.between(start, field.start))
+    start = field.end()
   }
 
+  kept.append(firmware.between(start, address_count))
   Template { firmware, layout, kept }
-}
-
-// The parts of a block that are before and after a field.
-fn outside(block: Block, field: Field) -> List<Block> {
-  claim every address: Int {
-    every byte: u8 {
-      puts(result, address, byte) == (block.puts(address, byte) and not field.covers(address))
-    }
-  }
-
-  if field.end() <= block.start or block.end() <= field.start { return [block] }
-  var parts = List<Block>()
-  if block.start < field.start {
-    parts.push(Block { start: block.start, bytes: block.bytes[..field.start - block.start] })
-  }
-
-  if field.end() < block.end() {
-    parts.push(Block { start: field.end(), bytes: block.bytes[field.end() - block.start..] })
-  }
-
-  parts
 }
 
 // `values` has the bytes of each field, in the layout's order.

@@ -9,7 +9,7 @@ test "a field replaces the bytes under it" {
 }
 
 test "a field in a gap fills only its own addresses" {
-  expect stamped([block(0, [1])], "a 0x4 u8\nb 0x2 u8", [[8], [9]])
+  expect stamped([block(0, [1])], "a 0x4 u8\nb 0x2 u8", [[9], [8]])
     == [block(0, [1]), block(2, [9]), block(4, [8])]
 }
 

@@ -2,7 +2,7 @@
 import csv
 import ./fields { Field, Mistake }
 
-// `values` has the bytes of each field, in the order that they were declared.
+// `values` has the bytes of each field, in the layout's order.
 pub data Unit { serial: Text, line: Int, values: List<List<u8>> }
 
 // `at` counts from 0, and `title` is empty if the header gives the column no name.
