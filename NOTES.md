@@ -7,12 +7,26 @@
   others, or over firmware bytes, which it replaces. The map says which, for every field.
 - **Whose start address counts?** A loader and an application usually each have one, and a file can
   hold only one. It isn't a byte at an address, so a difference isn't refused: the first input that
-  has one gives it, and the command says which ones it left out.
+  has one gives it, and the command says which ones it left out. But in S-records 0 means none, so
+  a loader there that really starts at 0 gives way to the application's start address, with no note.
 - **Should S-records of mixed widths be refused?** No checksum covers the digit after the S. If it's
   damaged from 3 to 2, say, the record is still valid, and its bytes land at another address. Tools
   do mix S1, S2 and S3 in one file, so that's accepted, and only the map shows it. Unless the file has
   a count record, the same goes for a header that becomes data, and for data that becomes a header
-  with the address 0.
+  with the address 0. Refusing mixed widths would catch nearly all of this, and so would a note.
+- **Should S-records need an end record?** Some tools stop at the count record, so that's accepted.
+  But a file that has lost just its last line looks the same, and its start address is then lost
+  without a word.
+- **Should Intel HEX that mixes the two kinds of base be refused?** Here the latest base record
+  applies, but GNU objcopy adds a type 02 base to a type 04 one. After `:020000040800F2` and then
+  `:020000020000FC`, data goes to 0 here and to 0x08000000 there. Refusing data while the other
+  kind of base isn't 0 would still accept what objcopy writes.
+- **Should the table have to end with a line end?** CSV doesn't need one, so a table that's cut
+  short in its last cell is accepted, and -2.25e-4 may be stamped as -2.25.
+- **Should a serial number be allowed in a float or a scaled field?** It's rounded like any other
+  value there, so in an `f32le` the unit 20270001 gets 20270000.
+- **Should every field refuse a number that a spreadsheet has shortened?** 8.61235E+14 is a fair
+  value for a text, float or scaled field, so it's stamped there, even if it was once an IMEI.
 
 ## Rules that must always hold
 1. Inputs that put different bytes at one address are refused. Inputs that agree are never refused
@@ -48,4 +62,6 @@
 - An integer field with no scale refuses a fraction, and any exponent, since 1.23457E+11 is how a
   spreadsheet damages a long number. `0x` gives a number, so 0xFFFF doesn't fit an `i16le`.
 - `merge -o` replaces an existing file, unless it's an input. `stamp -o` needs the folder's parent
-  to exist, and can't be `.`, since the finished folder is renamed into place.
+  to exist, and can't be `.` or a link, since the finished folder is renamed into place. So an empty
+  folder that was there is replaced, and loses its group and any access list.
+- If `stamp` can't print its last line, it exits with 3, although the batch has been written.

@@ -61,11 +61,12 @@ Proved, for every input:
   others, and the first input that has a start address gives it.
 - **Values.** A cell is refused just when its field can't hold it. Otherwise an integer's bytes stand
   for the cell's number, which is scaled exactly and rounded once, with a tie going away from zero.
-  Text and hex are there in full, and a float's bits are in the declared byte order.
+  Text and hex are there in full, and a float's bits are in the declared byte order. A value that's
+  too small for a float or a scaled field isn't refused, but rounds to 0.
 - **Units.** Once the CSV has been split into rows, each row after the header becomes a unit, and
   each of its fields gets that row's cell in the column of that name. A table that keeps NOTES.md's
   rules is accepted. No two units get the same bytes in a serial number's field, or serial numbers
-  that differ only in case.
+  that differ only in case. A cell that has no field is empty, or its column is listed as unused.
 - **Stamping.** In a stamped image, each field holds the bytes that were encoded for it, and every
   other byte and gap is the firmware's. No two fields overlap, and values of their sizes can always
   be stamped.
@@ -80,12 +81,13 @@ jobs, which are only tested:
 - Reading the fields file, splitting the CSV into rows and cells, splitting a decimal into its sign,
   digits and exponent, and finding the nearest float.
 - The commands that join the proved steps up, so that each unit's image goes in its own file.
-- Printing the map and its total, the line numbers in messages, and that the S-records written are
-  the narrowest that fit.
+- Printing the map, its total and the notes, the line numbers in messages, and that the S-records
+  written are the narrowest that fit.
 - That a batch is whole or absent after a kill, a power cut, a failing disk or a second run at the
   same time, and that no input or earlier batch is replaced.
 
 Checked at run time: that each value passed to stamping has its field's size.
 
-Damage that leaves a valid file can't be noticed, such as a lost line of Intel HEX or some changes
-to an S-record's type digit. NOTES.md has a question about the second.
+Damage that leaves a valid file isn't noticed. That includes a lost line in Intel HEX or in S-records
+that have no count, S-records that are cut off just after their count, some changes to an S-record's
+type digit, and a table that's cut short. NOTES.md asks whether to be stricter.
