@@ -13,7 +13,7 @@
   damaged from 3 to 2, say, the record is still valid, and its bytes land at another address. Tools
   do mix S1, S2 and S3 in one file, so that's accepted, and only the map shows it. Unless the file has
   a count record, the same goes for a header that becomes data, and for data that becomes a header
-  with the address 0. Refusing mixed widths would catch nearly all of this, and so would a note.
+  with the address 0. A refusal or a note would catch a data record that has changed its width.
 - **Should S-records need an end record?** Some tools stop at the count record, so that's accepted.
   But a file that has lost just its last line looks the same, and its start address is then lost
   without a word.
