@@ -220,6 +220,32 @@ test "the serial number has to be stamped" with scenarios {
   })
 }
 
+const could_round = "could round a serial number, so use text, hex or an integer with no scale"
+
+test "a serial number can't be in a float or a scaled field" with scenarios {
+  with_tool(() => {
+    write_file("units.csv", "serial\n20270001\n")
+    for type_name in ["f32le", "f64be", "u32le scale=1"] {
+      write_file("fields.txt", "serial 0x10 {type_name}\n")
+      expect run_command(stamp_command)
+        == failed(1, "fields.txt: the field serial ({type_name}) {could_round}")
+      expect run_command("map loader.hex --fields fields.txt").exit_code == 0
+    }
+
+    write_file("fields.txt", "id 0x10 text:8\nid 0x20 u32le scale=10\n")
+    write_file("units.csv", "id\n2027.01\n")
+    expect run_command("{stamp_command} --serial id")
+      == failed(1, "fields.txt: the field id (u32le scale=10) {could_round}")
+    expect read_file("batch/map.txt") is none
+
+    // With --serial, a column that's called serial is like any other.
+    write_file("fields.txt", "id 0x10 text:8\nserial 0x20 f32le\n")
+    write_file("units.csv", "id,serial\nA1,1.5\n")
+    expect run_command("{stamp_command} --serial id")
+      == CommandResult { stdout: "Wrote 1 unit and map.txt\n" }
+  })
+}
+
 test "an earlier batch is left alone" with scenarios {
   with_tool(() => {
     expect run_command(stamp_command).exit_code == 0
