@@ -70,6 +70,21 @@ pub spec fn Encoding.stands_for(self, bytes: [u8], cell: Str) -> Bool {
   }
 }
 
+// Whether these bytes stand for this cell, and for no cell that has a different value.
+pub spec fn Encoding.stands_only_for(self, bytes: [u8], cell: Str) -> Bool {
+  opaque
+  @stands_for(bytes, cell) and every other: Text {
+    if @accepts(other) and @stands_for(bytes, other) { is_same_value(cell, other) }
+  }
+}
+
+// Whether two cells are the same text, or two spellings of one whole number or of the same bytes.
+spec fn is_same_value(one: Str, other: Str) -> Bool {
+  one == other
+    or (number_rules.whole(one) is some(number) and number_rules.whole(other) == number)
+    or (hex_rules.bytes_of(one) is some(bytes) and hex_rules.bytes_of(other) == bytes)
+}
+
 pub fn Encoding.encode(self, value: Str) -> List<u8> {
   // A value fills its field exactly, so it can't spill into the next address.
   claim if succeeds { result.size == @size() }

@@ -15,6 +15,15 @@ pub fn Column.label(self) -> Text {
 pub data Batch { units: List<Unit>, unused_columns: List<Column> }
 
 pub fn read(text: Str, declared: [Field], serial_column: Str) -> Batch {
+  // A module holds exactly its own serial number, in bytes that can't be read as any other.
+  claim if succeeds {
+    every f, field in declared {
+      if field.name == serial_column {
+        every unit in result.units { field.encoding.stands_only_for(unit.values[f], unit.serial) }
+      }
+    }
+  }
+
   // No two units get the same bytes in a field that holds the serial number.
   claim if succeeds {
     every f, field in declared {
