@@ -23,8 +23,6 @@
   kind of base isn't 0 would still accept what objcopy writes.
 - **Should the table have to end with a line end?** CSV doesn't need one, so a table that's cut
   short in its last cell is accepted, and -2.25e-4 may be stamped as -2.25.
-- **Should a serial number be allowed in a float or a scaled field?** It's rounded like any other
-  value there, so in an `f32le` the unit 20270001 gets 20270000.
 - **Should every field refuse a number that a spreadsheet has shortened?** 8.61235E+14 is a fair
   value for a text, float or scaled field, so it's stamped there, even if it was once an IMEI.
 
@@ -35,7 +33,8 @@
 3. Stamping changes only the declared fields, and a unit's file holds that unit's values.
 4. A value that doesn't fit its field is refused. It's never wrapped or cut short.
 5. A damaged or unfinished hex file is refused.
-6. No two units of a batch get the same serial number.
+6. No two units of a batch get the same serial number. The one that a module holds is exactly the
+   one in its row, never a rounded one.
 7. A batch is written whole or not at all, and never over an input or an earlier batch.
 
 ## Other rules

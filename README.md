@@ -41,7 +41,8 @@ The fields file has a line for each field. Its name is the column that its value
 A field replaces any firmware bytes under it, so look at the map when you declare a new one.
 
 The table of units is CSV in UTF-8, with a header row. Its serial numbers are in the column `serial`,
-or the one that `--serial` names. NOTES.md has the finer rules.
+or the one that `--serial` names. `stamp` refuses a fields file in which any field of that column is a
+float or has a scale. NOTES.md has the finer rules.
 
     serial,gain,offset,drift
     SZ27-0001,1.0023,-12,1.5e-4
@@ -67,6 +68,8 @@ Proved, for every input:
   each of its fields gets that row's cell in the column of that name. A table that keeps NOTES.md's
   rules is accepted. No two units get the same bytes in a serial number's field, or serial numbers
   that differ only in case. A cell that has no field is empty, or its column is listed as unused.
+- **Serial numbers** are never rounded. The bytes in their fields stand for the one in the row, and
+  for no other value. 7 and 007 count as one value, as do `ab` and `AB` as hex digits.
 - **Stamping.** In a stamped image, each field holds the bytes that were encoded for it, and every
   other byte and gap is the firmware's. No two fields overlap, and values of their sizes can always
   be stamped.
@@ -91,3 +94,8 @@ Checked at run time: that each value passed to stamping has its field's size.
 Damage that leaves a valid file isn't noticed. That includes a lost line in Intel HEX or in S-records
 that have no count, S-records that are cut off just after their count, some changes to an S-record's
 type digit, and a table that's cut short. NOTES.md asks whether to be stricter.
+
+## What the checks miss
+- **A rounded serial number.** Only the serial column is checked. An ID in another column is rounded
+  like any other value if its field is a float or has a scale. `map` has no serial column, so it
+  accepts a fields file that `stamp` refuses.

@@ -30,6 +30,13 @@ pub fn Encoding.size(self) -> Length {
   }
 }
 
+pub fn Encoding.may_round(self) -> Bool {
+  match self {
+    :scaled(_, _) | :f32(_) | :f64(_) => true
+    :whole(_) | :text(_) | :hex(_) => false
+  }
+}
+
 // Why a value can't go in a field.
 pub table Misfit | message: Str {
   empty          | "is empty"
@@ -83,6 +90,13 @@ spec fn is_same_value(one: Str, other: Str) -> Bool {
   one == other
     or (number_rules.whole(one) is some(number) and number_rules.whole(other) == number)
     or (hex_rules.bytes_of(one) is some(bytes) and hex_rules.bytes_of(other) == bytes)
+}
+
+pub proof fn is_exact_unless_it_may_round(encoding: Encoding, bytes: [u8], cell: Str) {
+  require not encoding.may_round(), encoding.accepts(cell), encoding.stands_for(bytes, cell)
+
+  about encoding.stands_only_for(bytes, cell)
+  claim encoding.stands_only_for(bytes, cell)
 }
 
 pub fn Encoding.encode(self, value: Str) -> List<u8> {

@@ -150,6 +150,14 @@ fn read_batch(options: StampOptions, layout: Layout) -> Batch {
     )
   }
 
+  for field in layout.fields {
+    if field.name == options.serial and field.encoding.may_round() {
+      fail Failure.refused(
+        "{options.fields.text()}: the field {field.name} ({field.type_name}) could round a serial number, so use text, hex or an integer with no scale"
+      )
+    }
+  }
+
   text = read_text(options.units)
   batch = units.read(text, layout.fields, options.serial) catch mistake {
     fail refusal(options.units, mistake.line, mistake.message)

@@ -15,6 +15,10 @@ pub fn Column.label(self) -> Text {
 pub data Batch { units: List<Unit>, unused_columns: List<Column> }
 
 pub fn read(text: Str, declared: [Field], serial_column: Str) -> Batch {
+  proved require every field in declared {
+    if field.name == serial_column { not field.encoding.may_round() }
+  }
+
   // A module holds exactly its own serial number, in bytes that can't be read as any other.
   claim if succeeds {
     every f, field in declared {
@@ -135,7 +139,9 @@ spec fn Unit.is_from(self, row: Row, header: Row, declared: [Field], serial_colu
     and row.cell(header, serial_column) == @serial
     and @values.size == declared.size
     and every f, field in declared {
-      row.cell(header, field.name) is some(cell) and field.encoding.stands_for(@values[f], cell)
+      row.cell(header, field.name) is some(cell)
+        and field.encoding.accepts(cell)
+        and field.encoding.stands_for(@values[f], cell)
     }
 }
 
