@@ -246,6 +246,36 @@ test "a serial number can't be in a float or a scaled field" with scenarios {
   })
 }
 
+test "a text field refuses a number that a spreadsheet has shortened" with scenarios {
+  with_tool(() => {
+    write_file("fields.txt", "serial 0x10 text:4\nimei 0x20 text:15\n")
+    write_file("units.csv", "serial,imei\nA1,861235040000017\nA2,8.61235E+14\n")
+    expect run_command(stamp_command) == failed(
+      1,
+      `units.csv:3: imei (text:15): "8.61235E+14" has an exponent, so a spreadsheet may have shortened it`,
+    )
+    expect run_command("{stamp_command} --serial imei") == failed(
+      1,
+      `units.csv:3: the serial number "8.61235E+14" has to be written out in full, and a spreadsheet may have shortened it`,
+    )
+    expect read_file("batch/map.txt") is none
+  })
+}
+
+test "other text with E+ is stamped, as are exponents in float and scaled fields" with scenarios {
+  with_tool(() => {
+    write_file(
+      "fields.txt",
+      "serial 0x10 text:4\nlot 0x20 text:15\nspan 0x30 f32le\ngain 0x34 u16le scale=10\n",
+    )
+    write_file(
+      "units.csv",
+      "serial,lot,span,gain\nA1,12E+4,8.61235E+14,1.5E+2\nA2,R1.5E+2,1E+3,2E+0\n",
+    )
+    expect run_command(stamp_command) == CommandResult { stdout: "Wrote 2 units and map.txt\n" }
+  })
+}
+
 test "an earlier batch is left alone" with scenarios {
   with_tool(() => {
     expect run_command(stamp_command).exit_code == 0
