@@ -57,7 +57,9 @@ pub spec fn Encoding.accepts(self, cell: Str) -> Bool {
       decimal.split(cell) is some(written) and integer.can_hold(number_rules.scaled(written, scale))
     :f32(_) => cell.to_f32() is not none
     :f64(_) => cell.to_float() is not none
-    :text(length) => cell.size <= length and every byte in cell.bytes { ' ' <= byte <= '~' }
+    :text(length) => cell.size <= length
+      and not number_rules.is_shortened(cell)
+      and every byte in cell.bytes { ' ' <= byte <= '~' }
     :hex(length) => hex_rules.bytes_of(cell) is some(bytes) and bytes.size == length
   }
 }

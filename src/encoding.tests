@@ -75,6 +75,24 @@ test "text is padded with zeros, and hex has to fill its field" {
   expect hex(:hex(3), each("abcd", "00abcdef", "0abcd", "00abcg")) fails :not_hex
 }
 
+type Places = Int where 0 <= it <= 14
+
+test "a shortened number only goes in a field that's meant to round" (
+  number: u64,
+  places: Places,
+  integer: Integer,
+) {
+  digits = "{number}"
+  kept = digits[1..].first_bytes(places)
+  point = if kept.is_empty() { "" } else { "." }
+  cell = "{digits[..1]}{point}{kept}E+{(digits.size - 1).zero_pad(2)}"
+  for exact in [Encoding.text(32), :whole(integer), :hex(cell.size / 2)] {
+    expect exact.encode(cell) fails _
+  }
+
+  expect Encoding.f64(:big).encode(cell).size == 8
+}
+
 test "no text crashes the reading of a number" (value: Text, integer: Integer, scale: Scale) {
   _ = each(Encoding.whole(integer), :scaled(integer, scale)).encode(value) catch _ { return }
 }

@@ -19,6 +19,22 @@ pub spec fn whole(cell: Str) -> Int? {
   if written.is_negative { -magnitude } else { magnitude }
 }
 
+// Whether a cell is how a spreadsheet writes a long number that it has shortened: one digit,
+// perhaps a point and digits, and then E+ and digits.
+pub spec fn is_shortened(cell: [u8]) -> Bool {
+  any at in 1..cell.size - 1 {
+    are_digits(cell[..1])
+      and (at == 1 or (cell[1] == '.' and are_digits(cell[2..at])))
+      and cell[at] == 'E'
+      and cell[at + 1] == '+'
+      and are_digits(cell[at + 2..])
+  }
+}
+
+spec fn are_digits(text: [u8]) -> Bool {
+  text.size > 0 and every byte in text { '0' <= byte <= '9' }
+}
+
 // The cell's number times the scale, rounded to the nearest, with a tie going away from zero.
 pub spec fn scaled(written: Written, scale: Int) -> Int {
   digits = value_of_digits(written.whole.bytes + written.fraction.bytes, 10)
