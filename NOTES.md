@@ -23,8 +23,6 @@
   kind of base isn't 0 would still accept what objcopy writes.
 - **Should the table have to end with a line end?** CSV doesn't need one, so a table that's cut
   short in its last cell is accepted, and -2.25e-4 may be stamped as -2.25.
-- **Should every field refuse a number that a spreadsheet has shortened?** 8.61235E+14 is a fair
-  value for a text, float or scaled field, so it's stamped there, even if it was once an IMEI.
 
 ## Rules that must always hold
 1. Inputs that put different bytes at one address are refused. Inputs that agree are never refused

@@ -35,7 +35,7 @@ The fields file has a line for each field. Its name is the column that its value
 | `u8`, `i8`, `u16le`, `i16be`, `u24le` … `i64be` | Whole numbers, in decimal or as `0x1F`. `u` is unsigned and `i` is two's complement. `le` and `be` give the byte order. |
 | An integer type with `scale=N` | Decimals, such as `1.0023` or `1.5e-4`. They're multiplied by the whole number N and rounded to the nearest, with a tie going away from zero. |
 | `f32le`, `f32be`, `f64le`, `f64be` | Decimals, stored as the nearest IEEE 754 float. |
-| `text:N` | Up to N printable ASCII characters, padded with zero bytes. |
+| `text:N` | Up to N printable ASCII characters, padded with zero bytes. A number that a spreadsheet may have shortened, such as `8.61235E+14`, is refused. |
 | `hex:N` | Exactly N bytes as hex digits, such as a MAC address. |
 
 A field replaces any firmware bytes under it, so look at the map when you declare a new one.
@@ -60,10 +60,11 @@ Proved, for every input:
 - **Combining.** Inputs are refused just when two records put different bytes at one address, and
   the refusal names two such records. Otherwise the image has every byte of every input, and no
   others, and the first input that has a start address gives it.
-- **Values.** A cell is refused just when its field can't hold it. Otherwise an integer's bytes stand
-  for the cell's number, which is scaled exactly and rounded once, with a tie going away from zero.
-  Text and hex are there in full, and a float's bits are in the declared byte order. A value that's
-  too small for a float or a scaled field isn't refused, but rounds to 0.
+- **Values.** A cell is refused just when its field can't hold it, or it's text in the form of a
+  shortened number. Otherwise an integer's bytes stand for the cell's number, which is scaled exactly
+  and rounded once, with a tie going away from zero. Text and hex are there in full, and a float's
+  bits are in the declared byte order. A value that's too small for a float or a scaled field isn't
+  refused, but rounds to 0.
 - **Units.** Once the CSV has been split into rows, each row after the header becomes a unit, and
   each of its fields gets that row's cell in the column of that name. A table that keeps NOTES.md's
   rules is accepted. No two units get the same bytes in a serial number's field, or serial numbers
@@ -99,3 +100,7 @@ type digit, and a table that's cut short. NOTES.md asks whether to be stricter.
 - **A rounded serial number.** Only the serial column is checked. An ID in another column is rounded
   like any other value if its field is a float or has a scale. `map` has no serial column, so it
   accepts a fields file that `stamp` refuses.
+- **A spreadsheet's damage.** A text field only refuses a cell that's wholly one digit, perhaps a
+  point and digits, and then `E+` and digits. It does so even if that's a real code, such as `1E+3`.
+  It accepts `8.61235e+14`, `8,61235E+14` and `861235000000000`, and can't tell that leading zeros
+  were lost. Float and scaled fields accept `8.61235E+14`.

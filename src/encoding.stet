@@ -44,6 +44,7 @@ pub table Misfit | message: Str {
   not_whole      | "isn't a whole number that's written out in full"
   out_of_range   | "is out of range"
   not_ascii      | "isn't printable ASCII"
+  shortened      | "has an exponent, so a spreadsheet may have shortened it"
   too_long       | "is too long"
   not_hex        | "isn't two hex digits for each byte"
 }
@@ -245,7 +246,10 @@ fn read_scaled(value: Str, scale: Scale) -> i128 {
 }
 
 fn encode_text(value: Str, length: Length) -> List<u8> {
-  claim succeeds == (value.size <= length and every byte in value.bytes { ' ' <= byte <= '~' })
+  claim succeeds
+    == (value.size <= length
+      and not number_rules.is_shortened(value)
+      and every byte in value.bytes { ' ' <= byte <= '~' })
 
   // All of the text is there, and only zeros follow it.
   claim if succeeds {
@@ -257,8 +261,26 @@ fn encode_text(value: Str, length: Length) -> List<u8> {
   }
 
   if not value.bytes.all(byte => byte is ' '..='~') { fail Misfit.not_ascii }
+  if looks_shortened(value) { fail Misfit.shortened }
   if value.size > length { fail Misfit.too_long }
   var bytes = copy value.bytes
   bytes.grow_to(length, 0)
   bytes
+}
+
+// A spreadsheet saves a long number, such as an IMEI, as 8.61235E+14.
+pub fn looks_shortened(value: [u8]) -> Bool {
+  claim result == number_rules.is_shortened(value)
+
+  (mantissa, some(exponent)) = value.cut('E') else return false
+  (first, fraction) = mantissa.cut('.')
+  first.size == 1
+    and is_number(first)
+    and (if fraction is some(digits) { is_number(digits) } else { true })
+    and exponent.strip_prefix("+") is some(power)
+    and is_number(power)
+}
+
+fn is_number(digits: [u8]) -> Bool {
+  not digits.is_empty() and digits.all(digit => digit.is_digit())
 }

@@ -75,6 +75,27 @@ test "text is padded with zeros, and hex has to fill its field" {
   expect hex(:hex(3), each("abcd", "00abcdef", "0abcd", "00abcg")) fails :not_hex
 }
 
+test "text is only refused if all of it has the spreadsheet's form" {
+  expect hex(:text(each(4, 15)), each("8.61235E+14", "1E+3", "0.0E+000")) fails :shortened
+  near_miss = each(
+    "12E+4",
+    "R1.5E+2",
+    "1.5E+2B",
+    "1.E+3",
+    ".5E+3",
+    "E+3",
+    "1E+",
+    "1E3",
+    "1E-3",
+    "1e+3",
+    "-1E+3",
+    "1.2.3E+4",
+    "1E+2E+3",
+    "1,5E+3",
+  )
+  expect Encoding.text(near_miss.size).encode(near_miss) == near_miss.bytes
+}
+
 type Places = Int where 0 <= it <= 14
 
 test "a shortened number only goes in a field that's meant to round" (

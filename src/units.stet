@@ -1,5 +1,6 @@
 // The table of units: CSV with a header row, and then a row for each unit.
 import csv
+import ./encoding { looks_shortened }
 import ./fields { Field, Mistake }
 
 // `values` has the bytes of each field, in the layout's order.
@@ -229,10 +230,13 @@ fn Row.serial(self, column: Int) -> Text {
     and is_letter_or_digit(first)
     and serial.bytes.all(byte => is_letter_or_digit(byte) or byte is '-' | '_' | '.')
   if not is_name {
-    fail Mistake {
-      line: @line,
-      message: "the serial number \"{serial}\" has to begin with a letter or a digit, and have only those, -, _ and .",
+    rule = if looks_shortened(serial) {
+      "has to be written out in full, and a spreadsheet may have shortened it"
+    } else {
+      "has to begin with a letter or a digit, and have only those, -, _ and ."
     }
+
+    fail Mistake { line: @line, message: "the serial number \"{serial}\" {rule}" }
   }
 
   serial
