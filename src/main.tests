@@ -86,6 +86,24 @@ test "each failure of merge has its message and exit code" with scenarios {
   })
 }
 
+test "Intel HEX has to set one kind of base back to 0 before it uses the other" with scenarios {
+  with_tool(() => {
+    write_file("app.hex", ":020000040800F2\n:020000020000FC\n{loader}")
+    expect run_command("merge app.hex -o all.hex") == failed(
+      1,
+      "app.hex:3: the other kind of base (type 02 or 04) wasn't set back to 0, so tools disagree on this record's address",
+    )
+    expect read_file("all.hex") is none
+
+    write_file(
+      "app.hex",
+      ":020000021000EC\n:01000000AA55\n:020000020000FC\n:020000040800F2\n{loader}",
+    )
+    expect run_command("merge app.hex")
+      == CommandResult { stdout: ":020000040001F9\n:01000000AA55\n:020000040800F2\n{loader}" }
+  })
+}
+
 test "none of the inputs can be the output" with scenarios {
   with_tool(() => {
     write_file("third.hex", loader)
