@@ -24,13 +24,10 @@ type Base = linear(Address) | segment(Address)
 type Reader { contents: Contents = Contents {}, base: Base = :linear(0), has_ended: Bool = false }
 
 spec fn Reader.state(self) -> State {
-  base = match @base {
-    :linear(address) | :segment(address) => address
-  }
-
   State {
     meaning: @contents.meaning(),
-    base,
+    segment_base: if @base is :segment(address) { address } else { 0 },
+    linear_base: if @base is :linear(address) { address } else { 0 },
     is_segment: @base is :segment(_),
     has_ended: @has_ended,
   }
@@ -114,7 +111,8 @@ pub fn write(image: Image, start: Address?) -> List<u8> {
     invariant ends_a_line(out) and (out.size == 0 or out[0] == ':')
     invariant state_after(records_in(out)) == State {
       meaning: Meaning { bytes: placed_by(rows[..done]), start: none },
-      base: segment * 0x1_0000,
+      segment_base: 0,
+      linear_base: segment * 0x1_0000,
       is_segment: false,
       has_ended: false,
     }

@@ -1,8 +1,14 @@
 // What an Intel HEX file means, from Intel's specification and the choices in NOTES.md.
 import ./hex_rules { Meaning, Placed, bytes_of, placed_from, records_in }
 
-// What the records so far have said.
-pub spec data State { meaning: Meaning, base: Int, is_segment: Bool, has_ended: Bool }
+// What the records so far have said. `is_segment` is whether the latest base record had type 02.
+pub spec data State {
+  meaning: Meaning,
+  segment_base: Int,
+  linear_base: Int,
+  is_segment: Bool,
+  has_ended: Bool,
+}
 
 // Returns none if the file is damaged or unfinished.
 pub spec fn meaning(text: [u8]) -> Meaning? {
@@ -13,7 +19,8 @@ pub spec fn meaning(text: [u8]) -> Meaning? {
 pub spec fn state_after(records: [[u8]]) -> State? {
   last = records.last() else return State {
     meaning: Meaning { bytes: [], start: none },
-    base: 0,
+    segment_base: 0,
+    linear_base: 0,
     is_segment: false,
     has_ended: false,
   }
@@ -29,12 +36,16 @@ pub spec fn State.after(self, record: [u8]) -> State? {
 }
 
 pub spec fn State.after_fields(self, kind: Int, offset: Int, body: [u8]) -> State? {
+  other_base = if @is_segment { @linear_base } else { @segment_base }
   match (kind, body.size) {
-    (0, _) => State { ..self, meaning: try @meaning.with_bytes(@placed(offset, body)) }
+    (0, _) if other_base == 0 => State {
+      ..self,
+      meaning: try @meaning.with_bytes(@placed(offset, body)),
+    }
     (1, 0) => State { ..self, has_ended: true }
-    (2, 2) => State { ..self, base: big_endian(body) * 0x10, is_segment: true }
+    (2, 2) => State { ..self, segment_base: big_endian(body) * 0x10, is_segment: true }
     (3, 4) => @with_start(big_endian(body[..2]) * 0x10 + big_endian(body[2..]))
-    (4, 2) => State { ..self, base: big_endian(body) * 0x1_0000, is_segment: false }
+    (4, 2) => State { ..self, linear_base: big_endian(body) * 0x1_0000, is_segment: false }
     (5, 4) => @with_start(big_endian(body))
     else => none
   }
@@ -42,9 +53,12 @@ pub spec fn State.after_fields(self, kind: Int, offset: Int, body: [u8]) -> Stat
 
 // An offset wraps around within a segment, and carries on from a linear base.
 pub spec fn State.placed(self, offset: Int, body: [u8]) -> List<Placed> {
-  if not @is_segment { return placed_from(@base + offset, body) }
+  // GNU objcopy adds the two bases, while the reader uses the latest. Keeping the sum here is what
+  // proves that no accepted file depends on the difference.
+  base = @segment_base + @linear_base
+  if not @is_segment { return placed_from(base + offset, body) }
   range_list(0, body.size)
-    .map(i => Placed { address: @base + (offset + i) % 0x1_0000, byte: body[i] })
+    .map(i => Placed { address: base + (offset + i) % 0x1_0000, byte: body[i] })
 }
 
 pub spec fn State.with_start(self, start: Int) -> State? {

@@ -33,3 +33,25 @@ check 0xFFF3 200000
 check 0xFFFF1 70000
 check 0xFFFFF9 1000
 check 0x08000000 16777216
+
+# After any three base records, data is either refused or goes where objcopy puts it.
+bases=':020000020000FC :020000021000EC :020000040000FA :020000040800F2'
+accepted=0
+for first in $bases; do
+  for second in $bases; do
+    for third in $bases; do
+      printf '%s\n' $first $second $third :01001000AA45 :00000001FF > theirs
+      if "$PROGRAM" merge theirs --format srec -o ours 2> err; then
+        normalize ihex theirs expected
+        normalize srec ours found
+        cmp expected found || { cat theirs; exit 1; }
+        accepted=$((accepted + 1))
+      else
+        grep -q '^hexstamp: theirs:4: the other kind of base' err
+      fi
+    done
+  done
+done
+
+# In 16 of the 64 there's only one kind, and in half of the rest the other kind ends at 0.
+test $accepted -eq 40
