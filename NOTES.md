@@ -17,10 +17,6 @@
 - **Should S-records need an end record?** Some tools stop at the count record, so that's accepted.
   But a file that has lost just its last line looks the same, and its start address is then lost
   without a word.
-- **Should Intel HEX that mixes the two kinds of base be refused?** Here the latest base record
-  applies, but GNU objcopy adds a type 02 base to a type 04 one. After `:020000040800F2` and then
-  `:020000020000FC`, data goes to 0 here and to 0x08000000 there. Refusing data while the other
-  kind of base isn't 0 would still accept what objcopy writes.
 - **Should the table have to end with a line end?** CSV doesn't need one, so a table that's cut
   short in its last cell is accepted, and -2.25e-4 may be stamped as -2.25.
 
@@ -34,14 +30,17 @@
 6. No two units of a batch get the same serial number. The one that a module holds is exactly the
    one in its row, never a rounded one.
 7. A batch is written whole or not at all, and never over an input or an earlier batch.
+8. No Intel HEX file is accepted if adding its two kinds of base would put a data record somewhere
+   else.
 
 ## Other rules
 - An input's contents decide its format. Small letters in hex digits, blank lines, CR LF and a
   byte-order mark are accepted. A file may have no data records.
 - A file has to finish with its end record. For S-records, a final count record will also do. Any
   count has to be right, and a header's address has to be 0.
-- In Intel HEX, the latest base record (type 02 or 04) applies. Data wraps around within a type 02
-  segment, and carries on past a type 04 base's 64 KiB. Data past 0xFFFFFFFF is refused.
+- In Intel HEX, the latest base record (type 02 or 04) applies. A data record, even an empty one, is
+  refused if the latest base of the other type isn't 0. Data wraps around within a type 02 segment,
+  and carries on past a type 04 base's 64 KiB. Data past 0xFFFFFFFF is refused.
 - One file can't have two different start addresses. A CS:IP start (type 03) is written as a linear
   one (type 05). In S-records, a start address of 0 means that there's none.
 - Output has capitals, LF line ends and at most 16 bytes in a record. S-records use the narrowest

@@ -52,7 +52,8 @@ float or has a scale. NOTES.md has the finer rules.
 Proved, for every input:
 - **Reading.** A hex file is refused just when it breaks its format's rules, as with a wrong checksum
   or no end. Otherwise each byte gets the address that the file gives it, with base records, the wrap
-  in a segment and all three widths of S-record. Those rules are written out apart from the code, in
+  in a segment and all three widths of S-record. Intel HEX is refused if adding its type 02 and type
+  04 bases would move a data record. Those rules are written out apart from the code, in
   src/hex_rules.stet, src/intel_rules.stet and src/srec_rules.stet.
 - **Writing.** What's written is valid by the same rules, checksums included. It has every byte of
   the image at its address, and no others, and it reads back the same. It has the start address too,
@@ -104,3 +105,6 @@ type digit, and a table that's cut short. NOTES.md asks whether to be stricter.
   point and digits, and then `E+` and digits. It does so even if that's a real code, such as `1E+3`.
   It accepts `8.61235e+14`, `8,61235E+14` and `861235000000000`, and can't tell that leading zeros
   were lost. Float and scaled fields accept `8.61235E+14`.
+- **Two kinds of base in Intel HEX.** A data record is only refused while the other kind isn't 0, so
+  a file that sets one back to 0 before it uses the other is accepted. A record that runs past the end
+  of a type 02 segment wraps around, as Intel specifies, although GNU objcopy carries on.

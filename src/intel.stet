@@ -18,17 +18,21 @@ const frame_size = 5  // the count, the offset, the type and the checksum
 const checksum_total = 0
 const segment_size = 0x1_0000
 
-// What a data record's offset is added to. The latest base record sets it.
-type Base = linear(Address) | segment(Address)
-
-type Reader { contents: Contents = Contents {}, base: Base = :linear(0), has_ended: Bool = false }
+// A data record's offset is added to the latest base, and `is_segment` says which kind that is.
+type Reader {
+  contents: Contents = Contents {},
+  segment_base: Address = 0,
+  linear_base: Address = 0,
+  is_segment: Bool = false,
+  has_ended: Bool = false,
+}
 
 spec fn Reader.state(self) -> State {
   State {
     meaning: @contents.meaning(),
-    segment_base: if @base is :segment(address) { address } else { 0 },
-    linear_base: if @base is :linear(address) { address } else { 0 },
-    is_segment: @base is :segment(_),
+    segment_base: @segment_base,
+    linear_base: @linear_base,
+    is_segment: @is_segment,
     has_ended: @has_ended,
   }
 }
@@ -69,8 +73,14 @@ fn Reader.add(edit self, record: [u8], line: Int) {
   match kind {
     :bytes => @add_data(number_in(frame[1..3]), body, line)
     :end => @has_ended = true
-    :segment_base => @base = :segment(number_in(body) * 16)
-    :linear_base => @base = :linear(number_in(body) * segment_size)
+    :segment_base => {
+      @segment_base = number_in(body) * 16
+      @is_segment = true
+    }
+    :linear_base => {
+      @linear_base = number_in(body) * segment_size
+      @is_segment = false
+    }
     :segment_start => @set_start(number_in(body[..2]) * 16 + number_in(body[2..]))
     :linear_start => @set_start(number_in(body))
   }
@@ -81,14 +91,17 @@ fn Reader.add_data(edit self, offset: Address, bytes: [u8], line: Int) {
   spec expected = (old self).state().after_fields(0, offset, bytes)
   claim if succeeds { expected == @state() } else { expected is none }
 
-  match @base {
-    :linear(base) => @contents.add(base + offset, bytes, line)
-    :segment(base) => {
-      // Intel's specification has an offset wrap around to the start of its segment.
-      before_wrap = min(bytes.size, segment_size - offset)
-      @contents.add(base + offset, bytes[..before_wrap], line)
-      @contents.add(base, bytes[before_wrap..], line)
-    }
+  // Some tools add the other kind of base, and some ignore it.
+  other_base = if @is_segment { @linear_base } else { @segment_base }
+  if other_base != 0 { fail Problem.two_bases }
+
+  if @is_segment {
+    // Intel's specification has an offset wrap around to the start of its segment.
+    before_wrap = min(bytes.size, segment_size - offset)
+    @contents.add(@segment_base + offset, bytes[..before_wrap], line)
+    @contents.add(@segment_base, bytes[before_wrap..], line)
+  } else {
+    @contents.add(@linear_base + offset, bytes, line)
   }
 }
 

@@ -3,9 +3,19 @@ import ./samples { Stretch, block, image_near_edges, image_of }
 const end = ":00000001FF\n"
 
 test "data goes to its offset from the latest base" {
-  text = ":0300300002337A1E\n:020000021200EA\n:01000100AA54\n:020000040800F2\n:01000100BB43\n{end}"
+  text = ":0300300002337A1E\n:020000021200EA\n:01000100AA54\n:020000020000FC\n:020000040800F2\n:01000100BB43\n{end}"
   expect read(text).blocks()
     == [block(0x30, [0x02, 0x33, 0x7a]), block(0x1_2001, [0xaa]), block(0x800_0001, [0xbb])]
+}
+
+test "only a data record is refused while the other kind of base isn't 0" {
+  bases = each(":020000021200EA\n:020000040800F2\n", ":020000040800F2\n:020000021200EA\n")
+  expect read("{bases}{each(":01000100BB43", ":0000000000")}\n{end}") fails Damage {
+    line: 3,
+    problem: :two_bases,
+  }
+
+  expect read("{bases}:04000005080001C12D\n{end}").start == 0x800_01c1
 }
 
 test "an offset wraps around in a segment, and carries from a linear base" {

@@ -19,7 +19,7 @@ def intel_line(kind, offset, data):
 
 
 def write_intel(rng, blocks, entry):
-    lines = []
+    lines, bases = [], {2: 0, 4: 0}
     for start, data in blocks:
         if start < 0x10_0000 and rng.random() < 0.5:
             # Any segment will do, as long as the data doesn't wrap around in it.
@@ -27,10 +27,26 @@ def write_intel(rng, blocks, entry):
             kind, base, offset = 2, segment, start - segment * 16
         else:
             kind, base, offset = 4, start >> 16, start & 0xFFFF
+        other = 6 - kind
+        if bases[other] and rng.random() < 0.95:
+            bases[other] = 0
+            lines.append(intel_line(other, 0, bytes(2)))
+        bases[kind] = base
         lines += [intel_line(kind, 0, base.to_bytes(2, "big")), intel_line(0, offset, data)]
     if entry:
         lines.append(intel_line(5, 0, entry.to_bytes(4, "big")))
     return "".join(lines) + intel_line(1, 0, b"")
+
+
+def line_with_two_bases(text):
+    """Returns the line of the first data record that adding both kinds of base would move."""
+    bases, latest = {"02": 0, "04": 0}, 0
+    for number, line in enumerate(text.splitlines(), 1):
+        if line[7:9] in bases:
+            bases[line[7:9]] = latest = int(line[9:13], 16)
+        if line[7:9] == "00" and sum(bases.values()) != latest:
+            return number
+    return None
 
 
 def address_size(address):
@@ -130,7 +146,7 @@ COLUMNS = [("i24le", whole), ("u16be scale=32768", scaled), ("f64le", floating),
 
 
 def check_batch(seed):
-    """Returns whether the inputs agreed."""
+    """Returns how the run ended."""
     rng = random.Random(seed)
     edges = EDGES[: rng.randint(1, len(EDGES))]
     firmware, owners, entries, agree = {}, {}, [], True
@@ -169,9 +185,14 @@ def check_batch(seed):
     arguments = f"stamp a.hex b.s37 --fields fields --units units -o {out} --format".split()
     command = [os.environ["PROGRAM"], *arguments, rng.choice(["ihex", "srec"])]
     run = subprocess.run(command, capture_output=True, text=True)
+    if line := line_with_two_bases(Path("a.hex").read_text()):
+        assert run.returncode == 1 and not out.exists(), (seed, run)
+        assert f"a.hex:{line}: the other kind of base" in run.stderr, (seed, run)
+        return "two bases"
+
     if not agree:
         assert run.returncode == 1 and "disagree" in run.stderr and not out.exists(), (seed, run)
-        return False
+        return "disagreement"
 
     assert run.returncode == 0, (seed, run)
     found = {file.stem: read(file.read_bytes().decode()) for file in out.iterdir() if file.name != "map.txt"}
@@ -182,7 +203,7 @@ def check_batch(seed):
     assert read_map(table) == expected_map(owners, fields), seed
     entry_line = f"Start address: 0x{entry:08X}, from {entry_input}\n" if entry else ""
     assert summary == f"Bytes used: {len(expected['U1'])}\n{entry_line}", seed
-    return True
+    return "stamped"
 
 
-assert {check_batch(seed) for seed in range(200)} == {True, False}
+assert {check_batch(seed) for seed in range(240)} == {"stamped", "disagreement", "two bases"}
