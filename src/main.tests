@@ -294,6 +294,36 @@ test "other text with E+ is stamped, as are exponents in float and scaled fields
   })
 }
 
+fn mixed_widths_note(file: Str, line: Int) -> Text {
+  "hexstamp: note: {file}:{line}: the data records' widths are mixed, so a damaged type digit may have moved some bytes\n"
+}
+
+test "every command notes S-records of mixed widths" with scenarios {
+  with_tool(() => {
+    write_file(
+      "app.s19",
+      "S0030000FC\nS3090800000001020304E4\nS2090800000405060708D0\nS5030002FA\nS70508000001F1\n",
+    )
+    stderr = mixed_widths_note("app.s19", 3)
+    stdout = """
+      First       Last             Bytes  Use    Contents
+      0x00000000  0x0007FFFF      524288  empty
+      0x00080000  0x00080004           5  used   app.s19
+      0x00080005  0x07FFFFFF   133693435  empty
+      0x08000000  0x08000003           4  used   app.s19
+      0x08000004  0xFFFFFFFF  4160749564  empty
+
+      Bytes used: 9
+      Start address: 0x08000001, from app.s19
+
+      """
+    expect run_command("map app.s19") == CommandResult { stdout, stderr }
+    expect run_command("merge app.s19 -o all.hex") == CommandResult { stderr }
+    expect run_command(stamp_command)
+      == CommandResult { stdout: "Wrote 2 units and map.txt\n", stderr }
+  })
+}
+
 test "an earlier batch is left alone" with scenarios {
   with_tool(() => {
     expect run_command(stamp_command).exit_code == 0
