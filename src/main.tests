@@ -2,6 +2,7 @@
 import server/scenarios {
   CommandResult, check_all_or_nothing, check_concurrent, read_file, run_command, write_file,
 }
+import ./samples { Stretch, image_near_edges }
 
 // The loader has 01 02 03 04 at 0. The application has 03 04 05 at 2, and FF FF FF FF at 0x10.
 const loader = ":0400000001020304F2\n:00000001FF\n"
@@ -321,6 +322,54 @@ test "every command notes S-records of mixed widths" with scenarios {
     expect run_command("merge app.s19 -o all.hex") == CommandResult { stderr }
     expect run_command(stamp_command)
       == CommandResult { stdout: "Wrote 2 units and map.txt\n", stderr }
+  })
+}
+
+// Lines that can come in any order. Only a data record has a width.
+table SrecLine | written: Str       | width: Int? {
+  blank        | ""                 | none
+  header       | "S0030000FC"       | none
+  s1           | "S1041234AA0B"     | 2
+  s2           | "S205123456BBA3"   | 3
+  s3           | "S30612345678CC19" | 4
+  empty_s2     | "S204000000FB"     | 3
+}
+
+test "each input gets one note, at its first data record of another width" (
+  inputs: [List<SrecLine>; 2],
+) with scenarios {
+  with_tool(() => {
+    var notes = ""
+    for i, lines in inputs {
+      write_file("{i}.srec", lines.map(line => "{line.written}\n").join("") + "S804000000FB\n")
+      widths = lines.filter_map(line => line.width)
+      if lines.find_where(line => line.width is some(width) and width != widths[0]) is some(at) {
+        notes += mixed_widths_note("{i}.srec", at + 1)
+      }
+    }
+
+    expect run_command("merge 0.srec 1.srec -o all.hex") == CommandResult { stderr: notes }
+  })
+}
+
+type Digit = Int where 0 <= it <= 9
+
+test "a damaged type digit is refused or noted, or does no harm" (
+  stretches: List<Stretch>,
+  position: u16,
+  digit: Digit,
+) with scenarios {
+  text = Format.srec.write(image_near_edges(stretches, 0), none).utf8_lossy()
+  var lines: List<Text> = text.lines().map(line => copy line)
+
+  // A file's only data record has no other to be compared with, as README.md says.
+  if lines.count(line => line[1] is '1'..='3') < 2 { return }
+  at = position % lines.size
+  lines[at] = "S{digit}{lines[at][2..]}"
+  with_tool(() => {
+    write_file("app.srec", lines.join("\n"))
+    run = run_command("merge app.srec")
+    expect run.exit_code == 1 or run.stderr.contains("widths are mixed") or run.stdout == text
   })
 }
 
