@@ -9,11 +9,6 @@
   hold only one. It isn't a byte at an address, so a difference isn't refused: the first input that
   has one gives it, and the command says which ones it left out. But in S-records 0 means none, so
   a loader there that really starts at 0 gives way to the application's start address, with no note.
-- **Should S-records of mixed widths be refused?** No checksum covers the digit after the S. If it's
-  damaged from 3 to 2, say, the record is still valid, and its bytes land at another address. Tools
-  do mix S1, S2 and S3 in one file, so that's accepted, and only the map shows it. Unless the file has
-  a count record, the same goes for a header that becomes data, and for data that becomes a header
-  with the address 0. A refusal or a note would catch a data record that has changed its width.
 - **Should S-records need an end record?** Some tools stop at the count record, so that's accepted.
   But a file that has lost just its last line looks the same, and its start address is then lost
   without a word.
@@ -41,6 +36,9 @@
 - In Intel HEX, the latest base record (type 02 or 04) applies. A data record, even an empty one, is
   refused if the latest base of the other type isn't 0. Data wraps around within a type 02 segment,
   and carries on past a type 04 base's 64 KiB. Data past 0xFFFFFFFF is refused.
+- Every command prints one note for each input whose data records mix S1, S2 and S3, at the first
+  one whose width differs from the first's. An empty data record counts, and header, count and end
+  records don't. The note is printed as soon as that input is accepted, even if the run then fails.
 - One file can't have two different start addresses. A CS:IP start (type 03) is written as a linear
   one (type 05). In S-records, a start address of 0 means that there's none.
 - Output has capitals, LF line ends and at most 16 bytes in a record. S-records use the narrowest

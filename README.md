@@ -108,3 +108,9 @@ type digit, and a table that's cut short. NOTES.md asks whether to be stricter.
 - **Two kinds of base in Intel HEX.** A data record is only refused while the other kind isn't 0, so
   a file that sets one back to 0 before it uses the other is accepted. A record that runs past the end
   of a type 02 segment wraps around, as Intel specifies, although GNU objcopy carries on.
+- **A damaged type digit in S-records.** No checksum covers it. A file that mixes S1, S2 and S3 is
+  accepted, since some linkers write that, and gets one note, at the first data record whose width
+  differs from the first's. Either of the two may be the damaged one, and in a file that was already
+  mixed the note may be the same as ever. There's no note if a file's only data record is damaged,
+  or if all are damaged alike. Without a count record, there's also none if data at address 0 becomes
+  a header, or if a header becomes data of the same width as the rest.

@@ -74,9 +74,17 @@ fn read_inputs(files: [cli.File]) -> List<Input> {
 
   files.map(file => {
     text = read_whole(file)
-    Input.read(file.text(), text) catch damage {
+    input = Input.read(file.text(), text) catch damage {
       fail refusal(file, damage.line, damage.problem.message)
     }
+
+    if input.contents.mixed_width_line is some(line) {
+      note(
+        "{input.name}:{line}: the data records' widths are mixed, so a damaged type digit may have moved some bytes"
+      )
+    }
+
+    input
   })
 }
 

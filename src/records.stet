@@ -10,7 +10,11 @@ import ./memory { Address, Block, Image, puts }
 pub data Piece { block: Block, line: Int }
 
 // What a file holds. Its start address is where the processor should begin to run.
-pub data Contents { pieces: List<Piece> = [], start: Address? = none }
+pub data Contents {
+  pieces: List<Piece> = [],
+  start: Address? = none,
+  mixed_width_line: Int? = none,  // in S-records, where the data records first change width
+}
 
 pub table Problem   | message: Str {
   unknown_format    | "the file is neither Intel HEX nor S-records"

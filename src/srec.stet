@@ -22,7 +22,12 @@ table Kind | marker: Str | role: Role | address_size: Int {
 const uncounted_size = 1  // The count includes all but itself.
 const checksum_total = 0xff
 
-type Reader { contents: Contents = Contents {}, data_records: Int = 0, latest: Role? = none }
+type Reader {
+  contents: Contents = Contents {},
+  data_records: Int = 0,
+  first_data_kind: Kind? = none,
+  latest: Role? = none,
+}
   claim @latest is some(:end) or @contents.start is none
 
 spec fn Reader.state(self) -> State {
@@ -81,6 +86,10 @@ fn Reader.add(edit self, record: [u8], line: Int) {
     :bytes => {
       @contents.add(address, body, line)
       @data_records += 1
+      if @first_data_kind is none { @first_data_kind = kind }
+      if @first_data_kind != kind and @contents.mixed_width_line is none {
+        @contents.mixed_width_line = line
+      }
     }
     :count => if address != @data_records { fail Problem.wrong_count }
     // An end record has to hold an address, so a file that has no start address puts 0 there.

@@ -52,8 +52,9 @@ test "a file that's cut short is refused, unless it stops at its count" {
   }
 }
 
-// These changes of a type digit give valid files. The first two move bytes, which NOTES.md asks
-// about. The third makes the count a data record with no bytes, which does no harm.
+// These changes of a type digit give valid files. The first two move the bytes of the only data
+// record, which README.md warns of. The third makes the count a data record with no bytes, which
+// does no harm.
 const valid_changes: List<Text> = ["S2051234", "S3051234", "S1030001"]
 
 test "no other change to one character goes unnoticed" {

@@ -67,6 +67,12 @@ def write_srec(rng, blocks, entry):
     return "".join(lines) + srec_line(11 - size, size, entry or 0, b"")
 
 
+def lines_of_other_widths(text):
+    """Returns the lines of the S-records whose data isn't of the same width as the first's."""
+    data = [(number, line[1]) for number, line in enumerate(text.splitlines(), 1) if line[1] in "123"]
+    return [number for number, digit in data if digit != data[0][1]]
+
+
 def read(text):
     """Returns a file's bytes and its start address, and checks NOTES.md's rules for output."""
     assert text == text.upper() and "\r" not in text
@@ -195,6 +201,8 @@ def check_batch(seed):
         return "disagreement"
 
     assert run.returncode == 0, (seed, run)
+    noted = [line.split()[2] for line in run.stderr.splitlines() if "widths are mixed" in line]
+    assert noted == [f"b.s37:{n}:" for n in lines_of_other_widths(Path("b.s37").read_text())[:1]], seed
     found = {file.stem: read(file.read_bytes().decode()) for file in out.iterdir() if file.name != "map.txt"}
     entry, entry_input = entries[0] if entries else (None, None)
     assert found == {serial: (memory, entry) for serial, memory in expected.items()}, seed
