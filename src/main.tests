@@ -373,6 +373,27 @@ test "a damaged type digit is refused or noted, or does no harm" (
   })
 }
 
+const drift_fields = "serial 0x10 text:12\ndrift 0x20 f32le\n"
+
+fn cut_short_note(line: Int, serial: Str) -> Text {
+  "hexstamp: note: units.csv:{line}: the row of {serial} has no line end, so it may be cut short\n"
+}
+
+test "stamp notes a last row that has no line end" with scenarios {
+  with_tool(() => {
+    write_file("fields.txt", drift_fields)
+    write_file("units.csv", "serial,drift\nSZ27-0001,1.5e-4\nSZ27-0002,-2.25")
+    stdout = "Wrote 2 units and map.txt\n"
+    expect run_command(stamp_command)
+      == CommandResult { stdout, stderr: cut_short_note(3, "SZ27-0002") }
+
+    write_file("units.csv", "serial,drift\nSZ27-0001,1.5e-4\nSZ27-0002,-2.25\n,")
+    expect run_command("{stamp_command}2") == CommandResult { stdout }
+    expect read_file("batch/SZ27-0002.hex") is some(text)
+      and read_file("batch2/SZ27-0002.hex") == text
+  })
+}
+
 test "an earlier batch is left alone" with scenarios {
   with_tool(() => {
     expect run_command(stamp_command).exit_code == 0
