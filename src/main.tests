@@ -394,6 +394,46 @@ test "stamp notes a last row that has no line end" with scenarios {
   })
 }
 
+// What a row has after any serial number.
+table TableRow    | written: Str | is_unit: Bool {
+  plain           | ",-2.25e-4"  | true
+  padded          | ", 75 "      | true
+  two_lines       | ",\"1.5\n\"" | true
+  blank           | ""           | false
+  spaces          | "  "         | false
+  empty_cells     | ",,"         | false
+  empty_two_lines | "\"\r\n\","  | false
+}
+
+test "wherever a table is cut, a unit is stamped from its whole row, or else gets a note" (
+  rows: List<TableRow>,
+  has_cr: Bool,
+  lost: u8,
+) with scenarios {
+  line_end = if has_cr { "\r\n" } else { "\n" }
+  var text = "serial,drift{line_end}", units = List<(Int, Int, Text)>()
+  for i, row in rows {
+    start = text.size
+    note_if_cut = cut_short_note(text.count("\n") + 1, "U{i}")
+    text += "{if row.is_unit { "U{i}" } else { "" }}{row.written}{line_end}"
+    if row.is_unit { units.push((start, text.size, note_if_cut)) }
+  }
+
+  size = text.size - Int(lost) % text.size
+  cut_unit = units.first_where(((start, end, _)) => start < size < end)
+  with_tool(() => {
+    write_file("fields.txt", drift_fields)
+    write_file("units.csv", text[..size])
+    run = run_command(stamp_command)
+    if run.exit_code == 0 {
+      expect run.stderr == if cut_unit is some((_, _, expected)) { expected } else { "" }
+    } else {
+      // The loss of just the last line end is never refused.
+      expect run.exit_code == 1 and (units.is_empty() or size != text.size - line_end.size)
+    }
+  })
+}
+
 test "an earlier batch is left alone" with scenarios {
   with_tool(() => {
     expect run_command(stamp_command).exit_code == 0
