@@ -12,8 +12,6 @@
 - **Should S-records need an end record?** Some tools stop at the count record, so that's accepted.
   But a file that has lost just its last line looks the same, and its start address is then lost
   without a word.
-- **Should the table have to end with a line end?** CSV doesn't need one, so a table that's cut
-  short in its last cell is accepted, and -2.25e-4 may be stamped as -2.25.
 
 ## Rules that must always hold
 1. Inputs that put different bytes at one address are refused. Inputs that agree are never refused
@@ -51,6 +49,8 @@
   7 and 007 do in an integer, are repeats. Earlier batches aren't checked.
 - Cells are trimmed, empty rows are skipped, and an empty cell in a field's column is refused.
   A table with no units is refused.
+- If no LF follows the last unit's row, `stamp` prints a note with its line and serial number. An
+  empty row after it needs no line end, and a line break inside quotes doesn't count as one.
 - Columns that have no field are listed in a note on standard error, unless they're wholly blank.
   One that has values but no name is listed by its number.
 - An integer field with no scale refuses a fraction, and any exponent, since 1.23457E+11 is how a

@@ -19,7 +19,8 @@ PATH as `hexstamp`.
 since the first start address is the one that's kept.
 
 The exit code is 1 if an input is refused, 2 for a wrong command line or a file that can't be read,
-and 3 if the output can't be written.
+and 3 if the output can't be written. Notes go to standard error, and change neither the exit code
+nor any output. **Read them before you program a batch,** since they may point to a damaged input.
 
 ## Fields and units
 The fields file has a line for each field. Its name is the column that its values come from.
@@ -93,10 +94,6 @@ jobs, which are only tested:
 
 Checked at run time: that each value passed to stamping has its field's size.
 
-Damage that leaves a valid file isn't noticed. That includes a lost line in Intel HEX or in S-records
-that have no count, S-records that are cut off just after their count, some changes to an S-record's
-type digit, and a table that's cut short. NOTES.md asks whether to be stricter.
-
 ## What the checks miss
 - **A rounded serial number.** Only the serial column is checked. An ID in another column is rounded
   like any other value if its field is a float or has a scale. `map` has no serial column, so it
@@ -114,3 +111,9 @@ type digit, and a table that's cut short. NOTES.md asks whether to be stricter.
   mixed the note may be the same as ever. There's no note if a file's only data record is damaged,
   or if all are damaged alike. Without a count record, there's also none if data at address 0 becomes
   a header, or if a header becomes data of the same width as the rest.
+- **A table that's cut short.** If no LF follows the last unit's row, the unit is still stamped, and
+  a note names it. A whole table that just lacks its last line end gets the same note. There's none if
+  the cut came between two rows, or if an editor has since added the line end, so compare the count
+  that `stamp` prints with your order, and look at the last row.
+- **Other damage that leaves a valid file** isn't noticed. That includes a lost line in Intel HEX or
+  in S-records that have no count, and S-records that are cut off just after their count.

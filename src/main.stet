@@ -176,6 +176,12 @@ fn read_batch(options: StampOptions, layout: Layout) -> Batch {
     note("these columns have no field, and aren't stamped: {labels.join(", ")}")
   }
 
+  if batch.unended is some(unit) {
+    note(
+      "{options.units.text()}:{unit.line}: the row of {unit.serial} has no line end, so it may be cut short"
+    )
+  }
+
   batch
 }
 

@@ -13,7 +13,8 @@ pub fn Column.label(self) -> Text {
   if @title.is_empty() { "column {@at + 1} (no name)" } else { @title }
 }
 
-pub data Batch { units: List<Unit>, unused_columns: List<Column> }
+// `unended` is the last unit if no LF follows its row, which may then have been cut short.
+pub data Batch { units: List<Unit>, unused_columns: List<Column>, unended: Unit? }
 
 pub fn read(text: Str, declared: [Field], serial_column: Str) -> Batch {
   proved require every field in declared {
@@ -103,7 +104,8 @@ pub fn read(text: Str, declared: [Field], serial_column: Str) -> Batch {
     if field.name == serial_column { refuse_repeats(units, units.map(unit => unit.values[f])) }
   }
 
-  Batch { units, unused_columns: unused_columns(rows, declared) }
+  unended = if rows[rows.size - 1].has_line_end { none } else { units.last() }
+  Batch { units, unused_columns: unused_columns(rows, declared), unended }
 }
 
 // Leaves out blank columns, which spreadsheets often add at the right.
@@ -128,7 +130,7 @@ pub spec fn differ_in_field(units: [Unit], field: Int) -> Bool {
   }
 }
 
-type Row { line: Int, cells: List<Text> }
+type Row { line: Int, cells: List<Text>, has_line_end: Bool }
 
 // This row's cell in the column that the header gives this name.
 spec fn Row.cell(self, header: Row, name: Str) -> Text? {
@@ -197,10 +199,15 @@ spec fn are_distinct(one: Str, other: Str, declared: [Field], serial_column: Str
 
 // Skips rows that have only empty cells, which spreadsheets often leave at the end.
 fn read_rows(text: Str) -> List<Row> {
+  line_ends = text.count("\n")
   var reader = csv.reader(text, ','), rows = List<Row>()
   while reader.next() catch e { fail Mistake { line: e.line, message: "{e.kind.message()}" } } {
     cells: List<Text> = reader.row.map(cell => copy cell.trim())
-    if cells.any(cell => not cell.is_empty()) { rows.push(Row { line: reader.line, cells }) }
+    if cells.any(cell => not cell.is_empty()) {
+      // A quoted cell may have line breaks of its own.
+      last_line = reader.line + reader.row.sum(cell => cell.count("\n"))
+      rows.push(Row { line: reader.line, cells, has_line_end: last_line <= line_ends })
+    }
   }
 
   rows

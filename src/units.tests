@@ -15,6 +15,7 @@ test "columns are found by name, in a table as a spreadsheet saves it" {
         Unit { serial: "7", line: 5, values: [[0, 7], [0]] },
       ],
       unused_columns: [Column { at: 1, title: "备注" }],
+      unended: none,
     }
 }
 
@@ -66,12 +67,17 @@ test "every row that isn't empty is found, with its cells and its line" (
   line_end = if has_cr { "\r\n" } else { "\n" }
   var text = "", expected = List<Row>()
   for i, cells in written {
+    has_line_end = has_last_line_end or i + 1 < written.size
     if cells.any(cell => not cell.value.is_empty()) {
-      expected.push(Row { line: text.count("\n") + 1, cells: cells.map(cell => copy cell.value) })
+      expected.push(Row {
+        line: text.count("\n") + 1,
+        cells: cells.map(cell => copy cell.value),
+        has_line_end,
+      })
     }
 
     text += cells.map(cell => cell.written).join(",")
-    if has_last_line_end or i + 1 < written.size { text += line_end }
+    if has_line_end { text += line_end }
   }
 
   expect read_rows(text) == expected
