@@ -1,17 +1,7 @@
 # Notes
 
 ## Open questions
-- **May a field lie in a gap?** SPEC.md says both that stamping changes only the declared fields
-  and that gaps remain gaps. Calibration often has a flash page of its own, which neither the loader
-  nor the application fills. So a field may lie in a gap, where it fills its own addresses and no
-  others, or over firmware bytes, which it replaces. The map says which, for every field.
-- **Whose start address counts?** A loader and an application usually each have one, and a file can
-  hold only one. It isn't a byte at an address, so a difference isn't refused: the first input that
-  has one gives it, and the command says which ones it left out. But in S-records 0 means none, so
-  a loader there that really starts at 0 gives way to the application's start address, with no note.
-- **Should S-records need an end record?** Some tools stop at the count record, so that's accepted.
-  But a file that has lost just its last line looks the same, and its start address is then lost
-  without a word.
+None.
 
 ## Rules that must always hold
 1. Inputs that put different bytes at one address are refused. Inputs that agree are never refused
@@ -19,7 +9,8 @@
 2. Every byte keeps its address, and gaps remain gaps, in whichever format it's read or written.
 3. Stamping changes only the declared fields, and a unit's file holds that unit's values.
 4. A value that doesn't fit its field is refused. It's never wrapped or cut short.
-5. A damaged or unfinished hex file is refused.
+5. A damaged or unfinished hex file is refused, unless what's left is a valid file. README.md lists
+   those cases.
 6. No two units of a batch get the same serial number. The one that a module holds is exactly the
    one in its row, never a rounded one.
 7. A batch is written whole or not at all, and never over an input or an earlier batch.
@@ -29,8 +20,8 @@
 ## Other rules
 - An input's contents decide its format. Small letters in hex digits, blank lines, CR LF and a
   byte-order mark are accepted. A file may have no data records.
-- A file has to finish with its end record. For S-records, a final count record will also do. Any
-  count has to be right, and a header's address has to be 0.
+- A file has to finish with its end record, but S-records may stop at their count record, and then
+  have no start address. Any count has to be right, and a header's address has to be 0.
 - In Intel HEX, the latest base record (type 02 or 04) applies. A data record, even an empty one, is
   refused if the latest base of the other type isn't 0. Data wraps around within a type 02 segment,
   and carries on past a type 04 base's 64 KiB. Data past 0xFFFFFFFF is refused.
@@ -38,11 +29,15 @@
   one whose width differs from the first's. An empty data record counts, and header, count and end
   records don't. The note is printed as soon as that input is accepted, even if the run then fails.
 - One file can't have two different start addresses. A CS:IP start (type 03) is written as a linear
-  one (type 05). In S-records, a start address of 0 means that there's none.
+  one (type 05).
+- The first input that has a start address gives it, and a note names each different one that's left
+  out. In S-records 0 means none, so a loader there that starts at 0 gives way, with no note.
 - Output has capitals, LF line ends and at most 16 bytes in a record. S-records use the narrowest
   addresses that fit, and an empty header, so an input's S0 text is dropped.
 - The map covers all 32-bit addresses, since the size of the chip isn't known. All units share it.
 - In every input, lines end in LF or CR LF. A file whose lines end in CR alone is refused.
+- A field may lie in a gap, where it fills its own addresses and no others, or over firmware bytes,
+  which it replaces. The map says which.
 - A field's address has to begin with 0x. Two fields may have one name, to stamp a column twice.
 - The serial column has to have a field. A serial number has ASCII letters, digits, `-`, `_` and
   `.`, and begins with a letter or a digit. Two that differ only in case, or that encode alike, as
@@ -52,7 +47,7 @@
 - If no LF follows the last unit's row, `stamp` prints a note with its line and serial number. An
   empty row after it needs no line end, and a line break inside quotes doesn't count as one.
 - Columns that have no field are listed in a note on standard error, unless they're wholly blank.
-  One that has values but no name is listed by its number.
+  Values under a blank heading aren't refused, and the note gives their column's number.
 - An integer field with no scale refuses a fraction, and any exponent, since 1.23457E+11 is how a
   spreadsheet damages a long number. `0x` gives a number, so 0xFFFF doesn't fit an `i16le`.
 - `merge -o` replaces an existing file, unless it's an input. `stamp -o` needs the folder's parent

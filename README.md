@@ -87,6 +87,7 @@ jobs, which are only tested:
 - Reading the fields file, splitting the CSV into rows and cells, splitting a decimal into its sign,
   digits and exponent, and finding the nearest float.
 - The commands that join the proved steps up, so that each unit's image goes in its own file.
+- Finding S-records of mixed widths, and a last row that has no line end.
 - Printing the map, its total and the notes, the line numbers in messages, and that the S-records
   written are the narrowest that fit.
 - That a batch is whole or absent after a kill, a power cut, a failing disk or a second run at the
