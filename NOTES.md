@@ -16,6 +16,9 @@ None.
 7. A batch is written whole or not at all, and never over an input or an earlier batch.
 8. No Intel HEX file is accepted if adding its two kinds of base would put a data record somewhere
    else.
+9. In every file that `stamp` writes, each checksum is right for that file's own bytes, so `check`
+   accepts it.
+10. A checksum changes only its own bytes, and `fill` never puts a byte in a file.
 
 ## Other rules
 - An input's contents decide its format. Small letters in hex digits, blank lines, CR LF and a
@@ -38,10 +41,19 @@ None.
 - In every input, lines end in LF or CR LF. A file whose lines end in CR alone is refused.
 - A field may lie in a gap, where it fills its own addresses and no others, or over firmware bytes,
   which it replaces. The map says which.
-- A field's address has to begin with 0x. Two fields may have one name, to stamp a column twice.
-- The serial column has to have a field. A serial number has ASCII letters, digits, `-`, `_` and
-  `.`, and begins with a letter or a digit. Two that differ only in case, or that encode alike, as
-  7 and 007 do in an integer, are repeats. Earlier batches aren't checked.
+- A field's address has to begin with 0x. Two fields may have one name, to stamp a column twice,
+  unless either is a checksum.
+- A checksum's `fill=` comes after its `range=`, and neither can be given twice. Each `stm32` range
+  has to be a multiple of 4 bytes long, but may start anywhere, and its words count from there.
+- Checksums that cover each other in a ring are refused at the line of the ring's last one.
+- If several checksums meet an empty address, the refusal names the checksum at the lowest address.
+  It gives the lowest empty address in the first range that has one, even for `stm32`. `check` looks
+  at a checksum's own bytes before its ranges.
+- A column that has a checksum's name is refused even if all of its cells are empty.
+- The serial column has to have a field, which can't be a checksum. A serial number has ASCII
+  letters, digits, `-`, `_` and `.`, and begins with a letter or a digit. Two that differ only in
+  case, or that encode alike, as 7 and 007 do in an integer, are repeats. Earlier batches aren't
+  checked.
 - Cells are trimmed, empty rows are skipped, and an empty cell in a field's column is refused.
   A table with no units is refused.
 - If no LF follows the last unit's row, `stamp` prints a note with its line and serial number. An
