@@ -52,6 +52,31 @@ pub fn Image.is_used(self, address: Int) -> Bool {
   later > 0 and address < @runs[later - 1].end()
 }
 
+// The byte at this address, or none if it's empty.
+pub spec fn Image.byte_at(self, address: Int) -> u8? {
+  opaque
+
+  claim every byte: u8 { (result == byte) == puts(@runs, address, byte) }
+  claim (result is not none) == @is_used(address)
+
+  (try @runs.first_where(run => run.start <= address < run.end())).byte_at(address)
+}
+
+// Replaces bytes that are already there, so it never fills a gap.
+pub fn Image.overwrite(edit self, start: Int, bytes: [u8]) {
+  proved require bytes.size > 0
+  proved require every address in start..start + bytes.size { @byte_at(address) is not none }
+  claim every address: Int {
+    @byte_at(address) == (bytes.get(address - start) else (old self).byte_at(address))
+  }
+
+  claim never panics
+
+  at = @runs.partition_point(run => run.end() <= start)
+  offset = start - @runs[at].start
+  @runs[at].bytes[offset..offset + bytes.size].copy_from(bytes)
+}
+
 // The bytes at the addresses from `start` up to `end`.
 pub fn Image.between(self, start: Int, end: Int) -> List<Block> {
   claim every address: Int {

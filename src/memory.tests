@@ -20,6 +20,13 @@ test "a block may end at the last address, but not beyond it" {
   expect Block.at(0xffff_ffff, [1, 2]) is none
 }
 
+test "overwriting changes just the bytes that it's given" {
+  var image = assemble([block(0, [1, 2]), block(3, [3, 4, 5]), block(7, [6])])
+  image.overwrite(4, [8, 9])
+  image.overwrite(0, [7])
+  expect image.runs == [block(0, [7, 2]), block(3, [3, 8, 9]), block(7, [6])]
+}
+
 // With so few addresses and values, blocks often overlap, and often agree when they do.
 type LowAddress = Int where 0 <= it < 24
 type Bit = u8 where it <= 1

@@ -2,14 +2,16 @@
 import ./fields { Field, Layout }
 import ./memory { Block, Image, address_count, puts }
 
-// `kept` is what every unit's copy shares: the firmware's bytes outside the fields.
-pub type Template { pub readonly firmware: Image, pub readonly layout: Layout, kept: List<Block> }
-  claim every address: Int {
-    every byte: u8 {
-      puts(@kept, address, byte)
-        == (puts(@firmware.runs, address, byte) and not is_declared(@layout.fields, address))
-    }
+// `blank` is what every unit's copy starts as: the firmware, with zeros in its fields.
+pub type Template { pub readonly firmware: Image, pub readonly layout: Layout, blank: Image }
+  claim is_blank(@blank, @firmware, @layout.fields)
+
+spec fn is_blank(image: Image, firmware: Image, declared: [Field]) -> Bool {
+  every address: Int {
+    image.byte_at(address)
+      == if is_declared(declared, address) { some(0) } else { firmware.byte_at(address) }
   }
+}
 
 pub spec fn is_declared(declared: [Field], address: Int) -> Bool {
   any field in declared { field.covers(address) }
@@ -17,6 +19,13 @@ pub spec fn is_declared(declared: [Field], address: Int) -> Bool {
 
 pub fn Template.new(firmware: Image, layout: Layout) -> Template {
   claim result.firmware == firmware and result.layout == layout
+
+  Template { firmware, layout, blank: blank_of(firmware, layout) }
+}
+
+fn blank_of(firmware: Image, layout: Layout) -> Image {
+  claim is_blank(result, firmware, layout.fields)
+  claim never panics
 
   var kept = List<Block>(), start = 0
   for done, field in layout.fields {
@@ -35,7 +44,14 @@ pub fn Template.new(firmware: Image, layout: Layout) -> Template {
   }
 
   kept.append(firmware.between(start, address_count))
-  Template { firmware, layout, kept }
+  zeros = layout.fields.map(field => Block {
+    start: field.start,
+    bytes: List.filled(field.encoding.size(), u8(0)),
+  })
+
+  memory.assemble(kept + zeros) catch _ {
+    panic("fields overlap neither each other nor what's kept")
+  }
 }
 
 // `values` has the bytes of each field, in the layout's order.
@@ -59,9 +75,7 @@ pub fn Template.stamp(self, values: [List<u8>]) -> Image {
     every offset, byte in values[i] { puts(result.runs, field.start + offset, byte) }
   }
 
-  patches =
-    List.filled_by(values.size, i => Block { start: @layout.fields[i].start, bytes: values[i] })
-  memory.assemble(@kept + patches) catch _ {
-    panic("fields overlap neither each other nor what's kept")
-  }
+  var image = copy @blank
+  for i, field in @layout.fields { image.overwrite(field.start, values[i]) }
+  image
 }
