@@ -62,6 +62,44 @@ pub spec fn Image.byte_at(self, address: Int) -> u8? {
   (try @runs.first_where(run => run.start <= address < run.end())).byte_at(address)
 }
 
+// An empty address, where a byte was needed.
+pub data Gap { address: Address }
+
+// The bytes from `start` up to `end`, with `fill` standing for each empty address.
+pub fn Image.read(self, start: Address, end: Int, fill: u8?) -> List<u8> {
+  proved require start <= end <= address_count
+  claim if succeeds {
+    result.size == end - start
+      and every i, byte in result { (@byte_at(start + i) else fill) == byte }
+  }
+
+  claim if fails Gap { address } {
+    fill is none
+      and start <= address < end
+      and @byte_at(address) is none
+      and every earlier in start..address { @byte_at(earlier) is not none }
+  }
+
+  var bytes = List<u8>()
+  first = @runs.partition_point(run => run.end() <= start)
+  for run in @runs[first..] {
+    if run.start >= end { break }
+    next = start + bytes.size
+    if next < run.start {
+      bytes.grow_to(run.start - start, fill else fail Gap { address: next })
+    }
+
+    bytes.extend(run.bytes[max(start, run.start) - run.start..min(end, run.end()) - run.start])
+  }
+
+  next = start + bytes.size
+  if next < end {
+    bytes.grow_to(end - start, fill else fail Gap { address: next })
+  }
+
+  bytes
+}
+
 // Replaces bytes that are already there, so it never fills a gap.
 pub fn Image.overwrite(edit self, start: Int, bytes: [u8]) {
   proved require bytes.size > 0

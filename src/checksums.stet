@@ -1,0 +1,70 @@
+// The CRCs that a loader checks, and the addresses that each of them is computed from.
+import crc
+import ./encoding { Order, Width }
+import ./memory { Address, Gap, Image }
+
+// `size` is that of the CRC, in bytes, and `word_size` is how many bytes it reads at a time.
+pub table Algorithm | size: Width | word_size: Width {
+  crc32             | 4           | 1
+  stm32             | 4           | 4
+  ccitt16           | 2           | 1
+  modbus16          | 2           | 1
+}
+
+const stm32_table = crc.HighCrc.of(0x04c1_1db7, 32)
+const ccitt16_table = crc.HighCrc.of(0x1021, 16)
+const modbus16_table = crc.Crc.of(0xa001)  // This is 0x8005, reflected.
+
+// Returns the CRC with its most significant byte first.
+pub fn Algorithm.compute(self, message: [u8]) -> List<u8> {
+  claim result.size == @size
+
+  match self {
+    :crc32 => crc.crc32(0, message).be_bytes()
+    :stm32 => stm32_table.update_raw(0xffff_ffff, with_words_reversed(message)).be_bytes()
+    :ccitt16 => u16(ccitt16_table.update_raw(0xffff, message)).be_bytes()
+    :modbus16 => u16(modbus16_table.update_raw(0xffff, message)).be_bytes()
+  }
+}
+
+fn with_words_reversed(message: [u8]) -> List<u8> {
+  var bytes = copy message
+  for word in 0..bytes.size / 4 { bytes[4 * word..4 * word + 4].reverse() }
+  bytes
+}
+
+// It includes both of its ends.
+pub data Range { first: Address, last: Address } where first <= last
+
+pub fn Range.size(self) -> Int { @last - @first + 1 }
+
+// `order` is the one that it's stored in, and `fill` is what an empty address counts as.
+pub data Checksum { algorithm: Algorithm, order: Order, ranges: List<Range>, fill: u8? }
+
+// The addresses that it's computed from, in the order that they're read.
+pub spec fn Checksum.addresses(self) -> [Int] {
+  @ranges.flat_map(range => range_list(range.first, range.last + 1))
+}
+
+pub spec fn Checksum.can_read(self, image: Image) -> Bool {
+  @fill is not none or every address in @addresses() { image.byte_at(address) is not none }
+}
+
+// Whether these are the bytes that it's computed from, in this image.
+pub spec fn Checksum.reads(self, image: Image, message: [u8]) -> Bool {
+  message.size == @addresses().size
+    and every i, address in @addresses() { (image.byte_at(address) else @fill) == message[i] }
+}
+
+// The bytes that it's computed from.
+pub fn Checksum.message(self, image: Image) -> List<u8> {
+  claim succeeds == @can_read(image)
+  claim if succeeds { @reads(image, result) }
+  claim if fails Gap { address } {
+    @addresses().first_where(each => image.byte_at(each) is none) == Int(address)
+  }
+
+  var bytes = List<u8>()
+  for range in @ranges { bytes.append(image.read(range.first, range.last + 1, @fill)) }
+  bytes
+}
