@@ -2,6 +2,7 @@
 import big
 import codec
 import decimal
+import ./checksums { Checksum }
 import ./hex_rules
 import ./memory
 import ./number_rules
@@ -20,6 +21,7 @@ pub type Encoding =
   | f64(Order)
   | text(Length)
   | hex(Length)
+  | checksum(Checksum)  // is computed from the image, and takes no cell
 
 pub fn Encoding.size(self) -> Length {
   match self {
@@ -27,13 +29,14 @@ pub fn Encoding.size(self) -> Length {
     :f32(_) => 4
     :f64(_) => 8
     :text(length) | :hex(length) => length
+    :checksum(checksum) => checksum.algorithm.size
   }
 }
 
 pub fn Encoding.may_round(self) -> Bool {
   match self {
     :scaled(_, _) | :f32(_) | :f64(_) => true
-    :whole(_) | :text(_) | :hex(_) => false
+    :whole(_) | :text(_) | :hex(_) | :checksum(_) => false
   }
 }
 
@@ -47,6 +50,7 @@ pub table Misfit | message: Str {
   shortened      | "has an exponent, so a spreadsheet may have shortened it"
   too_long       | "is too long"
   not_hex        | "isn't two hex digits for each byte"
+  computed       | "can't be given, since a checksum is computed"
 }
 
 // Whether a field of this type can hold this cell.
@@ -62,6 +66,7 @@ pub spec fn Encoding.accepts(self, cell: Str) -> Bool {
       and not number_rules.is_shortened(cell)
       and every byte in cell.bytes { ' ' <= byte <= '~' }
     :hex(length) => hex_rules.bytes_of(cell) is some(bytes) and bytes.size == length
+    :checksum(_) => false
   }
 }
 
@@ -77,6 +82,7 @@ pub spec fn Encoding.stands_for(self, bytes: [u8], cell: Str) -> Bool {
     :text(_) => cell.bytes.is_prefix_of(bytes)
       and every i in cell.size..bytes.size { bytes[i] == 0 }
     :hex(_) => hex_rules.bytes_of(cell) == bytes
+    :checksum(_) => false
   }
 }
 
@@ -123,6 +129,7 @@ pub fn Encoding.encode(self, value: Str) -> List<u8> {
       if bytes.size != length { fail Misfit.not_hex }
       bytes
     }
+    :checksum(_) => fail Misfit.computed
   }
 }
 

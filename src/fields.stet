@@ -1,13 +1,18 @@
 // The fields file, in which each line declares a field: NAME ADDRESS TYPE, and perhaps scale=N.
+// A checksum has range=FIRST-LAST,… instead, and perhaps fill=BYTE.
+import ./checksums { Algorithm, Checksum, Range }
 import ./encoding { Encoding, Integer, Length, Order, Scale, Width }
-import ./memory { Address, address_count }
+import ./memory { Address, address_count, address_text }
 
-// `name` is the column that the field's values come from, and `type_name` is its type as written.
+// `name` is the column that the field's values come from, unless it's a checksum. `type_name` is
+// its type and options as written.
 pub data Field { name: Text, start: Address, encoding: Encoding, type_name: Text }
   where start + encoding.size() <= address_count
 
 // The address after the field's last byte.
 pub fn Field.end(self) -> Int { @start + @encoding.size() }
+
+pub fn Field.is_checksum(self) -> Bool { @encoding is :checksum(_) }
 
 pub fn Field.covers(self, address: Int) -> Bool {
   // The claims about stamping and the map rest on this, and would follow it into a mistake.
@@ -42,8 +47,10 @@ fn Layout.count_before(self, address: Int) -> Int {
 // What's wrong with a line of the fields file or of the table of units.
 pub data Mistake { line: Int, message: Text }
 
+type Declaration { line: Int, is_checksum: Bool }
+
 pub fn read(text: Str) -> Layout {
-  var layout = Layout.empty()
+  var layout = Layout.empty(), names = Map<Text, Declaration>()
   for index, line in text.trim_prefix("\u{feff}").lines() {
     // An editor shows a new line there, which a comment would swallow.
     if line.trim().has('\r') {
@@ -51,7 +58,18 @@ pub fn read(text: Str) -> Layout {
     }
 
     words = line.cut('#').0.words().list()
-    if not words.is_empty() { layout.add(read_field(words, index + 1), index + 1) }
+    if words.is_empty() { continue }
+    field = read_field(words, index + 1)
+    declaration = Declaration { line: index + 1, is_checksum: field.is_checksum() }
+    if names.put(field.name, declaration) is some(earlier)
+        and (earlier.is_checksum or declaration.is_checksum) {
+      fail Mistake {
+        line: index + 1,
+        message: "{field.name} is also declared on line {earlier.line}, and a checksum can't share its name",
+      }
+    }
+
+    layout.add(field, index + 1)
   }
 
   if layout.fields.is_empty() { fail Mistake { line: 1, message: "no field is declared" } }
@@ -71,31 +89,47 @@ fn Layout.add(edit self, take field: Field, line: Int) {
   @fields.insert(at, field)
 }
 
+const usual_form = "expected NAME ADDRESS TYPE, and perhaps scale=N"
+
 fn read_field(words: [Str], line: Int) -> Field {
-  if not 3 <= words.size <= 4 {
-    fail Mistake { line, message: "expected NAME ADDRESS TYPE, and perhaps scale=N" }
+  [name, address, kind, ..] = words else fail Mistake { line, message: usual_form }
+  options = words[3..]
+  checksum_type = read_checksum_type(kind)
+  if checksum_type is none and options.any(option => option.cut('=').0 is "range" | "fill") {
+    fail Mistake {
+      line,
+      message: "only a checksum, such as crc32le, can have a range or a fill, and {kind} isn't one",
+    }
   }
 
-  start = read_address(words[1])
-    else fail Mistake { line, message: "{words[1]} isn't an address from 0x0 to 0xFFFFFFFF" }
-  var encoding = read_type(words[2]) else fail Mistake {
-    line,
-    message: "{words[2]} isn't a type, such as u8, i16le, u32be, f32le, text:12 or hex:6",
-  }
-
-  if words.get(3) is some(option) {
-    scale = read_scale(option)
-      else fail Mistake { line, message: "{option} isn't scale=N, with a whole number above 0" }
-    :whole(integer) = encoding
-      else fail Mistake { line, message: "only an integer field can have a scale" }
-    encoding = :scaled(integer, scale)
+  if checksum_type is none and options.size > 1 { fail Mistake { line, message: usual_form } }
+  start = read_address(address)
+    else fail Mistake { line, message: "{address} isn't an address from 0x0 to 0xFFFFFFFF" }
+  encoding: Encoding = if checksum_type is some((algorithm, order)) {
+    :checksum(read_checksum(algorithm, order, options, line))
+  } else {
+    read_value_type(kind, options.first(), line)
   }
 
   if start + encoding.size() > address_count {
-    fail Mistake { line, message: "{words[0]} runs past address 0xFFFFFFFF" }
+    fail Mistake { line, message: "{name} runs past address 0xFFFFFFFF" }
   }
 
-  Field { name: words[0], start, encoding, type_name: words[2..].join(" ") }
+  Field { name, start, encoding, type_name: words[2..].join(" ") }
+}
+
+fn read_value_type(kind: Str, scale_option: Str?, line: Int) -> Encoding {
+  encoding = read_type(kind) else fail Mistake {
+    line,
+    message: "{kind} isn't a type, such as u8, i16le, u32be, f32le, text:12 or hex:6",
+  }
+
+  option = scale_option else return encoding
+  scale = read_scale(option)
+    else fail Mistake { line, message: "{option} isn't scale=N, with a whole number above 0" }
+  :whole(integer) = encoding
+    else fail Mistake { line, message: "only an integer field can have a scale" }
+  :scaled(integer, scale)
 }
 
 // The 0x is required, so that 08001000 can't be meant as hex and read as decimal.
@@ -129,4 +163,66 @@ fn read_number_type(word: Str, order: Order) -> Encoding? {
   bits = try (try (word.strip_prefix("u") else word.strip_prefix("i"))).parse_digits(10)
   if bits % 8 != 0 { return none }
   :whole(Integer { width: try Width.of(bits / 8), is_signed: word.starts_with("i"), order })
+}
+
+fn read_checksum_type(word: Str) -> (Algorithm, Order)? {
+  if word.strip_suffix("le") is some(name) { return (try Algorithm.from_name(name), :little) }
+  (try Algorithm.from_name(try word.strip_suffix("be")), :big)
+}
+
+const checksum_form = "a checksum takes range=FIRST-LAST, then perhaps fill=BYTE, and nothing else"
+
+fn read_checksum(algorithm: Algorithm, order: Order, options: [Str], line: Int) -> Checksum {
+  if not 1 <= options.size <= 2 { fail Mistake { line, message: checksum_form } }
+  listed = options[0].strip_prefix("range=") else fail Mistake { line, message: checksum_form }
+  ranges = listed.split(',').map(written => read_range(written, algorithm, line))
+  refuse_overlap_or_excess(ranges, line)
+
+  var fill: u8? = none
+  if options.get(1) is some(option) {
+    written = option.strip_prefix("fill=") else fail Mistake { line, message: checksum_form }
+    fill = read_byte(written)
+      else fail Mistake { line, message: "{option} isn't a byte from 0x0 to 0xFF" }
+  }
+
+  Checksum { algorithm, order, ranges, fill }
+}
+
+fn read_byte(word: Str) -> u8? { u8.of(try read_address(word)) }
+
+fn read_range(written: Str, algorithm: Algorithm, line: Int) -> Range {
+  (from, to) = written.cut('-')
+  (some(first), some(last)) = (read_address(from), read_address(to else "")) else fail Mistake {
+    line,
+    message: "\"{written}\" isn't a range, such as 0x100-0x1FF, of addresses up to 0xFFFFFFFF",
+  }
+
+  if first > last {
+    fail Mistake { line, message: "the range {written} is backward" }
+  }
+
+  range = Range { first, last }
+  if range.size() % algorithm.word_size != 0 {
+    fail Mistake {
+      line,
+      message: "the length of {written} isn't a multiple of {algorithm.word_size}, as {algorithm.name} needs",
+    }
+  }
+
+  range
+}
+
+const max_checksummed_bytes = 16 * 1024 * 1024
+
+fn refuse_overlap_or_excess(ranges: [Range], line: Int) {
+  in_order = ranges.sorted_by(range => range.first)
+  for i in 1..in_order.size {
+    if in_order[i].first <= in_order[i - 1].last {
+      fail Mistake { line, message: "two ranges overlap at {address_text(in_order[i].first)}" }
+    }
+  }
+
+  if ranges.sum(range => range.size()) > max_checksummed_bytes {
+    fail Mistake { line, message: "a checksum can't cover more than 16 MiB" }
+  }
 }

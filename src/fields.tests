@@ -55,6 +55,83 @@ test "a comment can't swallow the lines after a lone CR" {
     == "1: a CR isn't followed by an LF"
 }
 
+test "a checksum is read, with its ranges in their own order" {
+  expect read("c 0x10  stm32be  range=0x20-0X2b,0x1-0x4 fill=0x0fF # the app").fields == [
+    Field {
+      name: "c",
+      start: 0x10,
+      encoding: :checksum(Checksum {
+        algorithm: :stm32,
+        order: :big,
+        ranges: [Range { first: 0x20, last: 0x2b }, Range { first: 1, last: 4 }],
+        fill: 0xff,
+      }),
+      type_name: "stm32be range=0x20-0X2b,0x1-0x4 fill=0x0fF",
+    },
+  ]
+}
+
+test "a checksum's options are refused unless they have their form" {
+  options = each(
+    "",
+    "fill=0xFF",
+    "fill=0xFF range=0x4-0x7",
+    "scale=2",
+    "range=0x4-0x7 scale=2",
+    "range=0x4-0x7 fill=0xFF scale=2",
+    "range=0x4-0x7 range=0x8-0xB",
+  )
+  expect mistake("\nc 0x0 crc32le {options}") == "2: {checksum_form}"
+}
+
+test "a range is two addresses that begin with 0x" {
+  range = each("", "0x8", "8-11", "0x8-B", "0x8-", "0x8-0x9-0xB", "0x8-0x100000000")
+  expect mistake("c 0x0 crc32le range=0x4-0x7,{range}").starts_with("1: \"{range}\" isn't a range")
+}
+
+test "a fill is a byte that begins with 0x" {
+  fill = each("", "0", "FF", "0x", "0x100", "0x-1")
+  expect mistake("c 0x0 crc32le range=0x4-0x7 fill={fill}")
+    == "1: fill={fill} isn't a byte from 0x0 to 0xFF"
+}
+
+test "only a checksum has a range or a fill" {
+  kind = each("u32le", "text:4", "crc32", "crc16le")
+  options = each("range=0x4-0x7", "fill=0xFF", "range=0x4-0x7 fill=0xFF", "scale=2 fill=0xFF")
+  expect mistake("c 0x0 {kind} {options}")
+    == "1: only a checksum, such as crc32le, can have a range or a fill, and {kind} isn't one"
+}
+
+test "mistakes in ranges are refused" {
+  expect mistake("c 0x0 crc32le range=0x5-0x4") == "1: the range 0x5-0x4 is backward"
+  expect mistake("c 0x0 crc32le range=0x8-0x9,0x20-0x20,0x4-0x8")
+    == "1: two ranges overlap at 0x00000008"
+  expect mistake("c 0x0 stm32le range=0x4-0x5,0x6-0x7")
+    == "1: the length of 0x4-0x5 isn't a multiple of 4, as stm32 needs"
+}
+
+test "a checksum covers up to 16 MiB" {
+  expect mistake("c 0x0 crc32le range=" + each("0x4-0x1000003", "0x4-0x4,0xFF000001-0xFFFFFFFF"))
+    == "none"
+  expect mistake(
+    "c 0x0 crc32le range="
+      + each("0x4-0x1000004", "0x4-0x4,0xFF000000-0xFFFFFFFF", "0x4-0xFFFFFFFF")
+  ) == "1: a checksum can't cover more than 16 MiB"
+}
+
+test "a checksum is placed like any other field" {
+  expect mistake("a 0x2 u8\nc 0x0 ccitt16le range=0x4-0x7") == "none"
+  expect mistake("a 0x3 u8\nc 0x0 crc32le range=0x4-0x7") == "2: c overlaps a"
+  expect mistake("c 0xFFFFFFFD crc32le range=0x4-0x7") == "1: c runs past address 0xFFFFFFFF"
+}
+
+test "a checksum can't share its name" {
+  checksum = "modbus16le range=0x10-0x17"
+  (one, other) = each((checksum, "u8"), ("u8", checksum), (checksum, checksum))
+  expect mistake("c 0x0 {one}\nd 0x2 u8\nc 0x4 {other}")
+    == "3: c is also declared on line 1, and a checksum can't share its name"
+}
+
 fn type_name(encoding: Encoding) -> Text {
   match encoding {
     :whole(integer) => integer_name(integer)
@@ -63,6 +140,7 @@ fn type_name(encoding: Encoding) -> Text {
     :f64(order) => "f64{order_name(order)}"
     :text(length) => "text:{length}"
     :hex(length) => "hex:{length}"
+    :checksum(_) => panic("checksums have a test of their own")
   }
 }
 
@@ -82,7 +160,9 @@ test "declared fields read back, unless one overlaps another or the end of memor
   declared: List<(Bool, Offset, Encoding)>,
 ) {
   var text = "", expected = List<Field>()
-  for i, (is_high, offset, encoding) in declared {
+  for i, (is_high, offset, encoding) in declared.filter(
+    ((_, _, kind)) => kind is not :checksum(_)
+  ) {
     start = if is_high { 0xffff_ffff - offset } else { 0x800_0000 + offset }
     end = start + encoding.size()
     text += "f{i} 0x{start.hex(8)} {type_name(encoding)}\n"
@@ -93,6 +173,34 @@ test "declared fields read back, unless one overlaps another or the end of memor
 
     expected.push(Field { name: "f{i}", start, encoding, type_name: type_name(encoding) })
     expect read(text).fields == expected.sorted_by(field => field.start)
+  }
+}
+
+test "ranges are refused just when one is backward or not whole words, or two overlap" (
+  algorithm: Algorithm,
+  order: Order,
+  earlier_ends: List<(Offset, Offset)>,
+  last_ends: (Offset, Offset),
+  fill: u8?,
+) {
+  var ends = copy earlier_ends
+  ends.push(last_ends)
+  listed = ends.map(((first, last)) => "0x{first.hex(1)}-0x{last.hex(1)}").join(",")
+  option = if fill is some(byte) { " fill=0x{byte.hex(1)}" } else { "" }
+  text = "c 0x100 {algorithm.name}{order_name(order)} range={listed}{option}"
+  var seen = Set<Int>(), is_valid = true
+  for (first, last) in ends {
+    if first > last or (algorithm is :stm32 and (last - first) % 4 != 3) { is_valid = false }
+    for address in first..=last {
+      if not seen.add(address) { is_valid = false }
+    }
+  }
+
+  if is_valid {
+    ranges = ends.map(((first, last)) => Range { first, last })
+    expect read(text).fields[0].encoding == :checksum(Checksum { algorithm, order, ranges, fill })
+  } else {
+    expect read(text) fails Mistake { line: 1, .. }
   }
 }
 
