@@ -1,5 +1,6 @@
 // The fields file, in which each line declares a field: NAME ADDRESS TYPE, and perhaps scale=N.
 // A checksum has range=FIRST-LAST,… instead, and perhaps fill=BYTE.
+import graph
 import ./checksums { Algorithm, Checksum, Range }
 import ./encoding { Encoding, Integer, Length, Order, Scale, Width }
 import ./memory { Address, address_count, address_text }
@@ -21,27 +22,51 @@ pub fn Field.covers(self, address: Int) -> Bool {
   @start <= address < @end()
 }
 
-pub type Layout { pub readonly fields: List<Field> }
-  // The fields are in the order of their addresses, and no address is in two of them.
-  claim every i in 0..@fields.size {
-    every j in 0..i { @fields[j].end() <= @fields[i].start }
-  }
+// Whether this is a checksum that's computed from any of the other field's bytes.
+pub spec fn Field.reads(self, other: Field) -> Bool {
+  @encoding is :checksum(checksum)
+    and any range in checksum.ranges { range.first < other.end() and other.start <= range.last }
+}
 
-pub fn Layout.empty() -> Layout { Layout { fields: [] } }
+// Whether the fields are in the order of their addresses, and no address is in two of them.
+pub spec fn are_in_order(fields: [Field]) -> Bool {
+  every i in 0..fields.size {
+    every j in 0..i { fields[j].end() <= fields[i].start }
+  }
+}
+
+// Whether these are just the checksums among the fields, and none reads itself or a later one.
+pub spec fn is_computing_order(checksums: [Field], fields: [Field]) -> Bool {
+  (every field in checksums { field.is_checksum() and fields.has(field) })
+    and (every field in fields {
+      if field.is_checksum() { checksums.has(field) }
+    })
+    and every i in 0..checksums.size {
+      every j in i..checksums.size { not checksums[i].reads(checksums[j]) }
+    }
+}
+
+// `checksums` has those of the fields again, each after any others that it covers.
+pub type Layout { pub readonly fields: List<Field>, pub readonly checksums: List<Field> }
+  claim are_in_order(@fields)
+  claim is_computing_order(@checksums, @fields)
+
+pub fn Layout.empty() -> Layout { Layout { fields: [], checksums: [] } }
 
 pub fn Layout.field_at(self, address: Int) -> Field? {
   claim result == @fields.first_where(field => field.covers(address))
 
-  field = try @fields.get(@count_before(address))
+  field = try @fields.get(count_before(@fields, address))
   if field.covers(address) { field } else { none }
 }
 
 // How many fields lie wholly below this address.
-fn Layout.count_before(self, address: Int) -> Int {
-  claim 0 <= result <= @fields.size
-  claim every i, field in @fields { (i < result) == (field.end() <= address) }
+fn count_before(fields: [Field], address: Int) -> Int {
+  proved require are_in_order(fields)
+  claim 0 <= result <= fields.size
+  claim every i, field in fields { (i < result) == (field.end() <= address) }
 
-  @fields.partition_point(field => field.end() <= address)
+  fields.partition_point(field => field.end() <= address)
 }
 
 // What's wrong with a line of the fields file or of the table of units.
@@ -50,7 +75,7 @@ pub data Mistake { line: Int, message: Text }
 type Declaration { line: Int, is_checksum: Bool }
 
 pub fn read(text: Str) -> Layout {
-  var layout = Layout.empty(), names = Map<Text, Declaration>()
+  var fields = List<Field>(), names = Map<Text, Declaration>()
   for index, line in text.trim_prefix("\u{feff}").lines() {
     // An editor shows a new line there, which a comment would swallow.
     if line.trim().has('\r') {
@@ -69,24 +94,81 @@ pub fn read(text: Str) -> Layout {
       }
     }
 
-    layout.add(field, index + 1)
+    add(edit fields, field, index + 1)
   }
 
-  if layout.fields.is_empty() { fail Mistake { line: 1, message: "no field is declared" } }
-  layout
+  if fields.is_empty() { fail Mistake { line: 1, message: "no field is declared" } }
+  checksums = computing_order(fields) catch ring { fail ring.mistake(names) }
+  Layout { fields, checksums }
 }
 
-fn Layout.add(edit self, take field: Field, line: Int) {
-  // Only a field that really overlaps another is refused.
-  claim fails
-    == any other in old @fields { other.start < field.end() and field.start < other.end() }
+fn add(edit fields: List<Field>, take field: Field, line: Int) {
+  proved require are_in_order(fields)
+  claim are_in_order(fields)
 
-  at = @count_before(field.start)
-  if @fields.get(at) is some(next) and next.start < field.end() {
+  // Only a field that really overlaps another is refused.
+  claim fails == any other in old fields { other.start < field.end() and field.start < other.end() }
+
+  at = count_before(fields, field.start)
+  if fields.get(at) is some(next) and next.start < field.end() {
     fail Mistake { line, message: "{field.name} overlaps {next.name}" }
   }
 
-  @fields.insert(at, field)
+  fields.insert(at, field)
+}
+
+// Checksums that each cover the next, and whose last covers the first.
+type Ring { names: List<Text> }
+
+fn Ring.mistake(self, declarations: Map<Text, Declaration>) -> Mistake {
+  lines = @names.map(name => declarations[name].line)
+  last = lines.find_max_by(line => line) else panic("a ring has a checksum")
+  others = @names[last + 1..] + @names[..last]
+  path = if others.is_empty() { "" } else { ", through {others.join(", ")}" }
+  Mistake { line: lines[last], message: "{@names[last]} covers its own bytes{path}" }
+}
+
+fn computing_order(fields: [Field]) -> List<Field> {
+  proved require are_in_order(fields)
+  claim if succeeds { is_computing_order(result, fields) }
+
+  checksums = fields.filter(field => field.is_checksum())
+  var edges = List<(Int, Int)>()
+  for reader, field in checksums {
+    covered = covered_by(field, checksums)
+
+    // This doesn't wait for the graph, which is huge if many checksums all cover the whole chip.
+    if covered.has(reader) { fail Ring { names: [field.name] } }
+    for other in covered { edges.push((reader, other)) }
+  }
+
+  needs =
+    graph.Graph.from_edges(checksums.size, edges) else panic("a graph has room for 2^30 edges")
+  order = needs.reverse_toposort() catch cycle {
+    fail Ring { names: cycle.nodes.map(node => checksums[node].name) }
+  }
+
+  order.map(node => checksums[node])
+}
+
+// The positions of the fields that this one is computed from. One may be listed twice.
+fn covered_by(reader: Field, fields: [Field]) -> List<Int> {
+  proved require are_in_order(fields)
+  claim every at in result { 0 <= at < fields.size and reader.reads(fields[at]) }
+  claim every at, field in fields {
+    if reader.reads(field) { result.has(at) }
+  }
+
+  :checksum(checksum) = reader.encoding else return []
+  var covered = List<Int>()
+  for range in checksum.ranges {
+    for at in count_before(fields, range.first)..fields.size {
+      if fields[at].start > range.last { break }
+      covered.push(at)
+    }
+  }
+
+  covered
 }
 
 const usual_form = "expected NAME ADDRESS TYPE, and perhaps scale=N"

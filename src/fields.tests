@@ -132,6 +132,19 @@ test "a checksum can't share its name" {
     == "3: c is also declared on line 1, and a checksum can't share its name"
 }
 
+test "a checksum can't cover any of its own bytes" {
+  expect mistake("c 0x10 crc32le range=0x0-0xF,0x14-0x20") == "none"
+  expect mistake(
+    "\nc 0x10 crc32le range=" + each("0x0-0x10", "0x0-0x1,0x13-0x20", "0x11-0x11", "0x0-0xFF")
+  ) == "2: c covers its own bytes"
+}
+
+test "a ring of checksums is refused at its last line" {
+  expect mistake(
+    "a 0x0 ccitt16le range=0x3-0x3\nc 0x4 ccitt16le range=0x0-0x0\nb 0x2 ccitt16le range=0x5-0x6\nd 0x8 ccitt16le range=0x0-0x7"
+  ) == "3: b covers its own bytes, through c, a"
+}
+
 fn type_name(encoding: Encoding) -> Text {
   match encoding {
     :whole(integer) => integer_name(integer)
@@ -202,6 +215,42 @@ test "ranges are refused just when one is backward or not whole words, or two ov
   } else {
     expect read(text) fails Mistake { line: 1, .. }
   }
+}
+
+type Few = Int where 1 <= it <= 4
+
+// Each checksum has two bytes, and the ranges lie among them.
+test "checksums are put in order, unless one can reach its own bytes" (
+  last_range: (Offset, Few),
+  earlier_ranges: List<(Offset, Few)>,
+) {
+  var ranges = copy earlier_ranges, text = ""
+  ranges.push(last_range)
+  for i, (first, size) in reverse ranges {
+    text += "{i} 0x{(3 * i).hex(1)} ccitt16le range=0x{first.hex(1)}-0x{(first + size - 1).hex(1)}\n"
+  }
+
+  covers = ranges.map(
+    ((first, size)) => List.filled_by(ranges.size, i => first <= 3 * i + 1 and 3 * i < first + size)
+  )
+  var reaches = copy covers
+  for via in 0..ranges.size {
+    for from in 0..ranges.size {
+      for to in 0..ranges.size {
+        if reaches[from][via] and reaches[via][to] { reaches[from][to] = true }
+      }
+    }
+  }
+
+  layout = read(text) catch refusal {
+    named = ranges.size - refusal.line
+    expect reaches[named][named] and refusal.message.starts_with("{named} covers its own bytes")
+    return
+  }
+
+  order = layout.checksums.map(field => field.start / 3)
+  expect order.sorted() == List.filled_by(ranges.size, i => i)
+  for at, i in order { expect not order[at..].any(later => covers[i][later]) }
 }
 
 // The ways that editors and transfers end a line. Reading may refuse the unusual ones.
