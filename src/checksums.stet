@@ -68,3 +68,17 @@ pub fn Checksum.message(self, image: Image) -> List<u8> {
   for range in @ranges { bytes.append(image.read(range.first, range.last + 1, @fill)) }
   bytes
 }
+
+// Whether the image holds this CRC from `start` on, in the checksum's byte order.
+pub spec fn Checksum.is_stored(self, image: Image, start: Int, value: [u8]) -> Bool {
+  value.size == @algorithm.size and every i, byte in value {
+    image.byte_at(start + if @order is :big { i } else { value.size - 1 - i }) == byte
+  }
+}
+
+// Whether a loader that checks the CRC at `start` would accept this image.
+pub spec fn Checksum.is_right(self, image: Image, start: Int) -> Bool {
+  any message: List<u8> {
+    @reads(image, message) and @is_stored(image, start, @algorithm.compute(message))
+  }
+}

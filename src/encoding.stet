@@ -133,7 +133,7 @@ pub fn Encoding.encode(self, value: Str) -> List<u8> {
   }
 }
 
-fn Order.arrange(self, most_significant_first: [u8]) -> List<u8> {
+pub fn Order.arrange(self, most_significant_first: [u8]) -> List<u8> {
   claim result.size == most_significant_first.size
   claim @value_of(result) == big_endian(most_significant_first)
 

@@ -28,6 +28,13 @@ pub spec fn Field.reads(self, other: Field) -> Bool {
     and any range in checksum.ranges { range.first < other.end() and other.start <= range.last }
 }
 
+// A checksum meets an empty address, and has no fill.
+pub data Unfilled { name: Text, address: Address }
+
+pub fn Unfilled.message(self) -> Text {
+  "{@name} covers {address_text(@address)}, which is empty, and has no fill"
+}
+
 // Whether the fields are in the order of their addresses, and no address is in two of them.
 pub spec fn are_in_order(fields: [Field]) -> Bool {
   every i in 0..fields.size {
@@ -52,6 +59,9 @@ pub type Layout { pub readonly fields: List<Field>, pub readonly checksums: List
   claim is_computing_order(@checksums, @fields)
 
 pub fn Layout.empty() -> Layout { Layout { fields: [], checksums: [] } }
+
+// The fields whose values come from the table of units.
+pub fn Layout.value_fields(self) -> List<Field> { @fields.filter(field => not field.is_checksum()) }
 
 pub fn Layout.field_at(self, address: Int) -> Field? {
   claim result == @fields.first_where(field => field.covers(address))

@@ -114,7 +114,10 @@ fn combine(inputs: [Input]) -> Firmware {
 fn stamp(files: Files, options: StampOptions) {
   // Nothing is written until every input and every row has been accepted.
   claim before file_trees.save_tree_with(_, _, _) {
-    firmware.combine returned _ and units.read returned _
+    firmware.combine returned _
+      and read_batch returned _
+      and units.read returned _
+      and Template.new returned _
   }
 
   // The serial column has a field, so the claim that units differ in it isn't empty.
@@ -127,7 +130,9 @@ fn stamp(files: Files, options: StampOptions) {
   batch = read_batch(options, layout)
   combined = combine(inputs)
   format = options.format else inputs[0].format
-  blank = Template.new(combined.image, layout)
+  blank = Template.new(combined.image, layout) catch unfilled {
+    fail Failure.refused(unfilled.message())
+  }
 
   // The folder appears whole or not at all, so a production line never sees part of a batch, or
   // this batch mixed with another.
@@ -159,6 +164,12 @@ fn read_batch(options: StampOptions, layout: Layout) -> Batch {
   }
 
   for field in layout.fields {
+    if field.name == options.serial and field.is_checksum() {
+      fail Failure.refused(
+        "{options.fields.text()}: the field {field.name} is a checksum, so it can't hold a serial number"
+      )
+    }
+
     if field.name == options.serial and field.encoding.may_round() {
       fail Failure.refused(
         "{options.fields.text()}: the field {field.name} ({field.type_name}) could round a serial number, so use text, hex or an integer with no scale"
@@ -167,8 +178,16 @@ fn read_batch(options: StampOptions, layout: Layout) -> Batch {
   }
 
   text = read_text(options.units)
-  batch = units.read(text, layout.fields, options.serial) catch mistake {
+  batch = units.read(text, layout.value_fields(), options.serial) catch mistake {
     fail refusal(options.units, mistake.line, mistake.message)
+  }
+
+  for column in batch.unused_columns {
+    if layout.checksums.any(field => field.name == column.title) {
+      fail Failure.refused(
+        "{options.units.text()} has a column called {column.title}, but that's a checksum, which is computed"
+      )
+    }
   }
 
   if not batch.unused_columns.is_empty() {

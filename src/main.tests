@@ -492,3 +492,139 @@ test "whatever fails, a batch is whole or isn't there" with scenarios {
 test "two runs at once don't mix their batches" with scenarios {
   with_tool(() => check_concurrent(stamp_command, "{stamp_command} --format srec", busy: ["busy"]))
 }
+
+const module_loader = """
+  :020000040800F2
+  :100000000020002009000008FEE700BF00BF00BF7D
+  :100010006C6F6164657220312E30000000000000BA
+  :0400000508000000EF
+  :00000001FF
+
+  """
+
+const module_application = """
+  S0030000FC
+  S315080010000020002009100008FEE700BF00BF00BF4F
+  S315080010103F3F3F3F3F3F3F3F3F3F3F3F617070206D
+  S30908001020322E33002B
+  S70508001000E2
+
+  """
+
+const module_fields = """
+  serial 0x08001010 text:12
+  gain 0x0800FC00 u16le scale=32768
+  offset 0x0800FC02 i16le
+  drift 0x0800FC04 f32le
+
+  """
+
+const module_units = """
+  serial,gain,offset,drift
+  SZ27-0001,1.0023,-12,1.5e-4
+  SZ27-0002,0.9981,7,-2.25e-4
+
+  """
+
+const app_crc = "app_crc 0x08001020 stm32le range=0x0800FC00-0x0800FC0B,0x08001000-0x0800101F,0x08001024-0x0800103F fill=0xFF"
+const cal_crc = "cal_crc 0x0800FC08 modbus16le range=0x0800FC00-0x0800FC07"
+const stamp_modules = "stamp loader.hex app.srec --fields fields.txt --units units.csv -o batch"
+const start_note = "hexstamp: note: kept the start address 0x08000000 of loader.hex, and not 0x08001000 of app.srec\n"
+
+fn with_module(fields_file: Str, scene: fn()) {
+  with_tool(() => {
+    write_file("loader.hex", module_loader)
+    write_file("app.srec", module_application)
+    write_file("fields.txt", fields_file)
+    write_file("units.csv", module_units)
+    scene()
+  })
+}
+
+test "stamp computes each unit's checksums" with scenarios {
+  with_module("{app_crc}\n{module_fields}{cal_crc}\n", () => {
+    expect run_command(stamp_modules)
+      == CommandResult { stdout: "Wrote 2 units and map.txt\n", stderr: start_note }
+    expect run_command("merge batch/SZ27-0002.hex").stdout == """
+      :020000040800F2
+      :100000000020002009000008FEE700BF00BF00BF7D
+      :100010006C6F6164657220312E30000000000000BA
+      :101000000020002009100008FEE700BF00BF00BF5D
+      :10101000535A32372D30303032000000617070206A
+      :04102000DF6DDC5B49
+      :0AFC0000C27F0700FAED6BB90C9DFE
+      :0400000508000000EF
+      :00000001FF
+
+      """
+  })
+}
+
+test "stamp refuses an empty address in a range with no fill, and map accepts it" with scenarios {
+  with_module("{module_fields}app_crc 0x08001FFC crc32le range=0x08001000-0x08001FFB\n", () => {
+    expect run_command(stamp_modules) == CommandResult {
+      exit_code: 1,
+      stderr: "{start_note}hexstamp: app_crc covers 0x08001024, which is empty, and has no fill\n",
+    }
+
+    expect read_file("batch/map.txt") is none
+    stdout = """
+      First       Last             Bytes  Use    Contents
+      0x00000000  0x07FFFFFF   134217728  empty
+      0x08000000  0x0800001F          32  used   loader.hex
+      0x08000020  0x08000FFF        4064  empty
+      0x08001000  0x0800100F          16  used   app.srec
+      0x08001010  0x0800101B          12  field  serial (text:12), over app.srec
+      0x0800101C  0x08001023           8  used   app.srec
+      0x08001024  0x08001FFB        4056  empty
+      0x08001FFC  0x08001FFF           4  field  app_crc (crc32le range=0x08001000-0x08001FFB), in a gap
+      0x08002000  0x0800FBFF       56320  empty
+      0x0800FC00  0x0800FC01           2  field  gain (u16le scale=32768), in a gap
+      0x0800FC02  0x0800FC03           2  field  offset (i16le), in a gap
+      0x0800FC04  0x0800FC07           4  field  drift (f32le), in a gap
+      0x0800FC08  0xFFFFFFFF  4160685048  empty
+
+      Bytes used: 80
+      Start address: 0x08000000, from loader.hex
+
+      """
+    expect run_command("map loader.hex app.srec --fields fields.txt")
+      == CommandResult { stdout, stderr: start_note }
+  })
+}
+
+const ring = """
+  one 0x0800FC08 ccitt16be range=0x0800FC0B-0x0800FC0F fill=0xFF
+  two 0x0800FC0A ccitt16be range=0x0800FC00-0x0800FC08
+
+  """
+
+test "every command refuses checksums that cover each other" with scenarios {
+  with_module(module_fields + ring, () => {
+    for command in [stamp_modules, "map loader.hex --fields fields.txt"] {
+      expect run_command(command)
+        == failed(1, "fields.txt:6: two covers its own bytes, through one")
+    }
+
+    expect read_file("batch/map.txt") is none
+  })
+}
+
+test "a checksum has no column" with scenarios {
+  with_module("{module_fields}cal_crc 0x0800FC08 crc32le range=0x0800FC00-0x0800FC07\n", () => {
+    for cell in ["0x1234", ""] {
+      write_file(
+        "units.csv",
+        "serial,gain,offset,drift,cal_crc\nSZ27-0001,1.0023,-12,1.5e-4,{cell}\n",
+      )
+      expect run_command(stamp_modules) == failed(
+        1,
+        "units.csv has a column called cal_crc, but that's a checksum, which is computed",
+      )
+    }
+
+    expect run_command("{stamp_modules} --serial cal_crc")
+      == failed(1, "fields.txt: the field cal_crc is a checksum, so it can't hold a serial number")
+    expect read_file("batch/map.txt") is none
+  })
+}

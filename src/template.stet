@@ -1,10 +1,29 @@
-// Stamping: the firmware, with one unit's values in its fields.
-import ./fields { Field, Layout }
+// Stamping: the firmware, with one unit's values in its fields, and the checksums for them.
+import ./fields { Field, Layout, Unfilled }
 import ./memory { Block, Image, address_count, puts }
 
 // `blank` is what every unit's copy starts as: the firmware, with zeros in its fields.
-pub type Template { pub readonly firmware: Image, pub readonly layout: Layout, blank: Image }
+pub type Template {
+  pub readonly firmware: Image,
+  pub readonly layout: Layout,
+  pub readonly value_fields: List<Field>,
+  blank: Image,
+}
+  claim @value_fields == @layout.value_fields()
   claim is_blank(@blank, @firmware, @layout.fields)
+  claim can_read(@layout.fields, @blank)
+
+spec fn can_read(declared: [Field], image: Image) -> Bool {
+  every field in declared {
+    if field.encoding is :checksum(checksum) { checksum.can_read(image) }
+  }
+}
+
+pub spec fn are_right(declared: [Field], image: Image) -> Bool {
+  every field in declared {
+    if field.encoding is :checksum(checksum) { checksum.is_right(image, field.start) }
+  }
+}
 
 spec fn is_blank(image: Image, firmware: Image, declared: [Field]) -> Bool {
   every address: Int {
@@ -18,9 +37,27 @@ pub spec fn is_declared(declared: [Field], address: Int) -> Bool {
 }
 
 pub fn Template.new(firmware: Image, layout: Layout) -> Template {
-  claim result.firmware == firmware and result.layout == layout
+  claim if succeeds { result.firmware == firmware and result.layout == layout }
 
-  Template { firmware, layout, blank: blank_of(firmware, layout) }
+  // It's refused just when a checksum with no fill covers an address that no unit will have.
+  claim succeeds == every field in layout.fields {
+    if field.encoding is :checksum(checksum) and checksum.fill is none {
+      every address in checksum.addresses() {
+        firmware.byte_at(address) is not none or is_declared(layout.fields, address)
+      }
+    }
+  }
+
+  blank = blank_of(firmware, layout)
+  for field in layout.fields {
+    if field.encoding is :checksum(checksum) {
+      _ = checksum.message(blank) catch gap {
+        fail Unfilled { name: field.name, address: gap.address }
+      }
+    }
+  }
+
+  Template { firmware, layout, value_fields: layout.value_fields(), blank }
 }
 
 fn blank_of(firmware: Image, layout: Layout) -> Image {
@@ -54,10 +91,10 @@ fn blank_of(firmware: Image, layout: Layout) -> Image {
   }
 }
 
-// `values` has the bytes of each field, in the layout's order.
+// `values` has the bytes of each of `value_fields`.
 pub fn Template.stamp(self, values: [List<u8>]) -> Image {
-  require values.size == @layout.fields.size
-  require every i in 0..values.size { values[i].size == @layout.fields[i].encoding.size() }
+  require values.size == @value_fields.size
+  require every i in 0..values.size { values[i].size == @value_fields[i].encoding.size() }
 
   // Outside the fields, every byte is the firmware's, and every gap is still a gap.
   claim every address: Int {
@@ -71,11 +108,20 @@ pub fn Template.stamp(self, values: [List<u8>]) -> Image {
   claim never panics
 
   // Each field holds its value.
-  claim every i, field in @layout.fields {
+  claim every i, field in @value_fields {
     every offset, byte in values[i] { puts(result.runs, field.start + offset, byte) }
   }
 
+  // Each checksum is right for the finished image.
+  claim are_right(@layout.fields, result)
+
   var image = copy @blank
-  for i, field in @layout.fields { image.overwrite(field.start, values[i]) }
+  for i, field in @value_fields { image.overwrite(field.start, values[i]) }
+  for field in @layout.checksums {
+    :checksum(checksum) = field.encoding else panic("these fields are checksums")
+    message = checksum.message(image) catch _ { panic("it was read from the blank") }
+    image.overwrite(field.start, checksum.order.arrange(checksum.algorithm.compute(message)))
+  }
+
   image
 }

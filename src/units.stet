@@ -3,7 +3,7 @@ import csv
 import ./encoding { looks_shortened }
 import ./fields { Field, Mistake }
 
-// `values` has the bytes of each field, in the layout's order.
+// `values` has the bytes of each field, in the order of those that `read` was given.
 pub data Unit { serial: Text, line: Int, values: List<List<u8>> }
 
 // `at` counts from 0, and `title` is empty if the header gives the column no name.
