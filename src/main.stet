@@ -4,6 +4,7 @@ import error
 import file_trees
 import io
 import system
+import ./dump
 import ./fields { Layout }
 import ./firmware { Firmware, Format, Input }
 import ./memory { address_text }
@@ -16,6 +17,7 @@ type Command =
   | stamp(files: Files, StampOptions)  // write a file for each unit, and a map
   | merge(files: Files, MergeOptions)  // combine hex files into one, in either format
   | map(files: Files, MapOptions)      // print which addresses are used and which are empty
+  | check(files: Files, CheckOptions)  // say whether each checksum in a dump is right
 
 type Files = List<cli.File> where it.size > 0
 
@@ -36,12 +38,17 @@ data MapOptions {
   fields: cli.File?,  // the file that declares the fields, to show them too
 }
 
+data CheckOptions {
+  fields: cli.File,  // the file that declares the checksums
+}
+
 Command is cli.Cli
 
 StampOptions is cli.Cli {
   out as "-o --out FOLDER", serial as "--serial COLUMN", format as "--format"
 }
 
+CheckOptions is cli.Cli
 MapOptions is cli.Cli
 MergeOptions is cli.Cli { out as "-o --out", format as "--format" }
 
@@ -58,8 +65,9 @@ claim before file_trees.save_tree_with(_, options, _) { not options.replace_targ
 
 const map_name = "map.txt"
 
-// The ways that a run can fail. Each one holds the message for the user.
-type Failure = refused(Text) | cannot_start(Text) | write_failed(Text)
+// The ways that a run can fail. Each one holds the message for the user, unless that's been
+// printed.
+type Failure = refused(Text) | cannot_start(Text) | write_failed(Text) | wrong_checksum
 
 fn read_whole(file: cli.File) -> List<u8> {
   io.reader(file.path()).read_all() catch e { fail Failure.cannot_start(e.unquoted()) }
@@ -251,11 +259,31 @@ fn print_map(files: Files, options: MapOptions) {
   print(memory_map.text(inputs, combine(inputs), layout))
 }
 
+fn check_dump(files: Files, options: CheckOptions) {
+  inputs = read_inputs(files)
+  layout = read_layout(options.fields)
+  if layout.checksums.is_empty() {
+    fail Failure.refused("{options.fields.text()} declares no checksum")
+  }
+
+  combined = combine(inputs)
+  verdicts = dump.verdicts(combined.image, layout.fields) catch e {
+    fail Failure.refused(match e {
+      dump.Unstored(unstored) => unstored.message()
+      fields.Unfilled(unfilled) => unfilled.message()
+    })
+  }
+
+  print(verdicts.map(verdict => verdict.line()).join(""))
+  if not verdicts.all(verdict => verdict.is_ok()) { fail Failure.wrong_checksum }
+}
+
 fn run(command: Command) {
   match command {
     :stamp(files, options) => stamp(files, options)
     :merge(files, options) => merge(files, options)
     :map(files, options) => print_map(files, options)
+    :check(files, options) => check_dump(files, options)
   }
 }
 
@@ -277,6 +305,7 @@ fn main() -> u8 {
       :refused(message) => report(1, message)
       :cannot_start(message) => report(2, message)
       :write_failed(message) => report(3, message)
+      :wrong_checksum => 1
     }
   }
 
