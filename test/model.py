@@ -214,4 +214,5 @@ def check_batch(seed):
     return "stamped"
 
 
-assert {check_batch(seed) for seed in range(240)} == {"stamped", "disagreement", "two bases"}
+if __name__ == "__main__":
+    assert {check_batch(seed) for seed in range(240)} == {"stamped", "disagreement", "two bases"}

@@ -1,0 +1,62 @@
+#!/usr/bin/env python3
+"""Stamps and checks the largest checksum, a large batch, and a checksum for each page of a chip."""
+import binascii
+import os
+import random
+import resource
+import shutil
+import subprocess
+import zlib
+from pathlib import Path
+
+from model import srec_line
+
+BASE = 0x0800_0000
+SERIAL = f"serial {BASE:#x} u32be\n"
+
+
+def write_firmware(size):
+    data = random.Random(size).randbytes(size)
+    lines = [srec_line(3, 4, BASE + at, data[at : at + 128]) for at in range(0, size, 128)]
+    Path("firmware").write_text("".join(lines) + srec_line(7, 4, 0, b""))
+    return data
+
+
+def run(command):
+    """Returns the output. The limit is on CPU time, which a busy machine or a slow disk hardly changes."""
+    before = resource.getrusage(resource.RUSAGE_CHILDREN).ru_utime
+    output = subprocess.check_output([os.environ["PROGRAM"], *command.split()], text=True)
+    seconds = resource.getrusage(resource.RUSAGE_CHILDREN).ru_utime - before
+    assert seconds < 10, f"{command} took {seconds:.1f} s"
+    return output
+
+
+def stamp_and_check(checksums, units):
+    """Returns the lines that check prints for the last unit."""
+    Path("fields").write_text(SERIAL + "".join(f"{line}\n" for line in checksums))
+    Path("units").write_text("serial\n" + "".join(f"{n}\n" for n in range(1, units + 1)))
+    run("stamp firmware --fields fields --units units -o batch")
+    lines = run(f"check batch/{units}.srec --fields fields").splitlines()
+    shutil.rmtree("batch")
+    assert len(lines) == len(checksums) and all(line.endswith(" ok") for line in lines)
+    return lines
+
+
+def span(start, size):
+    return f"range={start:#x}-{start + size - 1:#x}"
+
+
+# Most of this range is fill, which takes as long to compute, and keeps the batch small on disk.
+write_firmware(32 << 10)
+stamp_and_check([f"app 0x0 stm32le {span(BASE, 256 << 10)} fill=0xFF"], 1000)
+
+size = 16 << 20
+image = (1).to_bytes(4, "big") + write_firmware(size)[4:]
+kinds = ["crc32", "ccitt16", "modbus16", "stm32"]
+lines = stamp_and_check([f"{kind} {4 * i:#x} {kind}le {span(BASE, size)}" for i, kind in enumerate(kinds)], 1)
+assert lines[0] == f"crc32 0x{zlib.crc32(image):08X} ok"
+assert lines[1] == f"ccitt16 0x{binascii.crc_hqx(image, 0xFFFF):04X} ok"
+
+# Each page's checksum also covers the next page's, so they make one long chain.
+pages = [f"p{i} {4 * i:#x} crc32le {span(BASE + 512 * i, 512)}" for i in range(size // 512)]
+stamp_and_check([f"{page},{4 * i + 4:#x}-{4 * i + 7:#x} fill=0xFF" for i, page in enumerate(pages)], 1)
