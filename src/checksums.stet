@@ -22,8 +22,8 @@ pub fn Algorithm.compute(self, message: [u8]) -> List<u8> {
   match self {
     :crc32 => crc.crc32(0, message).be_bytes()
     :stm32 => stm32_table.update_raw(0xffff_ffff, with_words_reversed(message)).be_bytes()
-    :ccitt16 => u16(ccitt16_table.update_raw(0xffff, message)).be_bytes()
-    :modbus16 => u16(modbus16_table.update_raw(0xffff, message)).be_bytes()
+    :ccitt16 => u16.wrap(ccitt16_table.update_raw(0xffff, message)).be_bytes()
+    :modbus16 => u16.wrap(modbus16_table.update_raw(0xffff, message)).be_bytes()
   }
 }
 
@@ -42,8 +42,10 @@ pub fn Range.size(self) -> Int { @last - @first + 1 }
 pub data Checksum { algorithm: Algorithm, order: Order, ranges: List<Range>, fill: u8? }
 
 // The addresses that it's computed from, in the order that they're read.
-pub spec fn Checksum.addresses(self) -> [Int] {
-  @ranges.flat_map(range => range_list(range.first, range.last + 1))
+pub spec fn Checksum.addresses(self) -> [Int] { addresses_in(@ranges) }
+
+spec fn addresses_in(ranges: [Range]) -> [Int] {
+  ranges.flat_map(range => range_list(range.first, range.last + 1))
 }
 
 pub spec fn Checksum.can_read(self, image: Image) -> Bool {
@@ -65,7 +67,28 @@ pub fn Checksum.message(self, image: Image) -> List<u8> {
   }
 
   var bytes = List<u8>()
-  for range in @ranges { bytes.append(image.read(range.first, range.last + 1, @fill)) }
+  for done, range in @ranges {
+    invariant bytes.size == addresses_in(@ranges[..done]).size
+    invariant every i, address in addresses_in(@ranges[..done]) {
+      (image.byte_at(address) else @fill) == bytes[i]
+    }
+
+    prove @addresses()
+      == addresses_in(@ranges[..done])
+        + range_list(range.first, range.last + 1)
+        + addresses_in(@ranges[done + 1..])
+    part = image.read(range.first, range.last + 1, @fill) catch gap {
+      prove @addresses()[bytes.size + gap.address - range.first] == gap.address
+      prove every i in 0..bytes.size + gap.address - range.first {
+        image.byte_at(@addresses()[i]) is not none
+      }
+
+      fail gap
+    }
+
+    bytes.append(part)
+  }
+
   bytes
 }
 
@@ -80,5 +103,79 @@ pub spec fn Checksum.is_stored(self, image: Image, start: Int, value: [u8]) -> B
 pub spec fn Checksum.is_right(self, image: Image, start: Int) -> Bool {
   any message: List<u8> {
     @reads(image, message) and @is_stored(image, start, @algorithm.compute(message))
+  }
+}
+
+// Whether it's computed from any address from `start` up to `end`.
+pub spec fn Checksum.covers_any(self, start: Int, end: Int) -> Bool {
+  any range in @ranges { range.first < end and start <= range.last }
+}
+
+// Whether the images are the same, except from `start` up to `end`.
+pub spec fn agree_outside(one: Image, other: Image, start: Int, end: Int) -> Bool {
+  every address: Int {
+    start <= address < end or one.byte_at(address) == other.byte_at(address)
+  }
+}
+
+// Computes the checksum, and stores it over the bytes at `start`.
+pub fn Checksum.write(self, edit image: Image, start: Address) {
+  spec end = start + @algorithm.size
+  proved require @can_read(image), not @covers_any(start, start + @algorithm.size)
+  proved require every address in start..start + @algorithm.size {
+    image.byte_at(address) is not none
+  }
+
+  claim never panics
+  claim @is_right(image, start)
+
+  // It changes only its own bytes, and the fill goes nowhere.
+  claim agree_outside(old image, image, start, end)
+  claim every address in start..end { image.byte_at(address) is not none }
+
+  message = @message(image) catch _ { panic("the caller made sure that it can be read") }
+  value = @algorithm.compute(message)
+  image.overwrite(start, @order.arrange(value))
+  proof reads_the_same(self, message, old image, image, start, end)
+  prove @is_stored(image, start, value)
+}
+
+proof fn reads_the_same(
+  checksum: Checksum,
+  message: [u8],
+  before: Image,
+  after: Image,
+  start: Int,
+  end: Int,
+) {
+  require checksum.reads(before, message),
+    agree_outside(before, after, start, end),
+    not checksum.covers_any(start, end)
+  claim checksum.reads(after, message)
+
+  prove every address in checksum.addresses() {
+    any range in checksum.ranges { range.first <= address <= range.last }
+  }
+}
+
+// A checksum at `own` stays right after a change to bytes that it neither covers nor lies in.
+pub proof fn stays_right(
+  checksum: Checksum,
+  own: Address,
+  before: Image,
+  after: Image,
+  start: Int,
+  end: Int,
+) {
+  require checksum.is_right(before, own),
+    agree_outside(before, after, start, end),
+    not checksum.covers_any(start, end)
+  require own + checksum.algorithm.size <= start or end <= own
+  claim checksum.is_right(after, own)
+
+  prove every message: List<u8> {
+    if checksum.reads(before, message) { checksum.reads(after, message) }
+  } by {
+    reads_the_same(checksum, message, before, after, start, end)
   }
 }

@@ -24,8 +24,7 @@ pub fn Field.covers(self, address: Int) -> Bool {
 
 // Whether this is a checksum that's computed from any of the other field's bytes.
 pub spec fn Field.reads(self, other: Field) -> Bool {
-  @encoding is :checksum(checksum)
-    and any range in checksum.ranges { range.first < other.end() and other.start <= range.last }
+  @encoding is :checksum(checksum) and checksum.covers_any(other.start, other.end())
 }
 
 // A checksum meets an empty address, and has no fill.
@@ -40,6 +39,13 @@ pub spec fn are_in_order(fields: [Field]) -> Bool {
   every i in 0..fields.size {
     every j in 0..i { fields[j].end() <= fields[i].start }
   }
+}
+
+proof fn filter_keeps_order(fields: [Field], keep: fn(Field) -> Bool) {
+  require are_in_order(fields)
+  claim are_in_order(fields.filter(keep))
+
+  if fields.size > 0 { filter_keeps_order(fields[..fields.size - 1], keep) }
 }
 
 // Whether these are just the checksums among the fields, and none reads itself or a later one.
@@ -61,7 +67,14 @@ pub type Layout { pub readonly fields: List<Field>, pub readonly checksums: List
 pub fn Layout.empty() -> Layout { Layout { fields: [], checksums: [] } }
 
 // The fields whose values come from the table of units.
-pub fn Layout.value_fields(self) -> List<Field> { @fields.filter(field => not field.is_checksum()) }
+pub fn Layout.value_fields(self) -> List<Field> {
+  claim are_in_order(result)
+  claim every field in result { @fields.has(field) and not field.is_checksum() }
+  claim every field in @fields { field.is_checksum() or result.has(field) }
+
+  proof filter_keeps_order(@fields, field => not field.is_checksum())
+  @fields.filter(field => not field.is_checksum())
+}
 
 pub fn Layout.field_at(self, address: Int) -> Field? {
   claim result == @fields.first_where(field => field.covers(address))
@@ -143,19 +156,46 @@ fn computing_order(fields: [Field]) -> List<Field> {
   claim if succeeds { is_computing_order(result, fields) }
 
   checksums = fields.filter(field => field.is_checksum())
+  proof filter_keeps_order(fields, field => field.is_checksum())
   var edges = List<(Int, Int)>()
   for reader, field in checksums {
+    invariant every i in 0..reader {
+      every j, other in checksums {
+        if checksums[i].reads(other) { edges.has((i, j)) }
+      }
+    }
+
     covered = covered_by(field, checksums)
 
     // This doesn't wait for the graph, which is huge if many checksums all cover the whole chip.
     if covered.has(reader) { fail Ring { names: [field.name] } }
-    for other in covered { edges.push((reader, other)) }
+    edges.append(covered.map(other => (reader, other)))
   }
 
   needs =
     graph.Graph.from_edges(checksums.size, edges) else panic("a graph has room for 2^30 edges")
   order = needs.reverse_toposort() catch cycle {
     fail Ring { names: cycle.nodes.map(node => checksums[node].name) }
+  }
+
+  // The order has as many items as there are nodes, and has them all, so it has none twice.
+  proof pigeonhole(range_list(0, checksums.size), node => node, order.map(node => Int(node)))
+  prove every i in 0..order.size {
+    every j in 0..i { order[i] != order[j] }
+  }
+
+  prove every node in order {
+    every j, other in checksums {
+      if checksums[node].reads(other) { needs.has_edge(node, u32.wrap(j)) }
+    }
+  }
+
+  prove every i, node in order {
+    every j, other in checksums {
+      if checksums[node].reads(other) {
+        any k in 0..i { order[k] == j }
+      }
+    }
   }
 
   order.map(node => checksums[node])

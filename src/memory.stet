@@ -57,9 +57,10 @@ pub spec fn Image.byte_at(self, address: Int) -> u8? {
   opaque
 
   claim every byte: u8 { (result == byte) == puts(@runs, address, byte) }
-  claim (result is not none) == @is_used(address)
+  claim (result is not none) == any run in @runs { run.start <= address < run.end() }
 
-  (try @runs.first_where(run => run.start <= address < run.end())).byte_at(address)
+  run = try @runs.first_where(each => each.start <= address < each.end())
+  run.bytes[address - run.start]
 }
 
 // An empty address, where a byte was needed.
@@ -82,7 +83,13 @@ pub fn Image.read(self, start: Address, end: Int, fill: u8?) -> List<u8> {
 
   var bytes = List<u8>()
   first = @runs.partition_point(run => run.end() <= start)
-  for run in @runs[first..] {
+  for done, run in @runs[first..] {
+    invariant bytes.size
+      == if done == 0 { 0 } else { min(end, @runs[first + done - 1].end()) - start }
+    invariant every i, byte in bytes { (@byte_at(start + i) else fill) == byte }
+    invariant fill is not none
+      or every address in start..start + bytes.size { @byte_at(address) is not none }
+
     if run.start >= end { break }
     next = start + bytes.size
     if next < run.start {
@@ -111,6 +118,9 @@ pub fn Image.overwrite(edit self, start: Int, bytes: [u8]) {
   claim never panics
 
   at = @runs.partition_point(run => run.end() <= start)
+  prove @byte_at(start) is not none
+  prove at < @runs.size and @runs[at].start <= start < @runs[at].end()
+  prove @byte_at(@runs[at].end()) is none
   offset = start - @runs[at].start
   @runs[at].bytes[offset..offset + bytes.size].copy_from(bytes)
 }

@@ -1,4 +1,5 @@
 // Stamping: the firmware, with one unit's values in its fields, and the checksums for them.
+import ./checksums
 import ./fields { Field, Layout, Unfilled }
 import ./memory { Block, Image, address_count, puts }
 
@@ -86,9 +87,28 @@ fn blank_of(firmware: Image, layout: Layout) -> Image {
     bytes: List.filled(field.encoding.size(), u8(0)),
   })
 
-  memory.assemble(kept + zeros) catch _ {
+  prove every address: Int {
+    every byte: u8 {
+      puts(zeros, address, byte) == (byte == 0 and is_declared(layout.fields, address))
+    }
+  }
+
+  blank = memory.assemble(kept + zeros) catch _ {
     panic("fields overlap neither each other nor what's kept")
   }
+
+  prove every address: Int {
+    every byte: u8 {
+      (blank.byte_at(address) == byte)
+        == if is_declared(layout.fields, address) {
+          byte == 0
+        } else {
+          firmware.byte_at(address) == byte
+        }
+    }
+  }
+
+  blank
 }
 
 // `values` has the bytes of each of `value_fields`.
@@ -116,12 +136,77 @@ pub fn Template.stamp(self, values: [List<u8>]) -> Image {
   claim are_right(@layout.fields, result)
 
   var image = copy @blank
-  for i, field in @value_fields { image.overwrite(field.start, values[i]) }
-  for field in @layout.checksums {
-    :checksum(checksum) = field.encoding else panic("these fields are checksums")
-    message = checksum.message(image) catch _ { panic("it was read from the blank") }
-    image.overwrite(field.start, checksum.order.arrange(checksum.algorithm.compute(message)))
+  write_values(edit image, @value_fields, values)
+  write_checksums(edit image, @layout.checksums)
+  image
+}
+
+// Whether the image has a byte at every address of these fields.
+spec fn has_room(image: Image, declared: [Field]) -> Bool {
+  every field in declared {
+    every address in field.start..field.end() { image.byte_at(address) is not none }
+  }
+}
+
+// Whether the same addresses are empty, and only the bytes in these fields may have changed.
+spec fn differ_only_in(before: Image, after: Image, declared: [Field]) -> Bool {
+  every address: Int {
+    (after.byte_at(address) is none) == (before.byte_at(address) is none)
+      and (after.byte_at(address) == before.byte_at(address) or is_declared(declared, address))
+  }
+}
+
+fn write_values(edit image: Image, declared: [Field], values: [List<u8>]) {
+  proved require fields.are_in_order(declared), has_room(image, declared)
+  proved require values.size == declared.size,
+    every i, field in declared { values[i].size == field.encoding.size() }
+  claim never panics
+  claim differ_only_in(old image, image, declared)
+  claim every i, field in declared {
+    every offset, byte in values[i] { image.byte_at(field.start + offset) == byte }
   }
 
-  image
+  for done, field in declared {
+    invariant differ_only_in(old image, image, declared)
+    invariant every i in 0..done {
+      every offset, byte in values[i] { image.byte_at(declared[i].start + offset) == byte }
+    }
+
+    image.overwrite(field.start, values[done])
+  }
+}
+
+fn write_checksums(edit image: Image, in_order: [Field]) {
+  proved require has_room(image, in_order), can_read(in_order, image)
+  proved require every i, field in in_order {
+    field.is_checksum() and every later in in_order[i..] { not field.reads(later) }
+  }
+
+  proved require every i, field in in_order {
+    every earlier in in_order[..i] {
+      earlier == field or earlier.end() <= field.start or field.end() <= earlier.start
+    }
+  }
+
+  claim never panics
+  claim differ_only_in(old image, image, in_order)
+  claim are_right(in_order, image)
+
+  for done, field in in_order {
+    invariant differ_only_in(old image, image, in_order)
+    invariant are_right(in_order[..done], image)
+
+    :checksum(checksum) = field.encoding else panic("these fields are checksums")
+    spec before = image
+    checksum.write(edit image, field.start)
+    prove every earlier in in_order[..done] {
+      if earlier != field and earlier.encoding is :checksum(other) {
+        other.is_right(image, earlier.start)
+      }
+    } by {
+      if earlier != field and earlier.encoding is :checksum(other) {
+        checksums.stays_right(other, earlier.start, before, image, field.start, field.end())
+      }
+    }
+  }
 }
