@@ -3,8 +3,9 @@ import codec
 import printf
 import ./checksums { Checksum }
 import ./fields { Field, Unfilled }
+import ./firmware { Format, Input }
 import ./memory { Address, Image, address_text }
-import ./template { are_right }
+import ./template { Template, are_right }
 
 // Both values have their most significant byte first.
 pub data Verdict { name: Text, stored: List<u8>, computed: List<u8> }
@@ -29,6 +30,8 @@ pub fn Unstored.message(self) -> Text {
 pub fn verdicts(image: Image, declared: [Field]) -> List<Verdict> {
   // An image is accepted just when all of its checksums are right.
   claim (succeeds and result.all(verdict => verdict.is_ok())) == are_right(declared, image)
+  claim if succeeds { result.size == declared.count(field => field.is_checksum()) }
+  claim never panics
 
   var found = List<Verdict>()
   for field in declared {
@@ -60,5 +63,40 @@ fn verdict_on(image: Image, field: Field, checksum: Checksum) -> Verdict {
     name: field.name,
     stored: checksum.order.arrange(own),
     computed: checksum.algorithm.compute(message),
+  }
+}
+
+// `check` accepts every file that `stamp` writes, in either format.
+pub proof fn stamped_files_are_accepted(
+  template: Template,
+  values: [List<u8>],
+  start: Address?,
+  format: Format,
+) {
+  require values.size == template.value_fields.size
+  require every i in 0..values.size { values[i].size == template.value_fields[i].encoding.size() }
+
+  spec image = template.stamp(values)
+  spec input = Input.read("", format.write(image, start))
+  claim firmware.combine([input]) returns read_back
+    and verdicts(read_back.image, template.layout.fields) returns found
+    and found.all(verdict => verdict.is_ok())
+
+  firmware.converting_moves_no_byte(image, start, format)
+  prove firmware.combine([input]) returns _
+  dumped = firmware.combine([input]).image
+  prove every address: Int {
+    every byte: u8 {
+      (dumped.byte_at(address) == byte) == (image.byte_at(address) == byte)
+    }
+  }
+
+  prove checksums.agree_outside(image, dumped, 0, 0)
+  prove every field in template.layout.fields {
+    if field.encoding is :checksum(checksum) { checksum.is_right(dumped, field.start) }
+  } by {
+    if field.encoding is :checksum(checksum) {
+      checksums.stays_right(checksum, field.start, image, dumped, 0, 0)
+    }
   }
 }
