@@ -137,7 +137,6 @@ pub fn Checksum.write(self, edit image: Image, start: Address) {
   value = @algorithm.compute(message)
   image.overwrite(start, @order.arrange(value))
   proof reads_the_same(self, message, old image, image, start, end)
-  prove @is_stored(image, start, value)
 }
 
 proof fn reads_the_same(
@@ -152,10 +151,6 @@ proof fn reads_the_same(
     agree_outside(before, after, start, end),
     not checksum.covers_any(start, end)
   claim checksum.reads(after, message)
-
-  prove every address in checksum.addresses() {
-    any range in checksum.ranges { range.first <= address <= range.last }
-  }
 }
 
 // A checksum at `own` stays right after a change to bytes that it neither covers nor lies in.
@@ -172,10 +167,4 @@ pub proof fn stays_right(
     not checksum.covers_any(start, end)
   require own + checksum.algorithm.size <= start or end <= own
   claim checksum.is_right(after, own)
-
-  prove every message: List<u8> {
-    if checksum.reads(before, message) { checksum.reads(after, message) }
-  } by {
-    reads_the_same(checksum, message, before, after, start, end)
-  }
 }

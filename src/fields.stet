@@ -41,13 +41,6 @@ pub spec fn are_in_order(fields: [Field]) -> Bool {
   }
 }
 
-proof fn filter_keeps_order(fields: [Field], keep: fn(Field) -> Bool) {
-  require are_in_order(fields)
-  claim are_in_order(fields.filter(keep))
-
-  if fields.size > 0 { filter_keeps_order(fields[..fields.size - 1], keep) }
-}
-
 // Whether these are just the checksums among the fields, and none reads itself or a later one.
 pub spec fn is_computing_order(checksums: [Field], fields: [Field]) -> Bool {
   (every field in checksums { field.is_checksum() and fields.has(field) })
@@ -72,7 +65,6 @@ pub fn Layout.value_fields(self) -> List<Field> {
   claim every field in result { @fields.has(field) and not field.is_checksum() }
   claim every field in @fields { field.is_checksum() or result.has(field) }
 
-  proof filter_keeps_order(@fields, field => not field.is_checksum())
   @fields.filter(field => not field.is_checksum())
 }
 
@@ -156,7 +148,6 @@ fn computing_order(fields: [Field]) -> List<Field> {
   claim if succeeds { is_computing_order(result, fields) }
 
   checksums = fields.filter(field => field.is_checksum())
-  proof filter_keeps_order(fields, field => field.is_checksum())
   var edges = List<(Int, Int)>()
   for reader, field in checksums {
     invariant every i in 0..reader {
@@ -182,12 +173,6 @@ fn computing_order(fields: [Field]) -> List<Field> {
   proof pigeonhole(range_list(0, checksums.size), node => node, order.map(node => Int(node)))
   prove every i in 0..order.size {
     every j in 0..i { order[i] != order[j] }
-  }
-
-  prove every node in order {
-    every j, other in checksums {
-      if checksums[node].reads(other) { needs.has_edge(node, u32.wrap(j)) }
-    }
   }
 
   prove every i, node in order {

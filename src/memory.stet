@@ -86,9 +86,6 @@ pub fn Image.read(self, start: Address, end: Int, fill: u8?) -> List<u8> {
   for done, run in @runs[first..] {
     invariant bytes.size
       == if done == 0 { 0 } else { min(end, @runs[first + done - 1].end()) - start }
-    invariant every i, byte in bytes { (@byte_at(start + i) else fill) == byte }
-    invariant fill is not none
-      or every address in start..start + bytes.size { @byte_at(address) is not none }
 
     if run.start >= end { break }
     next = start + bytes.size
@@ -118,8 +115,6 @@ pub fn Image.overwrite(edit self, start: Int, bytes: [u8]) {
   claim never panics
 
   at = @runs.partition_point(run => run.end() <= start)
-  prove @byte_at(start) is not none
-  prove at < @runs.size and @runs[at].start <= start < @runs[at].end()
   prove @byte_at(@runs[at].end()) is none
   offset = start - @runs[at].start
   @runs[at].bytes[offset..offset + bytes.size].copy_from(bytes)

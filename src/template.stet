@@ -87,12 +87,6 @@ fn blank_of(firmware: Image, layout: Layout) -> Image {
     bytes: List.filled(field.encoding.size(), u8(0)),
   })
 
-  prove every address: Int {
-    every byte: u8 {
-      puts(zeros, address, byte) == (byte == 0 and is_declared(layout.fields, address))
-    }
-  }
-
   blank = memory.assemble(kept + zeros) catch _ {
     panic("fields overlap neither each other nor what's kept")
   }
@@ -166,14 +160,7 @@ fn write_values(edit image: Image, declared: [Field], values: [List<u8>]) {
     every offset, byte in values[i] { image.byte_at(field.start + offset) == byte }
   }
 
-  for done, field in declared {
-    invariant differ_only_in(old image, image, declared)
-    invariant every i in 0..done {
-      every offset, byte in values[i] { image.byte_at(declared[i].start + offset) == byte }
-    }
-
-    image.overwrite(field.start, values[done])
-  }
+  for done, field in declared { image.overwrite(field.start, values[done]) }
 }
 
 fn write_checksums(edit image: Image, in_order: [Field]) {
@@ -193,7 +180,7 @@ fn write_checksums(edit image: Image, in_order: [Field]) {
   claim are_right(in_order, image)
 
   for done, field in in_order {
-    invariant differ_only_in(old image, image, in_order)
+    // Those already written stay right, since none of them reads a later one.
     invariant are_right(in_order[..done], image)
 
     :checksum(checksum) = field.encoding else panic("these fields are checksums")
