@@ -1,29 +1,33 @@
 # hexstamp
 
-Combines Intel HEX and Motorola S-record files, and stamps each sensor module's serial number and
-calibration values into its own copy. `stet build` builds it as tmp/main, which you can copy to your
-PATH as `hexstamp`.
+Combines Intel HEX and Motorola S-record files, and stamps each sensor module's serial number,
+calibration values and checksums into its own copy. `stet build` builds it as tmp/main, which you can
+copy to your PATH as `hexstamp`.
 
     cd example
     hexstamp stamp loader.hex app.srec --fields fields.txt --units units.csv -o /tmp/batch
     hexstamp merge loader.hex app.srec -o /tmp/firmware.s37
     hexstamp map loader.hex app.srec --fields fields.txt
+    hexstamp check /tmp/batch/SZ27-0001.hex --fields fields.txt
 
 - `stamp` writes a folder, which has to be new or empty. It gets `SERIAL.hex` or `SERIAL.srec` for
   each unit, and `map.txt`. If any row is refused, nothing is written.
 - `merge` combines files into one, or converts one. Without `-o`, it prints the result.
 - `map` prints the addresses that are used, empty or in a field, and the inputs that fill them.
+- `check` says whether each checksum is right in a module that's been read back.
 
 `--format ihex` or `--format srec` chooses what's written. Otherwise `merge` goes by the extension of
 `-o`, if it's a usual one, and the default is the first input's format. **List the loader first,**
 since the first start address is the one that's kept.
 
-The exit code is 1 if an input is refused, 2 for a wrong command line or a file that can't be read,
-and 3 if the output can't be written. Notes go to standard error, and change neither the exit code
-nor any output. **Read them before you program a batch,** since they may point to a damaged input.
+The exit code is 1 if an input is refused or a checksum is wrong, 2 for a wrong command line or a
+file that can't be read, and 3 if the output can't be written. Notes go to standard error, and change
+neither the exit code nor any output. **Read them before you program a batch,** since they may point
+to a damaged input.
 
 ## Fields and units
-The fields file has a line for each field. Its name is the column that its values come from.
+The fields file has a line for each field. Its name is the column that its values come from, unless
+it's a checksum.
 
     # name   address     type
     serial   0x08001010  text:12
@@ -49,6 +53,47 @@ float or has a scale. NOTES.md has the finer rules.
     SZ27-0001,1.0023,-12,1.5e-4
     SZ27-0002,0.9981,7,-2.25e-4
 
+## Checksums
+A checksum is a field that `stamp` computes for each unit. It's placed like any other, but it has no
+column, and a table that has one of its name is refused.
+
+    cal_crc  0x0800FC08  crc32le  range=0x0800FC00-0x0800FC07
+    app_crc  0x08001004  stm32le  range=0x08001000-0x08001003,0x08001008-0x08007FFF  fill=0xFF
+
+Each type takes `le` or `be`, the order in which it's stored. `stm32` reverses each four bytes first,
+as that chip reads words.
+
+| Type | Bytes | Polynomial | Initial | Reflected | Final XOR | For the text 12345678 |
+|-|-|-|-|-|-|-|
+| `crc32` | 4 | 0x04C11DB7 | 0xFFFFFFFF | yes | 0xFFFFFFFF | 0x9AE0DAAF |
+| `stm32` | 4 | 0x04C11DB7 | 0xFFFFFFFF | no | 0 | 0xFEFC54F9 |
+| `ccitt16` | 2 | 0x1021 | 0xFFFF | no | 0 | 0xA12B |
+| `modbus16` | 2 | 0x8005 | 0xFFFF | yes | 0 | 0x37DD |
+
+A range includes both of its ends, and several are read in the order written. They're read from the
+unit's finished image, with its values and its other checksums, whatever the order of the lines. An
+empty address counts as the `fill` byte, and stays empty in the file. Without `fill`, `stamp` refuses
+it, and `map` accepts it.
+
+The fields file is refused if a checksum:
+- has a backward range, ranges that overlap, more than 16 MiB of them, or an `stm32` range whose
+  length isn't a multiple of 4
+- covers any of its own bytes, directly or through other checksums
+- has a scale, a fill above 0xFF, or the name of another field.
+
+Memory grows with the number of pairs in which one checksum covers another. That only matters if
+there are millions: 5,000 checksums that each cover all of the earlier ones take about 440 MB.
+
+`check` combines its inputs as `merge` does, and uses only their bytes. So a field doesn't fill a gap,
+and a checksum that covers another reads the stored one. It prints a line for each checksum, in address
+order, with the stored value first:
+
+    app_crc 0x0B51C2E7 ok
+    cal_crc 0x00C0FFEE should be 0x9AE0DAAF
+
+It refuses, and prints no lines, if no checksum is declared, if any of a checksum's own bytes is empty,
+or if a range with no `fill` has an empty address.
+
 ## What's proved, and what's tested
 Proved, for every input:
 - **Reading.** A hex file is refused just when it breaks its format's rules, as with a wrong checksum
@@ -68,14 +113,21 @@ Proved, for every input:
   bits are in the declared byte order. A value that's too small for a float or a scaled field isn't
   refused, but rounds to 0.
 - **Units.** Once the CSV has been split into rows, each row after the header becomes a unit, and
-  each of its fields gets that row's cell in the column of that name. A table that keeps NOTES.md's
-  rules is accepted. No two units get the same bytes in a serial number's field, or serial numbers
-  that differ only in case. A cell that has no field is empty, or its column is listed as unused.
+  each of its fields, checksums aside, gets that row's cell in the column of that name. A table that
+  keeps NOTES.md's rules is read without a refusal. No two units get the same bytes in a serial
+  number's field, or serial numbers that differ only in case. A cell that has no field is empty, or
+  its column is listed as unused.
 - **Serial numbers** are never rounded. The bytes in their fields stand for the one in the row, and
   for no other value. 7 and 007 count as one value, as do `ab` and `AB` as hex digits.
-- **Stamping.** In a stamped image, each field holds the bytes that were encoded for it, and every
-  other byte and gap is the firmware's. No two fields overlap, and values of their sizes can always
-  be stamped.
+- **Stamping.** In a stamped image, each value's field holds the bytes that were encoded for it.
+  Outside the fields, every byte and gap is the firmware's, so a checksum changes only its own bytes,
+  and a fill goes in no file. No two fields overlap, and values of their sizes can always be stamped.
+- **Checksums.** In a stamped image, each checksum holds, in its byte order, the CRC of that finished
+  image's bytes in its ranges, with the fill for empty addresses. Stamping refuses a gap just when
+  it's in a range with no fill and no field lies there. The CRCs' own arithmetic is only tested.
+- **Checking.** An image is accepted just when each of its checksums is right in that same sense.
+  So a stamped image that's written in either format and read back is accepted. That proof assumes
+  that the writing, reading and checking run to their end.
 - **The map's** regions list every address once, in order, each with its right use, inputs and field.
 - **Saving.** `stamp` starts to write only after the inputs and the table have been accepted, and
   never asks for its folder to be replaced.
@@ -86,6 +138,10 @@ jobs, which are only tested:
   and with GNU objcopy on images of up to 16 MiB.
 - Reading the fields file, splitting the CSV into rows and cells, splitting a decimal into its sign,
   digits and exponent, and finding the nearest float.
+- That the four CRCs are those in the table. They're compared with its check values, with models that
+  take a bit at a time, and two of them with Python's on 16 MiB.
+- Which checksums the fields file is refused for, and refusing a column that has a checksum's name.
+- The lines that `check` prints, and its exit code.
 - The commands that join the proved steps up, so that each unit's image goes in its own file.
 - Finding S-records of mixed widths, and a last row that has no line end.
 - Printing the map, its total and the notes, the line numbers in messages, and that the S-records
@@ -116,5 +172,10 @@ Checked at run time: that each value passed to stamping has its field's size.
   a note names it. A whole table that just lacks its last line end gets the same note. There's none if
   the cut came between two rows, or if an editor has since added the line end, so compare the count
   that `stamp` prints with your order, and look at the last row.
+- **Bytes that no checksum covers.** `check` looks at nothing else, and `stamp` doesn't notice a range
+  that leaves out a field or some of the firmware. The ranges have to be those that the loader reads.
+- **A fill that isn't what the chip holds.** It's never written, so it has to be the value of erased
+  flash. `check` counts any address that's missing from a dump as the fill, so it can accept a partial
+  dump although the module has other bytes in those gaps.
 - **Other damage that leaves a valid file** isn't noticed. That includes a lost line in Intel HEX or
   in S-records that have no count, and S-records that are cut off just after their count.
