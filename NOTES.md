@@ -1,12 +1,20 @@
 # Notes
 
 ## Open questions
-None.
+The ticket for `--omit` doesn't say how it meets these older rules, so each of them was kept.
+- **Should a field be allowed at an omitted address?** `stamp` refuses it, since the file would lack
+  a value or a checksum (rules 3 and 9), or else have an omitted byte (rule 11). `map` writes no
+  unit's file, so it accepts the field, and shows its omitted addresses as empty.
+- **Should inputs be allowed to disagree at an omitted address,** as two linkers' option bytes might?
+  They're still refused (rule 1).
+- **Should a checksum count bytes that are omitted, and programmed later?** It doesn't (rule 9). They
+  count as its `fill`, and without one `stamp` refuses them, like any other gap.
 
 ## Rules that must always hold
 1. Inputs that put different bytes at one address are refused. Inputs that agree are never refused
    for overlapping.
 2. Every byte keeps its address, and gaps remain gaps, in whichever format it's read or written.
+   `merge` keeps every byte that isn't omitted.
 3. Stamping changes only the declared fields, and a unit's file holds that unit's values.
 4. A value that doesn't fit its field is refused. It's never wrapped or cut short.
 5. A damaged or unfinished hex file is refused, unless what's left is a valid file. README.md lists
@@ -19,6 +27,7 @@ None.
 9. In every file that `stamp` writes, each checksum is right for that file's own bytes, so `check`
    accepts it.
 10. A checksum changes only its own bytes, and `fill` never puts a byte in a file.
+11. No hex file that's written or printed has a byte at an omitted address.
 
 ## Other rules
 - An input's contents decide its format. Small letters in hex digits, blank lines, CR LF and a
@@ -62,6 +71,9 @@ None.
   Values under a blank heading aren't refused, and the note gives their column's number.
 - An integer field with no scale refuses a fraction, and any exponent, since 1.23457E+11 is how a
   spreadsheet damages a long number. `0x` gives a number, so 0xFFFF doesn't fit an `i16le`.
+- `--omit` can only be given once, and has no spaces or empty ranges. Its ranges are read before any
+  file, and the first wrong one is quoted. Its note comes last, and a run that fails has none.
+- If several fields have an omitted address, the refusal gives the lowest such address.
 - `merge -o` replaces an existing file, unless it's an input. `stamp -o` needs the folder's parent
   to exist, and can't be `.` or a link, since the finished folder is renamed into place. So an empty
   folder that was there is replaced, and loses its group and any access list.
