@@ -1,7 +1,7 @@
 // The CRCs that a loader checks, and the addresses that each of them is computed from.
 import crc
 import ./encoding { Order, Width }
-import ./memory { Address, Gap, Image }
+import ./memory { Address, Gap, Image, Range }
 
 // `size` is that of the CRC, in bytes, and `word_size` is how many bytes it reads at a time.
 pub table Algorithm | size: Width | word_size: Width {
@@ -32,11 +32,6 @@ fn with_words_reversed(message: [u8]) -> List<u8> {
   for word in 0..bytes.size / 4 { bytes[4 * word..4 * word + 4].reverse() }
   bytes
 }
-
-// It includes both of its ends.
-pub data Range { first: Address, last: Address } where first <= last
-
-pub fn Range.size(self) -> Int { @last - @first + 1 }
 
 // `order` is the one that it's stored in, and `fill` is what an empty address counts as.
 pub data Checksum { algorithm: Algorithm, order: Order, ranges: List<Range>, fill: u8? }

@@ -1,9 +1,9 @@
 // The fields file, in which each line declares a field: NAME ADDRESS TYPE, and perhaps scale=N.
 // A checksum has range=FIRST-LAST,… instead, and perhaps fill=BYTE.
 import graph
-import ./checksums { Algorithm, Checksum, Range }
+import ./checksums { Algorithm, Checksum }
 import ./encoding { Encoding, Integer, Length, Order, Scale, Width }
-import ./memory { Address, address_count, address_text }
+import ./memory { Address, Range, address_count, address_text, read_address }
 
 // `name` is the column that the field's values come from, unless it's a checksum. `type_name` is
 // its type and options as written.
@@ -249,11 +249,6 @@ fn read_value_type(kind: Str, scale_option: Str?, line: Int) -> Encoding {
   :scaled(integer, scale)
 }
 
-// The 0x is required, so that 08001000 can't be meant as hex and read as decimal.
-fn read_address(word: Str) -> Address? {
-  Address.of(try (try word.lower_ascii().strip_prefix("0x")).parse_digits(16))
-}
-
 fn read_scale(word: Str) -> Scale? {
   Scale.of(try (try word.strip_prefix("scale=")).parse_digits(10))
 }
@@ -308,17 +303,7 @@ fn read_checksum(algorithm: Algorithm, order: Order, options: [Str], line: Int) 
 fn read_byte(word: Str) -> u8? { u8.of(try read_address(word)) }
 
 fn read_range(written: Str, algorithm: Algorithm, line: Int) -> Range {
-  (from, to) = written.cut('-')
-  (some(first), some(last)) = (read_address(from), read_address(to else "")) else fail Mistake {
-    line,
-    message: "\"{written}\" isn't a range, such as 0x100-0x1FF, of addresses up to 0xFFFFFFFF",
-  }
-
-  if first > last {
-    fail Mistake { line, message: "the range {written} is backward" }
-  }
-
-  range = Range { first, last }
+  range = Range.read(written) catch wrong { fail Mistake { line, message: wrong.message } }
   if range.size() % algorithm.word_size != 0 {
     fail Mistake {
       line,
