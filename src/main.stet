@@ -9,6 +9,7 @@ import ./fields { Layout }
 import ./firmware { Firmware, Format, Input }
 import ./memory { address_text }
 import ./memory_map
+import ./omission { Omission }
 import ./template { Template }
 import ./units { Batch }
 
@@ -32,6 +33,7 @@ data StampOptions {
 data MergeOptions {
   out: cli.File?,   // the file to write, in place of standard output
   format: Format?,  // by default, that of --out's extension, or else of the first file
+  omit: Text?,      // addresses to leave out, such as 0x100-0x1FF,0x800-0x80F
 }
 
 data MapOptions {
@@ -50,7 +52,10 @@ StampOptions is cli.Cli {
 
 CheckOptions is cli.Cli
 MapOptions is cli.Cli
-MergeOptions is cli.Cli { out as "-o --out", format as "--format" }
+
+MergeOptions is cli.Cli {
+  out as "-o --out", format as "--format", omit as "--omit RANGES"
+}
 
 // Files are only written by these calls, so the claims about them leave out no other way.
 claim never uses files except [
@@ -104,6 +109,18 @@ fn read_text(file: cli.File) -> Text {
 fn read_layout(file: cli.File) -> Layout {
   text = read_text(file)
   fields.read(text) catch mistake { fail refusal(file, mistake.line, mistake.message) }
+}
+
+// The option is text and not a type that cli reads, since cli's messages never quote a value.
+fn read_omission(option: Text?) -> Omission {
+  text = option else return Omission.new([])
+  Omission.read(text) catch wrong { fail Failure.cannot_start("--omit: {wrong.message}") }
+}
+
+// The count has no commas, like those in the map.
+fn note_omitted(omission: Omission, count: Int) {
+  if omission.ranges.is_empty() { return }
+  note("omitted {count} {if count == 1 { "byte" } else { "bytes" }}")
 }
 
 fn combine(inputs: [Input]) -> Firmware {
@@ -224,14 +241,18 @@ fn merge(files: Files, options: MergeOptions) {
   // A file is only saved after it has been compared with the inputs.
   claim before io.save_or_print(_, _) { options.out is none or refuse_to_replace returned _ }
 
+  omission = read_omission(options.omit)
   inputs = read_inputs(files)
   if options.out is some(out) { refuse_to_replace(files, out) }
-  combined = combine(inputs)
+  var combined = combine(inputs)
+  omitted_bytes = omission.remove_from(edit combined.image)
   format = options.format else format_of_name(options.out) else inputs[0].format
   text = format.write(combined.image, combined.start())
   io.save_or_print(options.out?.path(), add => add(text)) catch e {
     fail Failure.write_failed(e.unquoted())
   }
+
+  note_omitted(omission, omitted_bytes)
 }
 
 fn refuse_to_replace(files: [cli.File], out: cli.File) {

@@ -700,3 +700,144 @@ test "check combines its inputs" with scenarios {
     )
   })
 }
+
+// Both files have option bytes at 0x1FFFF800, and the application has a section in RAM.
+const release_loader = """
+  :020000040800F2
+  :1000000000500020090000080D0000080F00000843
+  :020000041FFFDC
+  :10F8000000FF55AAFF00FF00FF00FF00FF00FF0000
+  :0400000508000009E6
+  :00000001FF
+
+  """
+
+const release_application = """
+  S0030000FC
+  S31508001000404142434445464748494A4B4C4D4E4F5A
+  S31508001010505152535455565758595A5B5C5D5E5F4A
+  S3091FFFF80000FF55AAE2
+  S30920000000DEADBEEF9E
+  S5030004F8
+  S70500000000FA
+
+  """
+
+const unwanted = "0x1FFFF800-0x1FFFF80F,0x20000000-0xFFFFFFFF"
+
+fn with_release(scene: fn()) {
+  with_tool(() => {
+    write_file("loader.hex", release_loader)
+    write_file("app.srec", release_application)
+    scene()
+  })
+}
+
+fn omitted_note(count: Str) -> Text { "hexstamp: note: omitted {count}\n" }
+
+test "merge leaves out the omitted addresses, and counts each of them once" with scenarios {
+  with_release(() => {
+    stdout = """
+      :020000040800F2
+      :1000000000500020090000080D0000080F00000843
+      :10100000404142434445464748494A4B4C4D4E4F68
+      :10101000505152535455565758595A5B5C5D5E5F58
+      :0400000508000009E6
+      :00000001FF
+
+      """
+    stderr = omitted_note("20 bytes")
+    command = "merge loader.hex app.srec --omit {unwanted}"
+    expect run_command(command) == CommandResult { stdout, stderr }
+    expect run_command("{command} -o all.hex") == CommandResult { stderr }
+    expect read_file("all.hex") == stdout
+  })
+}
+
+test "omitted ranges may overlap, split a record and cover the start address" with scenarios {
+  with_tool(() => {
+    write_file(
+      "app.srec",
+      """
+        S0030000FC
+        S31500000100A0A1A2A3A4A5A6A7A8A9AAABACADAEAF71
+        S31500000110B0B1B2B3B4B5B6B7B8B9BABBBCBDBEBF61
+        S3092000000001020304CC
+        S5030003F9
+        S70500000104F5
+
+        """,
+    )
+    stdout = """
+      S0030000FC
+      S1070100A0A1A2A371
+      S109010AAAABACADAEAFE0
+      S1120110B0B1B2B3B4B5B6B7B8B9BABBBCBDBE23
+      S5030003F9
+      S9030104F7
+
+      """
+    expect run_command(
+      "merge app.srec --omit 0x20000000-0x2000FFFF,0x106-0x109,0x104-0x107,0x11f-0x130"
+    ) == CommandResult { stdout, stderr: omitted_note("11 bytes") }
+  })
+}
+
+test "all of the bytes may be omitted, or one, or none" with scenarios {
+  with_release(() => {
+    expect run_command("merge loader.hex --omit 0x0-0xFFFFFFFF") == CommandResult {
+      stdout: ":0400000508000009E6\n:00000001FF\n",
+      stderr: omitted_note("32 bytes"),
+    }
+
+    expect run_command("merge loader.hex --omit 0x0-0xFFFFFFFF --format srec").stdout
+      == "S0030000FC\nS5030000FC\nS70508000009E9\n"
+    expect run_command("merge loader.hex --omit 0x0-0x08000000").stderr == omitted_note("1 byte")
+    expect run_command("merge loader.hex --omit 0x08000010-0x1FFFF7FF")
+      == CommandResult { stdout: release_loader, stderr: omitted_note("0 bytes") }
+  })
+}
+
+test "a wrong range is a wrong command line, whatever the files hold" with scenarios {
+  with_release(() => {
+    write_file("app.srec", "damaged")
+    for command in ["merge loader.hex", "merge app.srec -o all.hex"] {
+      expect run_command("{command} --omit 0x20000000-0x2000FFFF,0x1FFFF80F-0x1FFFF800")
+        == failed(2, "--omit: the range 0x1FFFF80F-0x1FFFF800 is backward")
+      expect run_command("{command} --omit 0x0-0x100000000") == failed(
+        2,
+        `--omit: "0x0-0x100000000" isn't a range, such as 0x100-0x1FF, of addresses up to 0xFFFFFFFF`,
+      )
+      expect run_command("{command} --omit=").exit_code == 2
+      expect run_command("{command} --omit 0x0-0x1 --omit 0x2-0x3").exit_code == 2
+    }
+
+    expect read_file("all.hex") is none
+  })
+}
+
+test "inputs that disagree are refused, even at an omitted address" with scenarios {
+  with_tool(() => {
+    write_file("loader.hex", ":01001000AA45\n:00000001FF\n")
+    for command in ["merge loader.hex app.s19"] {
+      expect run_command("{command} --omit 0x10-0x10") == failed(
+        1,
+        "the inputs disagree at 0x00000010: loader.hex:1 has 0xAA, but app.s19:2 has 0xFF",
+      )
+    }
+  })
+}
+
+test "a run that can't write doesn't say that it omitted anything" with scenarios {
+  with_tool(() => {
+    expect run_command("merge loader.hex -o absent/all.hex --omit 0x0-0x1")
+      == failed(3, "absent/all.hex: no such file or folder")
+  })
+}
+
+test "check doesn't take --omit" with scenarios {
+  with_tool(() => {
+    run = check_with("b 0x114 stm32be range=0x100-0x107", "--omit 0x0-0x1")
+    expect run.exit_code == 2 and run.stderr.contains("unknown option --omit")
+  })
+}

@@ -71,6 +71,9 @@ pub type Image { pub readonly runs: List<Block> }
 
 pub Image is Equal
 
+// How many addresses have a byte.
+pub fn Image.size(self) -> Int { @runs.sum(run => run.bytes.size) }
+
 pub fn Image.is_used(self, address: Int) -> Bool {
   claim result == any run in @runs { run.start <= address < run.end() }
 

@@ -1,5 +1,5 @@
 // Images for the tests of several modules.
-import ./memory { Address, Block, Image }
+import ./memory { Address, Block, Image, Range }
 
 pub fn block(start: Address, bytes: [u8]) -> Block { Block { start, bytes } }
 
@@ -29,4 +29,16 @@ pub fn image_near_edges(stretches: [Stretch], salt: u8) -> Image {
     size = stretch.before + stretch.after
     block(start, List.filled_by(size, i => u8((start + i) % 251) +% salt))
   }))
+}
+
+pub type Low = Int where 0 <= it < 24
+pub type Few = Int where 1 <= it <= 6
+
+// A few low addresses, so that spans often touch or overlap.
+pub data Span { start: Low, size: Few }
+
+pub fn Span.has(self, address: Int) -> Bool { @start <= address < @start + @size }
+
+pub fn ranges_of(spans: [Span]) -> List<Range> {
+  spans.map(span => Range { first: span.start, last: span.start + span.size - 1 })
 }
