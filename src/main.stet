@@ -38,6 +38,7 @@ data MergeOptions {
 
 data MapOptions {
   fields: cli.File?,  // the file that declares the fields, to show them too
+  omit: Text?,        // addresses to show as empty, such as 0x100-0x1FF,0x800-0x80F
 }
 
 data CheckOptions {
@@ -51,7 +52,7 @@ StampOptions is cli.Cli {
 }
 
 CheckOptions is cli.Cli
-MapOptions is cli.Cli
+MapOptions is cli.Cli { omit as "--omit RANGES" }
 
 MergeOptions is cli.Cli {
   out as "-o --out", format as "--format", omit as "--omit RANGES"
@@ -169,7 +170,7 @@ fn stamp(files: Files, options: StampOptions) {
   }
 
   file_trees.save_tree_with(options.out.path(), tree_options, tree => {
-    tree.add_file(map_name, add => add(memory_map.text(inputs, combined, layout)))
+    tree.add_file(map_name, add => add(memory_map.text(inputs, combined, layout, Omission.new([]))))
     for unit in batch.units {
       text = format.write(blank.stamp(unit.values), combined.start())
       tree.add_file("{unit.serial}.{format.extension}", add => add(text))
@@ -275,9 +276,13 @@ fn format_of_name(file: cli.File?) -> Format? {
 }
 
 fn print_map(files: Files, options: MapOptions) {
+  omission = read_omission(options.omit)
   inputs = read_inputs(files)
   layout = if options.fields is some(file) { read_layout(file) } else { Layout.empty() }
-  print(memory_map.text(inputs, combine(inputs), layout))
+  var combined = combine(inputs)
+  omitted_bytes = omission.remove_from(edit combined.image)
+  print(memory_map.text(inputs, combined, layout, omission))
+  note_omitted(omission, omitted_bytes)
 }
 
 fn check_dump(files: Files, options: CheckOptions) {

@@ -801,7 +801,7 @@ test "all of the bytes may be omitted, or one, or none" with scenarios {
 test "a wrong range is a wrong command line, whatever the files hold" with scenarios {
   with_release(() => {
     write_file("app.srec", "damaged")
-    for command in ["merge loader.hex", "merge app.srec -o all.hex"] {
+    for command in ["merge loader.hex", "merge app.srec -o all.hex", "map app.srec"] {
       expect run_command("{command} --omit 0x20000000-0x2000FFFF,0x1FFFF80F-0x1FFFF800")
         == failed(2, "--omit: the range 0x1FFFF80F-0x1FFFF800 is backward")
       expect run_command("{command} --omit 0x0-0x100000000") == failed(
@@ -819,7 +819,7 @@ test "a wrong range is a wrong command line, whatever the files hold" with scena
 test "inputs that disagree are refused, even at an omitted address" with scenarios {
   with_tool(() => {
     write_file("loader.hex", ":01001000AA45\n:00000001FF\n")
-    for command in ["merge loader.hex app.s19"] {
+    for command in ["merge loader.hex app.s19", "map loader.hex app.s19"] {
       expect run_command("{command} --omit 0x10-0x10") == failed(
         1,
         "the inputs disagree at 0x00000010: loader.hex:1 has 0xAA, but app.s19:2 has 0xFF",
@@ -839,5 +839,44 @@ test "check doesn't take --omit" with scenarios {
   with_tool(() => {
     run = check_with("b 0x114 stm32be range=0x100-0x107", "--omit 0x0-0x1")
     expect run.exit_code == 2 and run.stderr.contains("unknown option --omit")
+  })
+}
+
+test "the map shows omitted addresses as empty, like any other gap" with scenarios {
+  with_release(() => {
+    stdout = """
+      First       Last             Bytes  Use    Contents
+      0x00000000  0x07FFFFFF   134217728  empty
+      0x08000000  0x0800000F          16  used   loader.hex
+      0x08000010  0x08000FFF        4080  empty
+      0x08001000  0x08001003           4  used   app.srec
+      0x08001004  0x08001004           1  empty
+      0x08001005  0x0800101F          27  used   app.srec
+      0x08001020  0xFFFFFFFF  4160745440  empty
+
+      Bytes used: 47
+      Start address: 0x08000009, from loader.hex
+
+      """
+    expect run_command("map loader.hex app.srec --omit 0x08001004-0x08001004,{unwanted}")
+      == CommandResult { stdout, stderr: omitted_note("21 bytes") }
+  })
+}
+
+test "the map shows omitted addresses as empty even in a field, and only inputs are counted"
+    with scenarios {
+  with_tool(() => {
+    stdout = """
+      First       Last             Bytes  Use    Contents
+      0x00000000  0x00000010          17  empty
+      0x00000011  0x00000011           1  field  serial (text:2), over app.s19
+      0x00000012  0x00000012           1  used   app.s19
+      0x00000013  0xFFFFFFFF  4294967277  empty
+
+      Bytes used: 2
+
+      """
+    expect run_command("map app.s19 --fields fields.txt --omit 0x1-0x10,0x13-0x14")
+      == CommandResult { stdout, stderr: omitted_note("5 bytes") }
   })
 }

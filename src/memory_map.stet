@@ -3,6 +3,7 @@ import printf
 import ./fields { Field, Layout }
 import ./firmware { Firmware, Input }
 import ./memory { Address, Image, address_count, address_text, puts }
+import ./omission { Omission }
 
 // Addresses that the same inputs fill, and that are all in one field or in none.
 pub data Region { first: Address, last: Address, inputs: List<Text>, field: Field? }
@@ -21,30 +22,48 @@ spec fn fills(input: Input, address: Int) -> Bool {
   }
 }
 
-// Whether the region names just the inputs and the field that are at this address.
-spec fn Region.describes(self, address: Int, inputs: [Input], declared: [Field]) -> Bool {
+// Whether the region names just the inputs and the field that are at this address. An omitted
+// address has neither.
+spec fn Region.describes(
+  self,
+  address: Int,
+  inputs: [Input],
+  declared: [Field],
+  omission: Omission,
+) -> Bool {
+  if omission.has(address) { return @inputs.is_empty() and @field is none }
   @inputs == inputs.filter(input => fills(input, address)).map(input => input.name)
     and @field == declared.first_where(field => field.covers(address))
 }
 
-// An address that's in a field or an input is never shown as empty, and every other one is.
-pub proof fn use_is_right(region: Region, address: Int, inputs: [Input], declared: [Field]) {
-  require region.describes(address, inputs, declared)
-  claim (region.use() is :field) == any field in declared { field.covers(address) }
+// An address is shown as empty just when it's omitted, or is in neither a field nor an input.
+pub proof fn use_is_right(
+  region: Region,
+  address: Int,
+  inputs: [Input],
+  declared: [Field],
+  omission: Omission,
+) {
+  require region.describes(address, inputs, declared, omission)
+  claim (region.use() is :field)
+    == (not omission.has(address) and any field in declared { field.covers(address) })
   claim if region.use() is not :field {
-    (region.use() is :used) == any input in inputs { fills(input, address) }
+    (region.use() is :used)
+      == (not omission.has(address) and any input in inputs { fills(input, address) })
   }
 }
 
 type Layer { name: Text, image: Image }
 
-fn Layer.of(input: Input) -> Layer {
+fn Layer.of(input: Input, omission: Omission) -> Layer {
   proved require firmware.agree([input])
   claim never panics
   claim result.name == input.name
-  claim every address: Int { result.image.is_used(address) == fills(input, address) }
+  claim every address: Int {
+    result.image.is_used(address) == (fills(input, address) and not omission.has(address))
+  }
 
-  image = memory.assemble(input.contents.blocks()) catch _ { panic("the inputs were combined") }
+  var image = memory.assemble(input.contents.blocks()) catch _ { panic("the inputs were combined") }
   prove every run in image.runs {
     every address in run.start..run.end() {
       puts(image.runs, address, run.bytes[address - run.start])
@@ -57,6 +76,7 @@ fn Layer.of(input: Input) -> Layer {
     }
   }
 
+  _ = omission.remove_from(edit image)
   Layer { name: input.name, image }
 }
 
@@ -65,6 +85,11 @@ fn Layer.edges(self) -> List<Int> {
   claim every run in @image.runs { result.has(run.start) and result.has(run.end()) }
 
   @image.runs.flat_map(run => [run.start, run.end()])
+}
+
+// Where the parts of a field that aren't omitted begin and end.
+fn field_edges(field: Field, omission: Omission) -> List<Int> {
+  omission.kept_between(field.start, field.end()).flat_map(part => [part.first, part.last + 1])
 }
 
 proof fn layers_name_inputs(layers: [Layer], inputs: [Input], address: Int) {
@@ -82,7 +107,7 @@ proof fn layers_name_inputs(layers: [Layer], inputs: [Input], address: Int) {
 }
 
 // The addresses at which a run or a field begins or ends, in order, and the two ends of memory.
-fn edges_of(layers: [Layer], declared: [Field]) -> List<Int> {
+fn edges_of(layers: [Layer], declared: [Field], omission: Omission) -> List<Int> {
   claim result.size >= 2 and result[0] == 0 and result[result.size - 1] == address_count
   claim every j in 0..result.size {
     every i in 0..j { result[i] < result[j] }
@@ -93,7 +118,7 @@ fn edges_of(layers: [Layer], declared: [Field]) -> List<Int> {
     every run in layer.image.runs { result.has(run.start) and result.has(run.end()) }
   }
 
-  of_fields: List<Int> = declared.flat_map(field => [field.start, field.end()])
+  of_fields: List<Int> = declared.flat_map(field => field_edges(field, omission))
   of_runs: List<Int> = layers.flat_map(layer => layer.edges())
   var edges = of_fields + of_runs
   edges.extend([0, address_count])
@@ -110,7 +135,13 @@ fn edges_of(layers: [Layer], declared: [Field]) -> List<Int> {
 }
 
 // Describes the addresses from `start` up to `end`, by looking at the first of them.
-fn region_between(start: Int, end: Int, layers: [Layer], layout: Layout) -> Region {
+fn region_between(
+  start: Int,
+  end: Int,
+  layers: [Layer],
+  layout: Layout,
+  omission: Omission,
+) -> Region {
   proved require 0 <= start < end <= address_count
   proved require every field in layout.fields {
     not start < field.start < end and not start < field.end() < end
@@ -130,11 +161,11 @@ fn region_between(start: Int, end: Int, layers: [Layer], layout: Layout) -> Regi
     first: start,
     last: end - 1,
     inputs: layers.filter_map(layer => if layer.image.is_used(start) { layer.name } else { none }),
-    field: layout.field_at(start),
+    field: if omission.omits(start) { none } else { layout.field_at(start) },
   }
 }
 
-pub fn regions(inputs: [Input], layout: Layout) -> List<Region> {
+pub fn regions(inputs: [Input], layout: Layout, omission: Omission) -> List<Region> {
   proved require firmware.agree(inputs)
   claim never panics
 
@@ -146,10 +177,12 @@ pub fn regions(inputs: [Input], layout: Layout) -> List<Region> {
 
   // What a region says is true of every address in it.
   claim every region in result {
-    every address in region.first..=region.last { region.describes(address, inputs, layout.fields) }
+    every address in region.first..=region.last {
+      region.describes(address, inputs, layout.fields, omission)
+    }
   }
 
-  layers = inputs.map(input => Layer.of(input))
+  layers = inputs.map(input => Layer.of(input, omission))
   prove every address: Int {
     layers.filter(layer => layer.image.is_used(address)).map(layer => layer.name)
       == inputs.filter(input => fills(input, address)).map(input => input.name)
@@ -157,22 +190,22 @@ pub fn regions(inputs: [Input], layout: Layout) -> List<Region> {
     layers_name_inputs(layers, inputs, address)
   }
 
-  edges = edges_of(layers, layout.fields)
+  edges = edges_of(layers, layout.fields, omission)
   List.filled_by(edges.size - 1, i => {
-    region = region_between(edges[i], edges[i + 1], layers, layout)
+    region = region_between(edges[i], edges[i + 1], layers, layout, omission)
     prove every address in region.first..=region.last {
-      region.describes(address, inputs, layout.fields)
+      region.describes(address, inputs, layout.fields, omission)
     }
 
     region
   })
 }
 
-pub fn text(inputs: [Input], combined: Firmware, layout: Layout) -> Text {
+pub fn text(inputs: [Input], combined: Firmware, layout: Layout, omission: Omission) -> Text {
   proved require firmware.agree(inputs)
 
   var out = row("First", "Last", "Bytes", "Use", "Contents"), used = 0
-  for region in regions(inputs, layout) {
+  for region in regions(inputs, layout, omission) {
     out += row(
       address_text(region.first),
       address_text(region.last),

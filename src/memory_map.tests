@@ -1,4 +1,5 @@
 import ./records { Contents }
+import ./samples { Span, ranges_of }
 
 type LowAddress = Int where 0 <= it < 24
 type Few = Int where 1 <= it <= 6
@@ -8,6 +9,7 @@ test "each address is listed once, with what fills it" (
   parts: List<(File, LowAddress, Few)>,
   field_at: LowAddress,
   field_size: Few,
+  omitted: List<Span>,
 ) {
   inputs = File.all.map(file => {
     var contents = Contents {}
@@ -18,11 +20,23 @@ test "each address is listed once, with what fills it" (
     Input { name: file.name, format: :ihex, contents }
   })
 
-  found = regions(inputs, fields.read("x 0x{field_at.hex(1)} hex:{field_size}"))
+  layout = fields.read("x 0x{field_at.hex(1)} hex:{field_size}")
+  found = regions(inputs, layout, Omission.new(ranges_of(omitted)))
   expect found.sum(region => region.size()) == 1 << 32
+
+  // No gap or other region is listed in two parts.
+  for i in 1..found.size {
+    expect found[i].inputs != found[i - 1].inputs or found[i].field != found[i - 1].field
+  }
+
   for address in 0..32 {
     [region] =
       found.filter(each => each.first <= address <= each.last) else panic("one region has it")
+    if omitted.any(span => span.has(address)) {
+      expect region.use() is :empty and region.contents() == ""
+      continue
+    }
+
     owners = File.all.filter(
       file => parts.any(((owner, start, size)) => owner == file and start <= address < start + size)
     )

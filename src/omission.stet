@@ -1,9 +1,13 @@
 // The addresses that --omit leaves out of the output.
-import ./memory { Image, Range, address_count }
+import ./memory { Address, Image, Range, address_count }
 
 // `ranges` are as the user gave them. `kept` has all the other addresses, in order, so that they
 // can be searched.
 pub type Omission { pub readonly ranges: List<Range>, kept: List<Range> }
+
+pub spec fn Omission.has(self, address: Int) -> Bool {
+  any range in @ranges { range.first <= address <= range.last }
+}
 
 // The ranges may come in any order, and may overlap.
 pub fn Omission.new(ranges: [Range]) -> Omission {
@@ -20,6 +24,23 @@ pub fn Omission.new(ranges: [Range]) -> Omission {
 // Reads FIRST-LAST,FIRST-LAST,…
 pub fn Omission.read(text: Str) -> Omission {
   Omission.new(text.split(',').map(written => Range.read(written)))
+}
+
+pub fn Omission.omits(self, address: Address) -> Bool {
+  @kept_between(address, address + 1).is_empty()
+}
+
+// The addresses from `start` up to `end` that aren't omitted.
+pub fn Omission.kept_between(self, start: Address, end: Int) -> List<Range> {
+  require start < end
+
+  var parts = List<Range>()
+  for range in @kept[@kept.partition_point(each => each.last < start)..] {
+    if range.first >= end { break }
+    parts.push(Range { first: max(start, range.first), last: min(end - 1, range.last) })
+  }
+
+  parts
 }
 
 // Empties the omitted addresses, and returns how many of them had a byte.
