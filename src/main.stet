@@ -28,6 +28,7 @@ data StampOptions {
   out: cli.File,            // the folder to write, which has to be new or empty
   serial: Text = "serial",  // the column that holds the serial numbers
   format: Format?,          // by default, that of the first file
+  omit: Text?,              // addresses to leave out, such as 0x100-0x1FF,0x800-0x80F
 }
 
 data MergeOptions {
@@ -48,7 +49,10 @@ data CheckOptions {
 Command is cli.Cli
 
 StampOptions is cli.Cli {
-  out as "-o --out FOLDER", serial as "--serial COLUMN", format as "--format"
+  out as "-o --out FOLDER",
+  serial as "--serial COLUMN",
+  format as "--format",
+  omit as "--omit RANGES"
 }
 
 CheckOptions is cli.Cli
@@ -151,10 +155,15 @@ fn stamp(files: Files, options: StampOptions) {
     any field in declared { field.name == serial_column }
   }
 
+  omission = read_omission(options.omit)
   inputs = read_inputs(files)
   layout = read_layout(options.fields)
+  refuse_omitted_fields(options.fields, layout, omission)
   batch = read_batch(options, layout)
-  combined = combine(inputs)
+  var combined = combine(inputs)
+
+  // This comes before stamping, so that each checksum is right for the bytes that are written.
+  omitted_bytes = omission.remove_from(edit combined.image)
   format = options.format else inputs[0].format
   blank = Template.new(combined.image, layout) catch unfilled {
     fail Failure.refused(unfilled.message())
@@ -170,7 +179,7 @@ fn stamp(files: Files, options: StampOptions) {
   }
 
   file_trees.save_tree_with(options.out.path(), tree_options, tree => {
-    tree.add_file(map_name, add => add(memory_map.text(inputs, combined, layout, Omission.new([]))))
+    tree.add_file(map_name, add => add(memory_map.text(inputs, combined, layout, omission)))
     for unit in batch.units {
       text = format.write(blank.stamp(unit.values), combined.start())
       tree.add_file("{unit.serial}.{format.extension}", add => add(text))
@@ -180,6 +189,18 @@ fn stamp(files: Files, options: StampOptions) {
   }
 
   print("Wrote {batch.units.size.with_noun("unit", "units")} and {map_name}\n")
+  note_omitted(omission, omitted_bytes)
+}
+
+// A unit's file has to hold all of its values and checksums, and can't have an omitted byte.
+fn refuse_omitted_fields(file: cli.File, layout: Layout, omission: Omission) {
+  for field in layout.fields {
+    if omission.first_between(field.start, field.end()) is some(address) {
+      fail Failure.refused(
+        "{file.text()}: the field {field.name} has a byte at {address_text(address)}, which --omit leaves out"
+      )
+    }
+  }
 }
 
 fn read_batch(options: StampOptions, layout: Layout) -> Batch {

@@ -801,7 +801,12 @@ test "all of the bytes may be omitted, or one, or none" with scenarios {
 test "a wrong range is a wrong command line, whatever the files hold" with scenarios {
   with_release(() => {
     write_file("app.srec", "damaged")
-    for command in ["merge loader.hex", "merge app.srec -o all.hex", "map app.srec"] {
+    for command in [
+      "merge loader.hex",
+      "merge app.srec -o all.hex",
+      "map app.srec",
+      stamp_modules,
+    ] {
       expect run_command("{command} --omit 0x20000000-0x2000FFFF,0x1FFFF80F-0x1FFFF800")
         == failed(2, "--omit: the range 0x1FFFF80F-0x1FFFF800 is backward")
       expect run_command("{command} --omit 0x0-0x100000000") == failed(
@@ -812,14 +817,16 @@ test "a wrong range is a wrong command line, whatever the files hold" with scena
       expect run_command("{command} --omit 0x0-0x1 --omit 0x2-0x3").exit_code == 2
     }
 
-    expect read_file("all.hex") is none
+    expect read_file("all.hex") is none and read_file("batch/map.txt") is none
   })
 }
 
 test "inputs that disagree are refused, even at an omitted address" with scenarios {
   with_tool(() => {
     write_file("loader.hex", ":01001000AA45\n:00000001FF\n")
-    for command in ["merge loader.hex app.s19", "map loader.hex app.s19"] {
+    write_file("fields.txt", "serial 0x20 text:2\n")
+    write_file("units.csv", "serial\nA1\n")
+    for command in ["merge loader.hex app.s19", "map loader.hex app.s19", stamp_command] {
       expect run_command("{command} --omit 0x10-0x10") == failed(
         1,
         "the inputs disagree at 0x00000010: loader.hex:1 has 0xAA, but app.s19:2 has 0xFF",
@@ -878,5 +885,73 @@ test "the map shows omitted addresses as empty even in a field, and only inputs 
       """
     expect run_command("map app.s19 --fields fields.txt --omit 0x1-0x10,0x13-0x14")
       == CommandResult { stdout, stderr: omitted_note("5 bytes") }
+  })
+}
+
+test "stamp leaves the omitted addresses out of each unit's file and the map" with scenarios {
+  with_release(() => {
+    write_file(
+      "fields.txt",
+      """
+        serial 0x08001010 text:12
+        gain 0x0800FC00 u16le scale=32768
+        cal_crc 0x0800FC02 modbus16le range=0x0800FC00-0x0800FC01
+
+        """,
+    )
+    write_file("units.csv", "serial,gain\nSZ27-0001,1.0023\nSZ27-0002,0.9981\n")
+    expect run_command("{stamp_modules} --omit {unwanted}")
+      == CommandResult { stdout: "Wrote 2 units and map.txt\n", stderr: omitted_note("20 bytes") }
+    stdout = """
+      :020000040800F2
+      :1000000000500020090000080D0000080F00000843
+      :10100000404142434445464748494A4B4C4D4E4F68
+      :10101000535A32372D303030320000005C5D5E5F55
+      :04FC0000C27F11307E
+      :0400000508000009E6
+      :00000001FF
+
+      """
+    expect run_command("merge batch/SZ27-0002.hex") == CommandResult { stdout }
+    expect read_file("batch/map.txt")
+      == run_command("map loader.hex app.srec --fields fields.txt --omit {unwanted}").stdout
+  })
+}
+
+test "stamp refuses to omit any byte of a value or a checksum" with scenarios {
+  with_module("{module_fields}{cal_crc}\n", () => {
+    for (ranges, name, address) in [
+      ("0x0-0xFFFFFFFF", "serial", "0x08001010"),
+      ("0x0800FC00-0x0800FC01,0x0800101B-0x0800101F", "serial", "0x0800101B"),
+      ("0x0800FC05-0x0800FC05", "drift", "0x0800FC05"),
+      ("0x0800FC08-0x0800FC09", "cal_crc", "0x0800FC08"),
+    ] {
+      expect run_command("{stamp_modules} --omit {ranges}") == failed(
+        1,
+        "fields.txt: the field {name} has a byte at {address}, which --omit leaves out",
+      )
+    }
+
+    expect read_file("batch/map.txt") is none
+    around_fields = "0x0-0x0800100F,0x0800101C-0x0800FBFF,0x0800FC0A-0xFFFFFFFF"
+    expect run_command("{stamp_modules} --omit {around_fields}").exit_code == 0
+  })
+}
+
+test "a checksum counts an omitted byte as its fill, and is refused if it has none" with scenarios {
+  with_tool(() => {
+    // The text is 1234?678, and the fill is a 5.
+    write_file("app.s19", "S10B0100313233343F36373845\nS9030000FC\n")
+    write_file("units.csv", "serial\nA1\n")
+    fields_file = "serial 0x10 text:2\nc 0x20 ccitt16be range=0x100-0x107"
+    command = "{stamp_command} --omit 0x104-0x104"
+    write_file("fields.txt", fields_file)
+    expect run_command(command) == failed(1, "c covers 0x00000104, which is empty, and has no fill")
+
+    write_file("fields.txt", "{fields_file} fill=0x35")
+    expect run_command(command).stderr == omitted_note("1 byte")
+    expect run_command("check batch/A1.hex --fields fields.txt")
+      == CommandResult { stdout: "c 0xA12B ok\n" }
+    expect run_command("merge batch/A1.hex --omit 0x104-0x104").stderr == omitted_note("0 bytes")
   })
 }

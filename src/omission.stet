@@ -43,6 +43,14 @@ pub fn Omission.kept_between(self, start: Address, end: Int) -> List<Range> {
   parts
 }
 
+// The lowest omitted address from `start` up to `end`.
+pub fn Omission.first_between(self, start: Address, end: Int) -> Address? {
+  require start < end <= address_count
+
+  part = @kept_between(start, end).first() else return start
+  if part.first > start { start } else if part.last + 1 < end { part.last + 1 } else { none }
+}
+
 // Empties the omitted addresses, and returns how many of them had a byte.
 pub fn Omission.remove_from(self, edit image: Image) -> Int {
   // This saves a run that has no --omit from copying its image.

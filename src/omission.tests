@@ -38,3 +38,11 @@ test "removing matches a model that takes a byte at a time" (
   expect Omission.new(ranges_of(omitted)).remove_from(edit image) == addresses.size - left.size
   expect image == image_of(left.map(address => block(address, [u8(address)])))
 }
+
+test "the first omitted address is the lowest one" (field: Span, omitted: List<Span>) {
+  lowest = List
+    .filled_by(field.size, i => field.start + i)
+    .first_where(address => omitted.any(span => span.has(address)))
+  found = Omission.new(ranges_of(omitted)).first_between(field.start, field.start + field.size)
+  expect found.map(address => Int(address)) == lowest
+}
