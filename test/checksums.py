@@ -9,7 +9,7 @@ import subprocess
 from collections import namedtuple
 from pathlib import Path
 
-from model import read, write_srec
+from model import ranges_text, read, without, write_srec
 
 # bytes, polynomial, initial, reflected, final XOR
 TYPES = {
@@ -75,7 +75,7 @@ def draw_checksum(rng, name, start, base):
 
 
 def declaration(checksum):
-    ranges = ",".join(f"{span[0]:#x}-{span[-1]:#x}" for span in checksum.ranges)
+    ranges = ranges_text(checksum.ranges)
     fill = "" if checksum.fill is None else f" fill={checksum.fill:#x}"
     return f"{checksum.name} {checksum.own[0]:#x} {checksum.kind}{checksum.order[0]}e range={ranges}{fill}\n"
 
@@ -110,7 +110,7 @@ def check_dump(file, memory, checksums):
     return "wrong" if result.returncode else "ok"
 
 
-def check_batch(seed):
+def check_batch(seed, omits):
     """Returns the ways that the runs ended."""
     rng = random.Random(seed)
     base = rng.choice([0, 0xFFC0, 0x0800_0000, 0xFFFF_FF7F])
@@ -127,15 +127,23 @@ def check_batch(seed):
 
     out, extension = Path(f"batch{seed}"), rng.choice(["hex", "srec"])
     written = "ihex" if extension == "hex" else "srec"
-    result = run(f"stamp firmware --fields fields --units units -o {out} --format {written}")
+    omitted = [range(a, a + rng.randint(1, 2)) for a in rng.sample(range(base, base + 128), 2)] if omits else []
+    option = f"--omit {ranges_text(omitted)}" if omits else ""
+    result = run(f"stamp firmware --fields fields --units units -o {out} --format {written} {option}")
     assert out.exists() == (result.returncode == 0), result
     if has_ring(checksums):
         expect_refusal(result, "fields:", "covers its own bytes")
         return {"ring"}
 
-    blank = firmware | {address: 0 for checksum in checksums for address in checksum.own}
+    declared = {address: 0 for checksum in checksums for address in checksum.own}
+    declared |= dict.fromkeys(range(serial_at, serial_at + 3), 0)
+    if without(declared, omitted) != declared:
+        expect_refusal(result, "--omit leaves out")
+        return {"omitted field"}
+
+    blank = without(firmware, omitted) | declared
     for checksum in checksums:
-        if (gap := first_gap(checksum, {*blank, *range(serial_at, serial_at + 3)})) is not None:
+        if (gap := first_gap(checksum, blank)) is not None:
             expect_refusal(result, checksum.name, f"0x{gap:08X}")
             return {"gap"}
 
@@ -161,7 +169,7 @@ def check_batch(seed):
 
 
 seen = set()
-for seed in range(400):
+for seed in range(600):
     print("seed", seed)
-    seen |= check_batch(seed)
-assert seen == {"ring", "gap", "ok", "wrong", "incomplete"}, seen
+    seen |= check_batch(seed, omits=seed >= 400)
+assert seen == {"ring", "gap", "ok", "wrong", "incomplete", "omitted field"}, seen

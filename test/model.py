@@ -151,7 +151,30 @@ def raw(rng):
 COLUMNS = [("i24le", whole), ("u16be scale=32768", scaled), ("f64le", floating), ("hex:6", raw)]
 
 
-def check_batch(seed):
+def draw_omitted(rng, edges):
+    """Returns ranges near the edges, of which a few reach an end of memory."""
+    ranges = []
+    for _ in range(rng.randint(1, 4)):
+        first = rng.choice(edges) + rng.randrange(-120, 200)
+        end = first + rng.randint(1, rng.choice([2, 50]))
+        ranges.append(range(0 if rng.random() < 0.1 else first, 1 << 32 if rng.random() < 0.1 else end))
+    return ranges
+
+
+def ranges_text(ranges):
+    return ",".join(f"{span[0]:#x}-{span[-1]:#x}" for span in ranges)
+
+
+def without(memory, omitted):
+    return {address: it for address, it in memory.items() if not any(address in span for span in omitted)}
+
+
+def omitted_notes(firmware, omitted):
+    count = len(firmware) - len(without(firmware, omitted))
+    return [f"hexstamp: note: omitted {count} byte{'s' * (count != 1)}"] if omitted else []
+
+
+def check_batch(seed, omits):
     """Returns how the run ended."""
     rng = random.Random(seed)
     edges = EDGES[: rng.randint(1, len(EDGES))]
@@ -189,12 +212,33 @@ def check_batch(seed):
 
     out = Path(f"batch{seed}")
     arguments = f"stamp a.hex b.s37 --fields fields --units units -o {out} --format".split()
-    command = [os.environ["PROGRAM"], *arguments, rng.choice(["ihex", "srec"])]
-    run = subprocess.run(command, capture_output=True, text=True)
+    arguments.append(rng.choice(["ihex", "srec"]))
+    omitted = draw_omitted(rng, edges) if omits else []
+    option = ["--omit", ranges_text(omitted)] if omits else []
+
+    def run_with_option(arguments):
+        return subprocess.run([os.environ["PROGRAM"], *arguments, *option], capture_output=True, text=True)
+
+    run = run_with_option(arguments)
     if line := line_with_two_bases(Path("a.hex").read_text()):
         assert run.returncode == 1 and not out.exists(), (seed, run)
         assert f"a.hex:{line}: the other kind of base" in run.stderr, (seed, run)
         return "two bases"
+
+    entry, entry_input = entries[0] if entries else (None, None)
+    if agree:
+        merged = run_with_option(["merge", "a.hex", "b.s37", *arguments[-2:]])
+        assert read(merged.stdout) == (without(firmware, omitted), entry), seed
+        mapped = run_with_option("map a.hex b.s37 --fields fields".split())
+        table, summary = mapped.stdout.split("\n\n")
+        assert read_map(table) == without(expected_map(owners, fields), omitted), seed
+        entry_line = f"Start address: 0x{entry:08X}, from {entry_input}\n" if entry else ""
+        assert summary == f"Bytes used: {len(without(expected['U1'], omitted))}\n{entry_line}", seed
+
+    if lost := fields.keys() - without(fields, omitted).keys():
+        assert run.returncode == 1 and not out.exists(), (seed, run)
+        assert f"0x{min(lost):08X}, which --omit leaves out" in run.stderr, (seed, run)
+        return "omitted field"
 
     if not agree:
         assert run.returncode == 1 and "disagree" in run.stderr and not out.exists(), (seed, run)
@@ -203,16 +247,16 @@ def check_batch(seed):
     assert run.returncode == 0, (seed, run)
     noted = [line.split()[2] for line in run.stderr.splitlines() if "widths are mixed" in line]
     assert noted == [f"b.s37:{n}:" for n in lines_of_other_widths(Path("b.s37").read_text())[:1]], seed
+    for each in [run, merged, mapped]:
+        noted = [line for line in each.stderr.splitlines() if "omitted" in line]
+        assert noted == omitted_notes(firmware, omitted), seed
     found = {file.stem: read(file.read_bytes().decode()) for file in out.iterdir() if file.name != "map.txt"}
-    entry, entry_input = entries[0] if entries else (None, None)
-    assert found == {serial: (memory, entry) for serial, memory in expected.items()}, seed
-
-    table, summary = (out / "map.txt").read_text().split("\n\n")
-    assert read_map(table) == expected_map(owners, fields), seed
-    entry_line = f"Start address: 0x{entry:08X}, from {entry_input}\n" if entry else ""
-    assert summary == f"Bytes used: {len(expected['U1'])}\n{entry_line}", seed
+    assert found == {serial: (without(memory, omitted), entry) for serial, memory in expected.items()}, seed
+    assert (out / "map.txt").read_text() == mapped.stdout, seed
     return "stamped"
 
 
 if __name__ == "__main__":
-    assert {check_batch(seed) for seed in range(240)} == {"stamped", "disagreement", "two bases"}
+    endings = {"stamped", "disagreement", "two bases"}
+    assert {check_batch(seed, omits=False) for seed in range(240)} == endings
+    assert {check_batch(seed, omits=True) for seed in range(240, 600)} == endings | {"omitted field"}

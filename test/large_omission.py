@@ -1,0 +1,37 @@
+#!/usr/bin/env python3
+"""Omits as many ranges as one argument can hold from a 16 MiB image, and from one of many runs."""
+import os
+import resource
+import subprocess
+from pathlib import Path
+
+from model import ranges_text, srec_line
+
+BASE = 0x0800_0000
+SIZE = 16 << 20
+
+# An argument can have 128 KiB. Each range has one byte of each image, and they're out of order.
+OMITTED = [range(start, start + 1) for start in reversed(range(BASE, BASE + SIZE, 2688))]
+
+
+def run(command):
+    """Returns the result. The limit is on CPU time, which a busy machine hardly changes."""
+    before = resource.getrusage(resource.RUSAGE_CHILDREN).ru_utime
+    result = subprocess.run([os.environ["PROGRAM"], *command.split()], capture_output=True, text=True, check=True)
+    seconds = resource.getrusage(resource.RUSAGE_CHILDREN).ru_utime - before
+    assert seconds < 10, f"{command[:60]} took {seconds:.1f} s"
+    return result
+
+
+Path("fields").write_text("serial 0x0 u8\n")
+Path("units").write_text("serial\n1\n")
+for size, step in [(128, 128), (1, 64)]:
+    lines = [srec_line(3, 4, start, bytes(size)) for start in range(BASE, BASE + SIZE, step)]
+    Path("firmware").write_text("".join(lines) + srec_line(7, 4, 0, b""))
+    left = len(lines) * size - len(OMITTED)
+    for command in ["merge -o merged", f"stamp --fields fields --units units -o batch{size}", "map"]:
+        result = run(f"{command} firmware --omit {ranges_text(OMITTED)}")
+        assert result.stderr == f"hexstamp: note: omitted {len(OMITTED)} bytes\n", result.stderr
+    assert result.stdout == run("map merged").stdout.replace("merged", "firmware")
+    assert result.stdout.endswith(f"Bytes used: {left}\n")
+    assert run(f"map batch{size}/1.srec").stdout.endswith(f"Bytes used: {left + 1}\n")
