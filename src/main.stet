@@ -73,6 +73,11 @@ claim never uses files except [
 // A batch never replaces what's in its folder, such as an input or an earlier batch.
 claim before file_trees.save_tree_with(_, options, _) { not options.replace_target }
 
+// No hex file has a byte at an omitted address.
+claim before Format.write(_, image, _) {
+  any read_omission returned omission { omission.is_absent_from(image) }
+}
+
 const map_name = "map.txt"
 
 // The ways that a run can fail. Each one holds the message for the user, unless that's been
@@ -194,6 +199,10 @@ fn stamp(files: Files, options: StampOptions) {
 
 // A unit's file has to hold all of its values and checksums, and can't have an omitted byte.
 fn refuse_omitted_fields(file: cli.File, layout: Layout, omission: Omission) {
+  claim succeeds == every field in layout.fields {
+    every address in field.start..field.end() { not omission.has(address) }
+  }
+
   for field in layout.fields {
     if omission.first_between(field.start, field.end()) is some(address) {
       fail Failure.refused(
@@ -262,6 +271,20 @@ fn batch_failure(out: cli.File, e: error.Error) -> Failure {
 fn merge(files: Files, options: MergeOptions) {
   // A file is only saved after it has been compared with the inputs.
   claim before io.save_or_print(_, _) { options.out is none or refuse_to_replace returned _ }
+
+  // Every byte that isn't omitted is kept at its address, as is the start address.
+  claim before Format.write(_, image, start) {
+    any read_omission returned omitted {
+      any read_inputs returned read {
+        start == firmware.first_start(read) and every address: Int {
+          every byte: u8 {
+            memory.puts(image.runs, address, byte)
+              == (firmware.any_puts(read, address, byte) and not omitted.has(address))
+          }
+        }
+      }
+    }
+  }
 
   omission = read_omission(options.omit)
   inputs = read_inputs(files)

@@ -72,7 +72,19 @@ pub type Image { pub readonly runs: List<Block> }
 pub Image is Equal
 
 // How many addresses have a byte.
-pub fn Image.size(self) -> Int { @runs.sum(run => run.bytes.size) }
+pub fn Image.size(self) -> Int {
+  claim 0 <= result <= address_count
+  claim never panics
+
+  var total = 0
+  for done, run in @runs {
+    invariant 0 <= total <= if done == 0 { 0 } else { @runs[done - 1].end() }
+
+    total += run.bytes.size
+  }
+
+  total
+}
 
 pub fn Image.is_used(self, address: Int) -> Bool {
   claim result == any run in @runs { run.start <= address < run.end() }

@@ -22,6 +22,16 @@ spec fn fills(input: Input, address: Int) -> Bool {
   }
 }
 
+spec fn names_at(inputs: [Input], address: Int, omission: Omission) -> [Text] {
+  inputs
+    .filter(input => fills(input, address) and not omission.has(address))
+    .map(input => input.name)
+}
+
+spec fn field_at(declared: [Field], address: Int, omission: Omission) -> Field? {
+  if omission.has(address) { none } else { declared.first_where(field => field.covers(address)) }
+}
+
 // Whether the region names just the inputs and the field that are at this address. An omitted
 // address has neither.
 spec fn Region.describes(
@@ -31,9 +41,7 @@ spec fn Region.describes(
   declared: [Field],
   omission: Omission,
 ) -> Bool {
-  if omission.has(address) { return @inputs.is_empty() and @field is none }
-  @inputs == inputs.filter(input => fills(input, address)).map(input => input.name)
-    and @field == declared.first_where(field => field.covers(address))
+  @inputs == names_at(inputs, address, omission) and @field == field_at(declared, address, omission)
 }
 
 // An address is shown as empty just when it's omitted, or is in neither a field nor an input.
@@ -76,8 +84,32 @@ fn Layer.of(input: Input, omission: Omission) -> Layer {
     }
   }
 
+  spec whole = image
+  prove every address: Int { whole.is_used(address) == fills(input, address) }
   _ = omission.remove_from(edit image)
+  proof removing_empties(whole, image, omission)
   Layer { name: input.name, image }
+}
+
+proof fn removing_empties(whole: Image, rest: Image, omission: Omission) {
+  require every address: Int {
+    every byte: u8 {
+      puts(rest.runs, address, byte)
+        == (puts(whole.runs, address, byte) and not omission.has(address))
+    }
+  }
+
+  claim every address: Int {
+    rest.is_used(address) == (whole.is_used(address) and not omission.has(address))
+  } by {
+    if rest.byte_at(address) is some(byte) {
+      prove puts(whole.runs, address, byte) and not omission.has(address)
+    }
+
+    if whole.byte_at(address) is some(byte) {
+      prove omission.has(address) or puts(rest.runs, address, byte)
+    }
+  }
 }
 
 fn Layer.edges(self) -> List<Int> {
@@ -87,22 +119,42 @@ fn Layer.edges(self) -> List<Int> {
   @image.runs.flat_map(run => [run.start, run.end()])
 }
 
+// Whether the map shows the field at this address.
+spec fn shows(field: Field, address: Int, omission: Omission) -> Bool {
+  field.start <= address < field.end() and not omission.has(address)
+}
+
+// Whether there's an edge between any address that shows the field and any that doesn't.
+spec fn divide(edges: [Int], field: Field, omission: Omission) -> Bool {
+  every low: Int {
+    every high: Int {
+      if low < high and shows(field, low, omission) != shows(field, high, omission) {
+        any edge in edges { low < edge <= high }
+      }
+    }
+  }
+}
+
 // Where the parts of a field that aren't omitted begin and end.
 fn field_edges(field: Field, omission: Omission) -> List<Int> {
+  claim every edge in result { 0 <= edge <= address_count }
+  claim divide(result, field, omission)
+
   omission.kept_between(field.start, field.end()).flat_map(part => [part.first, part.last + 1])
 }
 
-proof fn layers_name_inputs(layers: [Layer], inputs: [Input], address: Int) {
+proof fn layers_name_inputs(layers: [Layer], inputs: [Input], address: Int, omission: Omission) {
   require layers.size == inputs.size
   require every i, layer in layers {
-    layer.name == inputs[i].name and layer.image.is_used(address) == fills(inputs[i], address)
+    layer.name == inputs[i].name
+      and layer.image.is_used(address) == (fills(inputs[i], address) and not omission.has(address))
   }
 
   claim layers.filter(layer => layer.image.is_used(address)).map(layer => layer.name)
-    == inputs.filter(input => fills(input, address)).map(input => input.name)
+    == names_at(inputs, address, omission)
 
   if layers.size > 0 {
-    layers_name_inputs(layers[..layers.size - 1], inputs[..inputs.size - 1], address)
+    layers_name_inputs(layers[..layers.size - 1], inputs[..inputs.size - 1], address, omission)
   }
 }
 
@@ -113,7 +165,8 @@ fn edges_of(layers: [Layer], declared: [Field], omission: Omission) -> List<Int>
     every i in 0..j { result[i] < result[j] }
   }
 
-  claim every field in declared { result.has(field.start) and result.has(field.end()) }
+  claim every field in declared { divide(result, field, omission) }
+
   claim every layer in layers {
     every run in layer.image.runs { result.has(run.start) and result.has(run.end()) }
   }
@@ -123,7 +176,8 @@ fn edges_of(layers: [Layer], declared: [Field], omission: Omission) -> List<Int>
   var edges = of_fields + of_runs
   edges.extend([0, address_count])
   prove every edge in edges { 0 <= edge <= address_count }
-  prove every field in declared { edges.has(field.start) and edges.has(field.end()) }
+  prove every field in declared { divide(edges, field, omission) }
+
   prove every layer in layers {
     every run in layer.image.runs { edges.has(run.start) and edges.has(run.end()) }
   }
@@ -144,7 +198,9 @@ fn region_between(
 ) -> Region {
   proved require 0 <= start < end <= address_count
   proved require every field in layout.fields {
-    not start < field.start < end and not start < field.end() < end
+    every address in start..end {
+      shows(field, address, omission) == shows(field, start, omission)
+    }
   }
 
   proved require every layer in layers {
@@ -154,7 +210,7 @@ fn region_between(
   claim result.first == start and result.last == end - 1
   claim every address in start..end {
     result.inputs == layers.filter(layer => layer.image.is_used(address)).map(layer => layer.name)
-      and result.field == layout.fields.first_where(field => field.covers(address))
+      and result.field == field_at(layout.fields, address, omission)
   }
 
   Region {
@@ -185,13 +241,14 @@ pub fn regions(inputs: [Input], layout: Layout, omission: Omission) -> List<Regi
   layers = inputs.map(input => Layer.of(input, omission))
   prove every address: Int {
     layers.filter(layer => layer.image.is_used(address)).map(layer => layer.name)
-      == inputs.filter(input => fills(input, address)).map(input => input.name)
+      == names_at(inputs, address, omission)
   } by {
-    layers_name_inputs(layers, inputs, address)
+    layers_name_inputs(layers, inputs, address, omission)
   }
 
   edges = edges_of(layers, layout.fields, omission)
   List.filled_by(edges.size - 1, i => {
+    prove every edge in edges { not edges[i] < edge < edges[i + 1] }
     region = region_between(edges[i], edges[i + 1], layers, layout, omission)
     prove every address in region.first..=region.last {
       region.describes(address, inputs, layout.fields, omission)

@@ -1,18 +1,50 @@
 // The addresses that --omit leaves out of the output.
-import ./memory { Address, Image, Range, address_count }
+import ./memory { Address, Image, Range, address_count, puts }
 
 // `ranges` are as the user gave them. `kept` has all the other addresses, in order, so that they
 // can be searched.
 pub type Omission { pub readonly ranges: List<Range>, kept: List<Range> }
+  claim are_apart(@kept)
+  claim every address in 0..address_count { covers(@kept, address) == not covers(@ranges, address) }
 
-pub spec fn Omission.has(self, address: Int) -> Bool {
-  any range in @ranges { range.first <= address <= range.last }
+pub spec fn covers(ranges: [Range], address: Int) -> Bool {
+  any range in ranges { range.first <= address <= range.last }
+}
+
+// Whether the ranges are in order, with a gap between each and the next.
+spec fn are_apart(ranges: [Range]) -> Bool {
+  every j in 0..ranges.size {
+    every i in 0..j { ranges[i].last + 1 < ranges[j].first }
+  }
+}
+
+pub spec fn Omission.has(self, address: Int) -> Bool { covers(@ranges, address) }
+
+pub spec fn Omission.is_absent_from(self, image: Image) -> Bool {
+  every address: Int {
+    every byte: u8 { not (@has(address) and puts(image.runs, address, byte)) }
+  }
 }
 
 // The ranges may come in any order, and may overlap.
 pub fn Omission.new(ranges: [Range]) -> Omission {
+  claim result.ranges == ranges
+  claim never panics
+
+  in_order = ranges.sorted_by(range => range.first)
   var kept = List<Range>(), next = 0
-  for range in ranges.sorted_by(each => each.first) {
+  for done, range in in_order {
+    invariant 0 <= next <= address_count and are_apart(kept)
+    invariant every part in kept {
+      part.last + 1 < next
+        and every later in done..in_order.size { part.last < in_order[later].first }
+    }
+
+    invariant every earlier in in_order[..done] { earlier.last < next }
+    invariant every address in 0..next {
+      covers(kept, address) == not covers(in_order[..done], address)
+    }
+
     if next < range.first { kept.push(Range { first: next, last: range.first - 1 }) }
     next = max(next, range.last + 1)
   }
@@ -27,12 +59,20 @@ pub fn Omission.read(text: Str) -> Omission {
 }
 
 pub fn Omission.omits(self, address: Address) -> Bool {
+  claim result == @has(address)
+
   @kept_between(address, address + 1).is_empty()
 }
 
 // The addresses from `start` up to `end` that aren't omitted.
 pub fn Omission.kept_between(self, start: Address, end: Int) -> List<Range> {
-  require start < end
+  proved require start < end <= address_count
+  claim are_apart(result)
+  claim every address: Int {
+    covers(result, address) == (start <= address < end and not @has(address))
+  }
+
+  claim never panics
 
   var parts = List<Range>()
   for range in @kept[@kept.partition_point(each => each.last < start)..] {
@@ -45,7 +85,9 @@ pub fn Omission.kept_between(self, start: Address, end: Int) -> List<Range> {
 
 // The lowest omitted address from `start` up to `end`.
 pub fn Omission.first_between(self, start: Address, end: Int) -> Address? {
-  require start < end <= address_count
+  proved require start < end <= address_count
+  claim if result is some(address) { start <= address < end and @has(address) }
+  claim every address in start..(result else end) { not @has(address) }
 
   part = @kept_between(start, end).first() else return start
   if part.first > start { start } else if part.last + 1 < end { part.last + 1 } else { none }
@@ -53,6 +95,16 @@ pub fn Omission.first_between(self, start: Address, end: Int) -> Address? {
 
 // Empties the omitted addresses, and returns how many of them had a byte.
 pub fn Omission.remove_from(self, edit image: Image) -> Int {
+  // No byte is left at an omitted address, and every other byte stays where it was.
+  claim every address: Int {
+    every byte: u8 {
+      puts(image.runs, address, byte)
+        == (puts((old image).runs, address, byte) and not @has(address))
+    }
+  }
+
+  claim never panics
+
   // This saves a run that has no --omit from copying its image.
   if @ranges.is_empty() { return 0 }
 
