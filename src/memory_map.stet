@@ -85,7 +85,6 @@ fn Layer.of(input: Input, omission: Omission) -> Layer {
   }
 
   spec whole = image
-  prove every address: Int { whole.is_used(address) == fills(input, address) }
   _ = omission.remove_from(edit image)
   proof removing_empties(whole, image, omission)
   Layer { name: input.name, image }

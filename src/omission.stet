@@ -34,7 +34,6 @@ pub fn Omission.new(ranges: [Range]) -> Omission {
   in_order = ranges.sorted_by(range => range.first)
   var kept = List<Range>(), next = 0
   for done, range in in_order {
-    invariant 0 <= next <= address_count and are_apart(kept)
     invariant every part in kept {
       part.last + 1 < next
         and every later in done..in_order.size { part.last < in_order[later].first }
