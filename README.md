@@ -94,6 +94,25 @@ order, with the stored value first:
 It refuses, and prints no lines, if no checksum is declared, if any of a checksum's own bytes is empty,
 or if a range with no `fill` has an empty address.
 
+## Leaving addresses out
+`stamp`, `merge` and `map` take `--omit`, for bytes that mustn't be programmed, such as option bytes or
+a section in RAM. `check` doesn't.
+
+    hexstamp merge loader.hex app.srec --omit 0x1FFFF800-0x1FFFF80F,0x20000000-0xFFFFFFFF
+
+Each range includes both of its ends. They may come in any order, overlap and cover empty addresses.
+One that's malformed, backward or past 0xFFFFFFFF is a wrong command line.
+
+No hex file gets a byte at those addresses, and the map shows them as empty. The start address stays,
+even if it's one of them. A run that succeeds prints a note such as `omitted 4096 bytes`, which counts
+the omitted addresses at which any input has a byte. If that's not what you expect, check the ranges.
+
+- Inputs that disagree are refused, even at an omitted address.
+- `stamp` refuses a field or a checksum whose own bytes include an omitted address. `map` accepts it,
+  and leaves those bytes of it out.
+- To a checksum that covers it, an omitted address is empty. So it counts as the `fill`, and without
+  one `stamp` refuses it.
+
 ## What's proved, and what's tested
 Proved, for every input:
 - **Reading.** A hex file is refused just when it breaks its format's rules, as with a wrong checksum
@@ -128,7 +147,11 @@ Proved, for every input:
 - **Checking.** An image is accepted just when each of its checksums is right in that same sense.
   So a stamped image that's written in either format and read back is accepted. That proof assumes
   that the writing, reading and checking run to their end.
+- **Omitting.** Once the ranges have been read, no image that's turned into a hex file has a byte in
+  one of them. The image that `merge` writes has every other byte of every input, at its address, and
+  the first start address. `stamp`'s test of the fields refuses just those with an omitted address.
 - **The map's** regions list every address once, in order, each with its right use, inputs and field.
+  An omitted address is empty.
 - **Saving.** `stamp` starts to write only after the inputs and the table have been accepted, and
   never asks for its folder to be replaced.
 
@@ -141,6 +164,7 @@ jobs, which are only tested:
 - That the four CRCs are those in the table. They're compared with its check values, with models that
   take a bit at a time, and two of them with Python's on 16 MiB.
 - Which checksums the fields file is refused for, and refusing a column that has a checksum's name.
+- Reading the ranges of `--omit`, counting the omitted bytes, and that `stamp` omits no others.
 - The lines that `check` prints, and its exit code.
 - The commands that join the proved steps up, so that each unit's image goes in its own file.
 - Finding S-records of mixed widths, and a last row that has no line end.
@@ -177,5 +201,8 @@ Checked at run time: that each value passed to stamping has its field's size.
 - **A fill that isn't what the chip holds.** It's never written, so it has to be the value of erased
   flash. `check` counts any address that's missing from a dump as the fill, so it can accept a partial
   dump although the module has other bytes in those gaps.
+- **Omitted bytes that are programmed later.** A checksum that covers them counts them as its fill, so
+  it's right for the file, but may be wrong on the module once they're there. `merge` knows no fields,
+  so omitting bytes from a file that's already stamped can leave its checksums wrong.
 - **Other damage that leaves a valid file** isn't noticed. That includes a lost line in Intel HEX or
   in S-records that have no count, and S-records that are cut off just after their count.

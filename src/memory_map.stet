@@ -157,7 +157,8 @@ proof fn layers_name_inputs(layers: [Layer], inputs: [Input], address: Int, omis
   }
 }
 
-// The addresses at which a run or a field begins or ends, in order, and the two ends of memory.
+// The addresses at which a run or a part of a field begins or ends, in order, and the two ends of
+// memory.
 fn edges_of(layers: [Layer], declared: [Field], omission: Omission) -> List<Int> {
   claim result.size >= 2 and result[0] == 0 and result[result.size - 1] == address_count
   claim every j in 0..result.size {
