@@ -114,7 +114,7 @@ the omitted addresses at which any input has a byte. If that's not what you expe
   one `stamp` refuses it.
 
 ## What's proved, and what's tested
-Proved, for every input:
+These steps of the program are proved, for every input. The list after them says what's only tested.
 - **Reading.** A hex file is refused just when it breaks its format's rules, as with a wrong checksum
   or no end. Otherwise each byte gets the address that the file gives it, with base records, the wrap
   in a segment and all three widths of S-record. Intel HEX is refused if adding its type 02 and type
@@ -126,47 +126,45 @@ Proved, for every input:
 - **Combining.** Inputs are refused just when two records put different bytes at one address, and
   the refusal names two such records. Otherwise the image has every byte of every input, and no
   others, and the first input that has a start address gives it.
-- **Values.** A cell is refused just when its field can't hold it, or it's text in the form of a
-  shortened number. Otherwise an integer's bytes stand for the cell's number, which is scaled exactly
-  and rounded once, with a tie going away from zero. Text and hex are there in full, and a float's
-  bits are in the declared byte order. A value that's too small for a float or a scaled field isn't
-  refused, but rounds to 0.
-- **Units.** Once the CSV has been split into rows, each row after the header becomes a unit, and
-  each of its fields, checksums aside, gets that row's cell in the column of that name. A table that
-  keeps NOTES.md's rules is read without a refusal. No two units get the same bytes in a serial
-  number's field, or serial numbers that differ only in case. A cell that has no field is empty, or
-  its column is listed as unused.
-- **Serial numbers** are never rounded. The bytes in their fields stand for the one in the row, and
-  for no other value. 7 and 007 count as one value, as do `ab` and `AB` as hex digits.
-- **Stamping.** In a stamped image, each value's field holds the bytes that were encoded for it.
-  Outside the fields, every byte and gap is the firmware's, so a checksum changes only its own bytes,
-  and a fill goes in no file. No two fields overlap, and values of their sizes can always be stamped.
-- **Checksums.** In a stamped image, each checksum holds, in its byte order, the CRC of that finished
-  image's bytes in its ranges, with the fill for empty addresses. Stamping refuses a gap just when
-  it's in a range with no fill and no field lies there. The CRCs' own arithmetic is only tested.
-- **Checking.** An image is accepted just when each of its checksums is right in that same sense.
-  So a stamped image that's written in either format and read back is accepted. That proof assumes
-  that the writing, reading and checking run to their end.
-- **Omitting.** Once the ranges have been read, no image that's turned into a hex file has a byte in
-  one of them. The image that `merge` writes has every other byte of every input, at its address, and
-  the first start address. `stamp`'s test of the fields refuses just those with an omitted address.
+- **Values.** An integer, text or hex cell is refused just when it's empty, isn't written as its type
+  asks, doesn't fit, or is text in the form of a shortened number. An integer field gets the cell's
+  exact number. A scaled one is rounded once, with a tie going away from zero, so a tiny value
+  becomes 0. Text and hex are there in full. For a float, just the byte order is proved.
+- **Units.** Each row after the header becomes a unit, and each of its fields, checksums aside, gets
+  that row's cell in the column of that name. A table that keeps NOTES.md's rules is read without a
+  refusal. A cell that has no field is empty, or its column is listed as unused.
+- **Serial numbers** are never rounded: the bytes in their fields stand for the one in the row, and
+  for no other value. 7 and 007 count as one value, as do `ab` and `AB` as hex digits. No two units of
+  a batch get the same bytes there, or serial numbers that differ only in case.
+- **Stamping.** Each field holds its value, and no two fields overlap. Outside the fields, every byte
+  and gap is the firmware's, so a checksum changes only its own bytes, and a fill goes in no file.
+- **Checksums.** Each one is computed from the finished image's bytes in its ranges, with the fill for
+  empty addresses, and is stored in its byte order. A gap is refused just when it's in a range with no
+  fill and no field lies there.
+- **Checking.** An image passes just when each of its checksums is what stamping would compute for it.
+  So a stamped image passes after it's written in either format and read back, if those steps finish.
+- **Omitting.** No image that's turned into a hex file has a byte at an omitted address. The image that
+  `merge` writes has every other byte of every input, at its address, and the first start address.
+  `stamp` refuses a field as omitted just when one of its addresses is.
 - **The map's** regions list every address once, in order, each with its right use, inputs and field.
   An omitted address is empty.
 - **Saving.** `stamp` starts to write only after the inputs and the table have been accepted, and
-  never asks for its folder to be replaced.
+  never asks to replace a folder that has anything in it. It does replace an empty one.
 
 The proofs rely on Stet's own libraries, and assume that memory doesn't run out. They stop at these
 jobs, which are only tested:
 - That the written rules are the real formats. The built program is compared with a separate model,
   and with GNU objcopy on images of up to 16 MiB.
-- Reading the fields file, splitting the CSV into rows and cells, splitting a decimal into its sign,
-  digits and exponent, and finding the nearest float.
-- That the four CRCs are those in the table. They're compared with its check values, with models that
-  take a bit at a time, and two of them with Python's on 16 MiB.
+- The commands that join the proved steps up, so that each unit's file gets the combined firmware,
+  the start address and that unit's own values.
+- Reading the fields file, splitting the CSV into rows and trimmed cells, skipping empty rows, and
+  splitting a decimal into its sign, digits and exponent.
+- Finding the nearest float, which may be 0, and refusing `nan`, `inf` or a number too large for one.
+- The arithmetic of the four CRCs, which stamping and checking share. They're compared with the table's
+  check values, with models that take a bit at a time, and two of them with Python's on 16 MiB.
 - Which checksums the fields file is refused for, and refusing a column that has a checksum's name.
 - Reading the ranges of `--omit`, counting the omitted bytes, and that `stamp` omits no others.
 - The lines that `check` prints, and its exit code.
-- The commands that join the proved steps up, so that each unit's image goes in its own file.
 - Finding S-records of mixed widths, and a last row that has no line end.
 - Printing the map, its total and the notes, the line numbers in messages, and that the S-records
   written are the narrowest that fit.
@@ -190,8 +188,9 @@ Checked at run time: that each value passed to stamping has its field's size.
   accepted, since some linkers write that, and gets one note, at the first data record whose width
   differs from the first's. Either of the two may be the damaged one, and in a file that was already
   mixed the note may be the same as ever. There's no note if a file's only data record is damaged,
-  or if all are damaged alike. Without a count record, there's also none if data at address 0 becomes
-  a header, or if a header becomes data of the same width as the rest.
+  or if all are damaged alike. Without a count record, there's also none if a header becomes data of
+  the same width as the rest, or if data becomes a header and is lost. That can happen to an S1 record
+  at address 0, an S2 below 0x100 or an S3 below 0x10000.
 - **A table that's cut short.** If no LF follows the last unit's row, the unit is still stamped, and
   a note names it. A whole table that just lacks its last line end gets the same note. There's none if
   the cut came between two rows, or if an editor has since added the line end, so compare the count
