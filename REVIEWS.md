@@ -70,3 +70,43 @@ These are as README.md and NOTES.md describe them:
 - **Start address 0 in S-records** gives way to the application's, with no note. A record that passes
   the end of a type 02 segment wraps, where objcopy doesn't.
 - **An empty output folder is replaced,** and loses its group, so a line that reads it may be shut out.
+
+## 2027-01-08, of 32f9da6
+No new bug. The code is as the review above found it, so its bug and its gaps still stand.
+
+### What was tried
+- 300 programs from GNU ld and objcopy, with sections across the 64 KiB, 1 MiB and 16 MiB edges, in
+  each format and in both together. Every byte and start address was kept.
+- Hex files joined by `cat`, every damaged type digit in nine shapes of S-record file, the program
+  piped into itself, and a stamped file stamped again.
+- 6,000 random edits of a fields file and a table. None caused a panic, and `check` passed every file
+  that was stamped. Full-width spaces and digits, UTF-16, and numbers of a million digits.
+- A disk error at each read, write, sync and rename of `stamp` and `merge`, a limit on file size, and
+  closed standard streams. The output was always whole, or as it had been.
+- Paths in Chinese and in GBK, with trailing slashes, through a linked parent, and in a shared folder.
+- 1,000 units with each CRC over 256 KiB (1 s) and over 16 MiB of fill (2 s), a CRC for each of 65,536
+  pages against zlib (3 s), a chain of 100,000 checksums, 500,000 gaps, and a million empty rows.
+
+### Gaps for the owner to decide
+Each was tried, and could hurt a user, but the README or the notes allow it, or an owner might.
+1. **A checksum whose range misses the firmware gets no note, if it has a fill.** This range has lost
+   a digit at each end. With example/app.srec, `stamp` exits with 0. `check` then prints `ok`, even for
+   a dump that has only the checksum's four bytes. Should a checksum of nothing but fill be refused?
+
+       app_crc 0x0800FC00 crc32le range=0x0801000-0x0807FFF fill=0xFF
+
+2. **`merge -o` replaces a file with no note.** With the output's name forgotten, `hexstamp merge -o
+   *.hex` turns app.hex into a copy of loader.hex, and exits with 0. It also replaces a unit's file in
+   an earlier batch.
+3. **A spreadsheet's error is stamped as text.** `#N/A` from a failed lookup, `#REF!` and `########`
+   all go into a text field with no note.
+4. **Only the serial column is checked for repeats.** Two units get one MAC address in a `hex:6`, with
+   no note.
+5. **`merge -o` gives no note for an extension that it doesn't know.** From an Intel HEX input, fw.bin,
+   fw.s3 and fw.sx all get Intel HEX. A programmer that goes by the name would load the text as bytes.
+6. **`check` passes an erased calibration of four bytes,** since the `crc32` of four 0xFF bytes is
+   0xFFFFFFFF. That's the right CRC, and the loader would pass it too, so the range has to be longer.
+7. **If the disk fails at the last sync,** `stamp` says "can't write the batch" and exits with 3, but
+   the whole batch is in place. `merge -o` has likewise replaced its file.
+8. **A final S5 count that's damaged to S9 becomes a start address,** with no note. README.md's list of
+   damaged type digits doesn't have this one.
