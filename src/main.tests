@@ -229,6 +229,18 @@ test "one bad row stops the whole batch" with scenarios {
   })
 }
 
+test "ditto marks can't give a unit its neighbor's values" with scenarios {
+  with_tool(() => {
+    write_file("fields.txt", "serial 0x10 u8\ngain 0x20 u8\n")
+    write_file("units.csv", "serial,remark,gain\n1,reworked,10\n2,\",20\n3,\",30\n")
+    expect run_command(stamp_command) == failed(
+      1,
+      "units.csv:3: a cell has a line break, so a stray quote may have joined two rows",
+    )
+    expect read_file("batch/map.txt") is none
+  })
+}
+
 test "the serial number has to be stamped" with scenarios {
   with_tool(() => {
     write_file("fields.txt", "gain 0x13 f32le")
