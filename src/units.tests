@@ -83,6 +83,47 @@ test "every row that isn't empty is found, with its cells and its line" (
   expect read_rows(text) == expected
 }
 
+// What a person may type under serial,remark,gain. Each N stands for the line's number.
+table TypedLine | written: Str   | has_value: Bool | is_sound: Bool {
+  plain         | "N,ok,N"       | true            | true
+  quoted        | `"N","""","N"` | true            | true
+  blank         | ""             | false           | true
+  empty_cells   | `,"", `        | false           | true
+  ditto         | `N,",N`        | true            | false
+  inches        | `N,5",N`       | true            | false
+  unclosed_gain | `N,,"N`        | true            | false
+  only_a_ditto  | `"`            | true            | false
+}
+
+// An editor shows a new line after a lone CR too.
+table LineEnd | written: Str {
+  lf          | "\n"
+  cr_lf       | "\r\n"
+  cr          | "\r"
+}
+
+test "each line that has a value becomes a unit with its own values, or the table is refused" (
+  lines: List<(TypedLine, LineEnd)>,
+) {
+  declared = fields.read("serial 0x0 u16be\ngain 0x10 u16be").fields
+  var text = "serial,remark,gain\n", expected = List<Unit>()
+  for i, (typed, end) in [(TypedLine.plain, LineEnd.lf)] + lines {
+    line = i + 2
+    text += typed.written.replace("N", "{line}") + end.written
+    if typed.has_value {
+      bytes = u16(line).be_bytes()
+      expected.push(Unit { serial: "{line}", line, values: [bytes, bytes] })
+    }
+  }
+
+  found = read(text, declared, "serial") catch Mistake { .. } {
+    expect lines.any(((typed, end)) => not typed.is_sound or end is :cr)
+    return
+  }
+
+  expect found.units == expected
+}
+
 test "a serial number can't repeat in any of its fields" {
   declared = fields.read("serial 0x0 text:4\nserial 0x4 u8").fields
   expect read("serial\n7\n8", declared, "serial").units.size == 2
