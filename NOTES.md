@@ -28,6 +28,8 @@ The ticket for `--omit` doesn't say how it meets these older rules, so each of t
    accepts it.
 10. A checksum changes only its own bytes, and `fill` never puts a byte in a file.
 11. No hex file that's written or printed has a byte at an omitted address.
+12. Each line below the table's header that has a value becomes one unit, with that line's values
+    alone, or the table is refused.
 
 ## Other rules
 - An input's contents decide its format. Small letters in hex digits, blank lines, CR LF and a
@@ -66,7 +68,9 @@ The ticket for `--omit` doesn't say how it meets these older rules, so each of t
 - Cells are trimmed, empty rows are skipped, and an empty cell in a field's column is refused.
   A table with no units is refused.
 - If no LF follows the last unit's row, `stamp` prints a note with its line and serial number. An
-  empty row after it needs no line end, and a line break inside quotes doesn't count as one.
+  empty row after it needs no line end.
+- The header is the first row that isn't empty. Below it, a cell is refused for an LF or a CR, even
+  one that trimming would remove, or in a row that's otherwise empty.
 - Columns that have no field are listed in a note on standard error, unless they're wholly blank.
   Values under a blank heading aren't refused, and the note gives their column's number.
 - An integer field with no scale refuses a fraction, and any exponent, since 1.23457E+11 is how a

@@ -407,14 +407,14 @@ test "stamp notes a last row that has no line end" with scenarios {
 }
 
 // What a row has after any serial number.
-table TableRow    | written: Str | is_unit: Bool {
-  plain           | ",-2.25e-4"  | true
-  padded          | ", 75 "      | true
-  two_lines       | ",\"1.5\n\"" | true
-  blank           | ""           | false
-  spaces          | "  "         | false
-  empty_cells     | ",,"         | false
-  empty_two_lines | "\"\r\n\","  | false
+table TableRow | written: Str | is_unit: Bool {
+  plain        | ",-2.25e-4"  | true
+  padded       | ", 75 "      | true
+  quoted       | `,"1.5"`     | true
+  blank        | ""           | false
+  spaces       | "  "         | false
+  empty_cells  | ",,"         | false
+  quoted_empty | `"",`        | false
 }
 
 test "wherever a table is cut, a unit is stamped from its whole row, or else gets a note" (

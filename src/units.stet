@@ -202,9 +202,18 @@ fn read_rows(text: Str) -> List<Row> {
   line_ends = text.count("\n")
   var reader = csv.reader(text, ','), rows = List<Row>()
   while reader.next() catch e { fail Mistake { line: e.line, message: "{e.kind.message()}" } } {
+    // Two ditto marks quote all that's between them, which trimming could hide.
+    is_below_header = not rows.is_empty()
+    if is_below_header and reader.row.any(cell => cell.has('\n') or cell.has('\r')) {
+      fail Mistake {
+        line: reader.line,
+        message: "a cell has a line break, so a stray quote may have joined two rows",
+      }
+    }
+
     cells: List<Text> = reader.row.map(cell => copy cell.trim())
     if cells.any(cell => not cell.is_empty()) {
-      // A quoted cell may have line breaks of its own.
+      // A heading may have line breaks of its own.
       last_line = reader.line + reader.row.sum(cell => cell.count("\n"))
       rows.push(Row { line: reader.line, cells, has_line_end: last_line <= line_ends })
     }

@@ -8,10 +8,10 @@ fn mistake(text: Str, serial_type: Str = "u16be") -> Text {
 }
 
 test "columns are found by name, in a table as a spreadsheet saves it" {
-  expect batch("\u{feff}gain, 备注 ,serial,,\r\n1.5,\"a,\nb\", 258 ,,\r\n\r\n0,,7,,\r\n,,,,\r\n")
+  expect batch("\u{feff}gain,\" 备注\n\",serial,,\r\n1.5,\"a,b\", 258 ,,\r\n\r\n0,,7,,\r\n,,,,\r\n")
     == Batch {
       units: [
-        Unit { serial: "258", line: 2, values: [[1, 2], [15]] },
+        Unit { serial: "258", line: 3, values: [[1, 2], [15]] },
         Unit { serial: "7", line: 5, values: [[0, 7], [0]] },
       ],
       unused_columns: [Column { at: 1, title: "备注" }],
@@ -47,40 +47,46 @@ test "mistakes are refused, with their line" {
 }
 
 // How a cell is written, and what it holds.
-table Cell  | written: Str | value: Str {
-  empty     | ""           | ""
-  spaces    | " \t"        | ""
-  plain     | "1.5"        | "1.5"
-  padded    | " a b "      | "a b"
-  chinese   | "深圳"       | "深圳"
-  comma     | `"1,5"`      | "1,5"
-  quote     | `"a""b"`     | `a"b`
-  two_lines | "\"a\nb\""   | "a\nb"
+table Cell     | written: Str | value: Str {
+  empty        | ""           | ""
+  spaces       | " \t"        | ""
+  plain        | "1.5"        | "1.5"
+  padded       | " a b "      | "a b"
+  chinese      | "深圳"       | "深圳"
+  comma        | `"1,5"`      | "1,5"
+  quote        | `"a""b"`     | `a"b`
+  two_lines    | "\"a\nb\""   | "a\nb"
+  lone_cr      | "\"a\rb\""   | "a\rb"
+  ends_line    | "\"1.5\n\""  | "1.5"
+  only_a_break | "\"\r\n\""   | ""
 }
 
 // The claims on `read` begin where `read_rows` ends.
-test "every row that isn't empty is found, with its cells and its line" (
+test "every row that isn't empty is found, unless one below the header has a line break" (
   written: List<List<Cell>>,
   has_cr: Bool,
   has_last_line_end: Bool,
 ) {
   line_end = if has_cr { "\r\n" } else { "\n" }
-  var text = "", expected = List<Row>()
+  var text = "", expected = List<Row>(), refused_lines = List<Int>()
   for i, cells in written {
     has_line_end = has_last_line_end or i + 1 < written.size
+    line = text.count("\n") + 1
+    has_break = cells.any(cell => cell is :two_lines | :lone_cr | :ends_line | :only_a_break)
+    if has_break and not expected.is_empty() { refused_lines.push(line) }
     if cells.any(cell => not cell.value.is_empty()) {
-      expected.push(Row {
-        line: text.count("\n") + 1,
-        cells: cells.map(cell => copy cell.value),
-        has_line_end,
-      })
+      expected.push(Row { line, cells: cells.map(cell => copy cell.value), has_line_end })
     }
 
     text += cells.map(cell => cell.written).join(",")
     if has_line_end { text += line_end }
   }
 
-  expect read_rows(text) == expected
+  if refused_lines.first() is some(first) {
+    expect mistake(text).starts_with("{first}: a cell has a line break")
+  } else {
+    expect read_rows(text) == expected
+  }
 }
 
 // What a person may type under serial,remark,gain. Each N stands for the line's number.
