@@ -307,6 +307,31 @@ test "other text with E+ is stamped, as are exponents in float and scaled fields
   })
 }
 
+test "a text field refuses a failed lookup, with its line and its column" with scenarios {
+  with_tool(() => {
+    write_file("fields.txt", "serial 0x10 text:4\nimei 0x20 text:15\n")
+    write_file("units.csv", "serial,imei\nA1,861235040000017\nA2, #N/A\n")
+    expect run_command(stamp_command)
+      == failed(1, `units.csv:3: imei (text:15): "#N/A" is a spreadsheet's error`)
+    expect run_command("{stamp_command} --serial imei") == failed(
+      1,
+      `units.csv:3: the serial number "#N/A" in the column imei is a spreadsheet's error`,
+    )
+    expect read_file("batch/map.txt") is none
+  })
+}
+
+test "other text with # is stamped, and a column with no field may have errors and quoted marks"
+    with scenarios {
+  with_tool(() => {
+    write_file("fields.txt", "serial 0x10 text:4\nlot 0x20 text:8\n")
+    rows = [`A1,#REF!,#12`, `A2,"""",N/A`, `A3,"""",##`, `A4,########,#N/A2`]
+    write_file("units.csv", "serial,\"remark\n(free text)\",lot\n{rows.join("\n")}\n")
+    run = run_command(stamp_command)
+    expect run.exit_code == 0 and run.stdout == "Wrote 4 units and map.txt\n"
+  })
+}
+
 fn mixed_widths_note(file: Str, line: Int) -> Text {
   "hexstamp: note: {file}:{line}: the data records' widths are mixed, so a damaged type digit may have moved some bytes\n"
 }
