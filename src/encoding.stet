@@ -64,10 +64,21 @@ pub spec fn Encoding.accepts(self, cell: Str) -> Bool {
     :f64(_) => cell.to_float() is not none
     :text(length) => cell.size <= length
       and not number_rules.is_shortened(cell)
+      and not is_in_place_of_a_value(cell)
       and every byte in cell.bytes { ' ' <= byte <= '~' }
     :hex(length) => hex_rules.bytes_of(cell) is some(bytes) and bytes.size == length
     :checksum(_) => false
   }
+}
+
+// Whether a cell is what a spreadsheet shows for a formula that failed, or for a value that's too
+// wide for its column.
+spec fn is_in_place_of_a_value(cell: Str) -> Bool {
+  errors = [
+    "#N/A", "#REF!", "#VALUE!", "#DIV/0!", "#NAME?", "#NUM!", "#NULL!", "#SPILL!", "#CALC!",
+    "#ERROR!",
+  ]
+  errors.has(cell) or (cell.size >= 3 and every byte in cell.bytes { byte == '#' })
 }
 
 // Whether a device that reads these bytes from a field of this type gets this cell's value.
