@@ -48,6 +48,7 @@ pub table Misfit | message: Str {
   out_of_range   | "is out of range"
   not_ascii      | "isn't printable ASCII"
   shortened      | "has an exponent, so a spreadsheet may have shortened it"
+  sheet_error    | "is a spreadsheet's error"
   too_long       | "is too long"
   not_hex        | "isn't two hex digits for each byte"
   computed       | "can't be given, since a checksum is computed"
@@ -267,6 +268,7 @@ fn encode_text(value: Str, length: Length) -> List<u8> {
   claim succeeds
     == (value.size <= length
       and not number_rules.is_shortened(value)
+      and not is_in_place_of_a_value(value)
       and every byte in value.bytes { ' ' <= byte <= '~' })
 
   // All of the text is there, and only zeros follow it.
@@ -280,10 +282,20 @@ fn encode_text(value: Str, length: Length) -> List<u8> {
 
   if not value.bytes.all(byte => byte is ' '..='~') { fail Misfit.not_ascii }
   if looks_shortened(value) { fail Misfit.shortened }
+  if is_spreadsheet_error(value) { fail Misfit.sheet_error }
   if value.size > length { fail Misfit.too_long }
   var bytes = copy value.bytes
   bytes.grow_to(length, 0)
   bytes
+}
+
+pub fn is_spreadsheet_error(value: Str) -> Bool {
+  name = value.strip_prefix("#") else return false
+  match name {
+    "N/A" | "REF!" | "VALUE!" | "DIV/0!" | "NAME?" => true
+    "NUM!" | "NULL!" | "SPILL!" | "CALC!" | "ERROR!" => true
+    else => value.size >= 3 and value.bytes.all(byte => byte == '#')
+  }
 }
 
 // A spreadsheet saves a long number, such as an IMEI, as 8.61235E+14.

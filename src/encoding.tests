@@ -96,6 +96,27 @@ test "text is only refused if all of it has the spreadsheet's form" {
   expect Encoding.text(near_miss.size).encode(near_miss) == near_miss.bytes
 }
 
+test "text is only refused if all of it is a spreadsheet's error" {
+  error = each(
+    "#N/A",
+    "#REF!",
+    "#VALUE!",
+    "#DIV/0!",
+    "#NAME?",
+    "#NUM!",
+    "#NULL!",
+    "#SPILL!",
+    "#CALC!",
+    "#ERROR!",
+    "###",
+    "########",
+  )
+  expect hex(:text(each(2, 15)), error) fails :sheet_error
+  for near_miss in ["#", "##", "#12", "N/A", "#n/a", "#N/A2", "#REF", "###1", "1###", "## #"] {
+    expect Encoding.text(near_miss.size).encode(near_miss) == near_miss.bytes
+  }
+}
+
 type Places = Int where 0 <= it <= 14
 
 test "a shortened number only goes in a field that's meant to round" (

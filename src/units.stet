@@ -1,6 +1,6 @@
 // The table of units: CSV with a header row, and then a row for each unit.
 import csv
-import ./encoding { looks_shortened }
+import ./encoding { is_spreadsheet_error, looks_shortened }
 import ./fields { Field, Mistake }
 
 // `values` has the bytes of each field, in the order of those that `read` was given.
@@ -92,7 +92,7 @@ pub fn read(text: Str, declared: [Field], serial_column: Str) -> Batch {
     }
 
     units.push(Unit {
-      serial: row.serial(serial_at),
+      serial: row.serial(serial_at, serial_column),
       line: row.line,
       values: row.values(declared, columns),
     })
@@ -236,7 +236,7 @@ fn Row.column(self, name: Str) -> Int {
 }
 
 // A serial number also names its unit's file.
-fn Row.serial(self, column: Int) -> Text {
+fn Row.serial(self, column: Int, title: Str) -> Text {
   proved require 0 <= column < @cells.size
   claim succeeds == is_plain_name(@cells[column])
   claim if succeeds { result == @cells[column] }
@@ -248,6 +248,8 @@ fn Row.serial(self, column: Int) -> Text {
   if not is_name {
     rule = if looks_shortened(serial) {
       "has to be written out in full, and a spreadsheet may have shortened it"
+    } else if is_spreadsheet_error(serial) {
+      "in the column {title} is a spreadsheet's error"
     } else {
       "has to begin with a letter or a digit, and have only those, -, _ and ."
     }
