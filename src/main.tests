@@ -389,6 +389,36 @@ test "each input gets one note, at its first data record of another width" (
   })
 }
 
+test "every command refuses a data record that's been damaged into a header" with scenarios {
+  with_tool(() => {
+    write_file(
+      "app.s19",
+      """
+        S0060000617070B8
+        S3150000100001010101010101010101010101010101CA
+        S0150000101002020202020202020202020202020202AA
+        S31500001020030303030303030303030303030303038A
+        S70500001000EA
+
+        """,
+    )
+    for command in [
+      "merge app.s19",
+      "merge app.s19 -o all.hex",
+      "map app.s19",
+      "check app.s19 --fields fields.txt",
+      stamp_command,
+    ] {
+      expect run_command(command) == failed(
+        1,
+        "app.s19:3: the header record isn't the file's first, so it may be a damaged data record",
+      )
+    }
+
+    expect read_file("all.hex") is none and read_file("batch/map.txt") is none
+  })
+}
+
 type Digit = Int where 0 <= it <= 9
 
 test "a damaged type digit is refused or noted, or does no harm" (
