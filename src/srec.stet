@@ -47,6 +47,11 @@ pub fn read(text: [u8]) -> Contents {
     srec_rules.meaning(text) is none
   }
 
+  // No record after the first is passed over as a header.
+  claim if succeeds {
+    every i, record in records_in(text) { i == 0 or not record.starts_with("S0") }
+  }
+
   var reader = Reader {}, lines = records.lines(text)
   spec var done = 0
   while lines.next() is some(record) {
