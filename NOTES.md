@@ -30,6 +30,7 @@ The ticket for `--omit` doesn't say how it meets these older rules, so each of t
 11. No hex file that's written or printed has a byte at an omitted address.
 12. Each line below the table's header that has a value becomes one unit, with that line's values
     alone, or the table is refused.
+13. No S-record after a file's first is passed over as a header.
 
 ## Other rules
 - An input's contents decide its format. Small letters in hex digits, blank lines, CR LF and a

@@ -365,7 +365,6 @@ test "every command notes S-records of mixed widths" with scenarios {
 // Lines that can come in any order. Only a data record has a width.
 table SrecLine | written: Str       | width: Int? {
   blank        | ""                 | none
-  header       | "S0030000FC"       | none
   s1           | "S1041234AA0B"     | 2
   s2           | "S205123456BBA3"   | 3
   s3           | "S30612345678CC19" | 4
@@ -373,15 +372,17 @@ table SrecLine | written: Str       | width: Int? {
 }
 
 test "each input gets one note, at its first data record of another width" (
-  inputs: [List<SrecLine>; 2],
+  inputs: [(Bool, List<SrecLine>); 2],
 ) with scenarios {
   with_tool(() => {
     var notes = ""
-    for i, lines in inputs {
-      write_file("{i}.srec", lines.map(line => "{line.written}\n").join("") + "S804000000FB\n")
+    for i, (has_header, lines) in inputs {
+      header = if has_header { "S0030000FC\n" } else { "" }
+      body = lines.map(line => "{line.written}\n").join("")
+      write_file("{i}.srec", "{header}{body}S804000000FB\n")
       widths = lines.filter_map(line => line.width)
       if lines.find_where(line => line.width is some(width) and width != widths[0]) is some(at) {
-        notes += mixed_widths_note("{i}.srec", at + 1)
+        notes += mixed_widths_note("{i}.srec", header.count("\n") + at + 1)
       }
     }
 

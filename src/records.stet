@@ -25,6 +25,7 @@ pub table Problem   | message: Str {
   unknown_type      | "the record's type is unknown"
   wrong_shape       | "the record has the wrong size for its type"
   header_address    | "the header record's address isn't 0, so it may be a damaged data record"
+  late_header       | "the header record isn't the file's first, so it may be a damaged data record"
   past_last_address | "the record runs past address 0xFFFFFFFF"
   two_bases         | "the other kind of base (type 02 or 04) wasn't set back to 0, so tools disagree on this record's address"
   second_start      | "the file has two different start addresses"

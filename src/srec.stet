@@ -34,6 +34,7 @@ spec fn Reader.state(self) -> State {
   State {
     meaning: @contents.meaning(),
     data_records: @data_records,
+    has_begun: @latest is not none,
     may_stop: @latest is some(:end | :count),
     has_ended: @latest is some(:end),
   }
@@ -57,6 +58,8 @@ pub fn read(text: [u8]) -> Contents {
   while lines.next() is some(record) {
     invariant 0 <= done <= records_in(text).size and lines.remaining() == records_in(text)[done..]
     invariant state_after(records_in(text)[..done]) == reader.state()
+    invariant (reader.latest is none) == (done == 0)
+    invariant every i in 1..done { not records_in(text)[i].starts_with("S0") }
 
     spec done += 1
     proof srec_rules.damage_stays(records_in(text), done)
@@ -75,6 +78,7 @@ pub fn read(text: [u8]) -> Contents {
 fn Reader.add(edit self, record: [u8], line: Int) {
   spec expected = (old self).state().after(record)
   claim if succeeds { expected == @state() } else { expected is none }
+  claim if succeeds and record.starts_with("S0") { old @latest is none }
 
   if @latest is some(:end) { fail Problem.after_end }
   if not record.starts_with("S") { fail Problem.not_a_record }
@@ -87,7 +91,10 @@ fn Reader.add(edit self, record: [u8], line: Int) {
   address = number_in(frame[1..address_end])
   match kind.role {
     // No checksum covers the type digit, so one wrong bit can make a header of a data record.
-    :header => if address != 0 { fail Problem.header_address }
+    :header => {
+      if address != 0 { fail Problem.header_address }
+      if @latest is not none { fail Problem.late_header }
+    }
     :bytes => {
       @contents.add(address, body, line)
       @data_records += 1
@@ -125,6 +132,7 @@ pub fn write(image: Image, start: Address?) -> List<u8> {
     invariant state_after(records_in(out)) == State {
       meaning: Meaning { bytes: placed_by(rows[..done]), start: none },
       data_records: done,
+      has_begun: true,
       may_stop: false,
       has_ended: false,
     }

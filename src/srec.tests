@@ -40,6 +40,13 @@ test "a data record that's damaged into a header is refused" {
   }
 }
 
+test "only blank lines may come before a header" {
+  header = "S0030000FC\n"
+  expect read("\n \r\n{header}{end}").pieces.is_empty()
+  first = each(header, "S1041234AA0B\n", "S1030000FC\n", "S5030000FC\n")
+  expect read("{first}\n{header}{end}") fails Damage { line: 3, problem: :late_header }
+}
+
 const counted = "S00600004844521B\nS1051234AABB4F\nS5030001FB"
 const sample = "{counted}\nS9031234B6\n"
 

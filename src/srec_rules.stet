@@ -2,7 +2,13 @@
 import ./hex_rules { Meaning, bytes_of, placed_from, records_in }
 
 // What the records so far have said. A file may stop after a count, and has to after an end record.
-pub spec data State { meaning: Meaning, data_records: Int, may_stop: Bool, has_ended: Bool }
+pub spec data State {
+  meaning: Meaning,
+  data_records: Int,
+  has_begun: Bool,
+  may_stop: Bool,
+  has_ended: Bool,
+}
 
 // Returns none if the file is damaged or unfinished.
 pub spec fn meaning(text: [u8]) -> Meaning? {
@@ -14,6 +20,7 @@ pub spec fn state_after(records: [[u8]]) -> State? {
   last = records.last() else return State {
     meaning: Meaning { bytes: [], start: none },
     data_records: 0,
+    has_begun: false,
     may_stop: false,
     has_ended: false,
   }
@@ -39,9 +46,9 @@ pub spec fn State.after(self, record: [u8]) -> State? {
 }
 
 pub spec fn State.after_fields(self, digit: u8, address: Int, body: [u8]) -> State? {
-  next = State { ..self, may_stop: digit >= '5', has_ended: digit >= '7' }
+  next = State { ..self, has_begun: true, may_stop: digit >= '5', has_ended: digit >= '7' }
   match digit {
-    '0' if address == 0 => next
+    '0' if address == 0 and not @has_begun => next
     '1'..='3' => State {
       ..next,
       meaning: try @meaning.with_bytes(placed_from(address, body)),
