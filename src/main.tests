@@ -1023,3 +1023,19 @@ test "a checksum counts an omitted byte as its fill, and is refused if it has no
     expect run_command("merge batch/A1.hex --omit 0x104-0x104").stderr == omitted_note("0 bytes")
   })
 }
+
+fn covers_note(name: Str, address: Str) -> Text {
+  "hexstamp: note: {name} covers omitted bytes, from {address}\n"
+}
+
+test "stamp notes a checksum that covers omitted bytes" with scenarios {
+  checksum = "app_crc 0x0800FC00 crc32le range=0x08000F00-0x08007FFF fill=0xFF"
+  with_module("serial 0x08001010 text:12\n{checksum}\n", () => {
+    write_file("units.csv", "serial\nSZ27-0001\n")
+    expect run_command("{stamp_modules} --omit 0x08001020-0x0800102F,0x08000010-0x08000FFF")
+      == CommandResult {
+        stdout: "Wrote 1 unit and map.txt\n",
+        stderr: start_note + covers_note("app_crc", "0x08001020") + omitted_note("20 bytes"),
+      }
+  })
+}
