@@ -1039,3 +1039,16 @@ test "stamp notes a checksum that covers omitted bytes" with scenarios {
       }
   })
 }
+
+test "however the disk fails, that note is printed just when a batch is written" with scenarios {
+  with_tool(() => {
+    write_file("fields.txt", "{declared}c 0x20 crc32le range=0x0-0x4 fill=0xFF\n")
+    var stderr = ""
+    simulate(only: [:error], () => {
+      stderr = run_command("{stamp_command} --omit 0x1-0x1").stderr
+    })
+
+    expect stderr.contains(covers_note("c", "0x00000001"))
+      == (read_file("batch/A1.hex") is not none)
+  })
+}

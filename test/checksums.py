@@ -9,7 +9,7 @@ import subprocess
 from collections import namedtuple
 from pathlib import Path
 
-from model import ranges_text, read, without, write_srec
+from model import omitted_notes, ranges_text, read, without, write_srec
 
 # bytes, polynomial, initial, reflected, final XOR
 TYPES = {
@@ -110,6 +110,15 @@ def check_dump(file, memory, checksums):
     return "wrong" if result.returncode else "ok"
 
 
+def covers_notes(checksums, lost):
+    """Returns the notes for a run that omitted the inputs' bytes at these addresses."""
+    return [
+        f"hexstamp: note: {checksum.name} covers omitted bytes, from 0x{min(covered):08X}"
+        for checksum in checksums
+        if (covered := lost.intersection(addresses(checksum)))
+    ]
+
+
 def check_batch(seed, omits):
     """Returns the ways that the runs ended."""
     rng = random.Random(seed)
@@ -131,6 +140,7 @@ def check_batch(seed, omits):
     option = f"--omit {ranges_text(omitted)}" if omits else ""
     result = run(f"stamp firmware --fields fields --units units -o {out} --format {written} {option}")
     assert out.exists() == (result.returncode == 0), result
+    assert out.exists() or "covers omitted" not in result.stderr, result
     if has_ring(checksums):
         expect_refusal(result, "fields:", "covers its own bytes")
         return {"ring"}
@@ -147,7 +157,11 @@ def check_batch(seed, omits):
             expect_refusal(result, checksum.name, f"0x{gap:08X}")
             return {"gap"}
 
-    endings = set()
+    covers = covers_notes(checksums, firmware.keys() - without(firmware, omitted).keys())
+    notes = [line for line in result.stderr.splitlines() if "widths are mixed" not in line]
+    assert notes == covers + omitted_notes(firmware, omitted), (notes, covers)
+
+    endings = {"several notes"} if len(covers) > 1 else set()
     for serial in serials:
         memory = blank | dict(enumerate(serial.to_bytes(3, "big"), serial_at))
 
@@ -172,4 +186,4 @@ seen = set()
 for seed in range(600):
     print("seed", seed)
     seen |= check_batch(seed, omits=seed >= 400)
-assert seen == {"ring", "gap", "ok", "wrong", "incomplete", "omitted field"}, seen
+assert seen == {"ring", "gap", "ok", "wrong", "incomplete", "omitted field", "several notes"}, seen
