@@ -1,14 +1,10 @@
 # Notes
 
 ## Open questions
-The ticket for `--omit` doesn't say how it meets these older rules, so each of them was kept.
-- **Should a field be allowed at an omitted address?** `stamp` refuses it, since the file would lack
-  a value or a checksum (rules 3 and 9), or else have an omitted byte (rule 11). `map` writes no
-  unit's file, so it accepts the field, and shows its omitted addresses as empty.
-- **Should inputs be allowed to disagree at an omitted address,** as two linkers' option bytes might?
-  They're still refused (rule 1).
-- **Should a checksum count bytes that are omitted, and programmed later?** It doesn't (rule 9). They
-  count as its `fill`, and without one `stamp` refuses them, like any other gap.
+- **Should a run that fails after its batch is in place note the checksums that cover omitted bytes?**
+  A run that fails is meant to have no such notes, but rule 14 asks for them with every batch. The two
+  clash if the last sync fails, or the last line can't be printed. Rule 14 is kept, since that batch
+  could still be programmed.
 
 ## Rules that must always hold
 1. Inputs that put different bytes at one address are refused. Inputs that agree are never refused
@@ -31,6 +27,7 @@ The ticket for `--omit` doesn't say how it meets these older rules, so each of t
 12. Each line below the table's header that has a value becomes one unit, with that line's values
     alone, or the table is refused.
 13. No S-record after a file's first is passed over as a header.
+14. `stamp` never writes a batch without naming each checksum that covers a byte that it omitted.
 
 ## Other rules
 - An input's contents decide its format. Small letters in hex digits, blank lines, CR LF and a
@@ -78,6 +75,9 @@ The ticket for `--omit` doesn't say how it meets these older rules, so each of t
   spreadsheet damages a long number. `0x` gives a number, so 0xFFFF doesn't fit an `i16le`.
 - `--omit` can only be given once, and has no spaces or empty ranges. Its ranges are read before any
   file, and the first wrong one is quoted. Its note comes last, and a run that fails has none.
+- The notes about checksums that cover omitted bytes are printed as soon as the batch is in place. So
+  on a terminal, `stamp`'s line on standard output comes between them and the count. A checksum that
+  only covers such a checksum gets no note.
 - If several fields have an omitted address, the refusal gives the lowest such address.
 - `merge -o` replaces an existing file, unless it's an input. `stamp -o` needs the folder's parent
   to exist, and can't be `.` or a link, since the finished folder is renamed into place. So an empty

@@ -9,7 +9,7 @@ import ./fields { Layout }
 import ./firmware { Firmware, Format, Input }
 import ./memory { address_text }
 import ./memory_map
-import ./omission { Omission }
+import ./omission { Affected, Omission }
 import ./template { Template }
 import ./units { Batch }
 
@@ -127,6 +127,12 @@ fn read_omission(option: Text?) -> Omission {
   Omission.read(text) catch wrong { fail Failure.cannot_start("--omit: {wrong.message}") }
 }
 
+fn note_affected(checksums: [Affected]) {
+  for checksum in checksums {
+    note("{checksum.name} covers omitted bytes, from {address_text(checksum.from)}")
+  }
+}
+
 // The count has no commas, like those in the map.
 fn note_omitted(omission: Omission, count: Int) {
   if omission.ranges.is_empty() { return }
@@ -166,6 +172,7 @@ fn stamp(files: Files, options: StampOptions) {
   refuse_omitted_fields(options.fields, layout, omission)
   batch = read_batch(options, layout)
   var combined = combine(inputs)
+  affected = omission.affected(layout.fields, combined.image)
 
   // This comes before stamping, so that each checksum is right for the bytes that are written.
   omitted_bytes = omission.remove_from(edit combined.image)
@@ -190,9 +197,12 @@ fn stamp(files: Files, options: StampOptions) {
       tree.add_file("{unit.serial}.{format.extension}", add => add(text))
     }
   }) catch e {
+    if may_have_saved(options.out, e) { note_affected(affected) }
     fail batch_failure(options.out, e)
   }
 
+  // No batch may lack these notes, and a print can fail or end the program.
+  note_affected(affected)
   print("Wrote {batch.units.size.with_noun("unit", "units")} and {map_name}\n")
   note_omitted(omission, omitted_bytes)
 }
@@ -258,6 +268,11 @@ fn read_batch(options: StampOptions, layout: Layout) -> Batch {
   }
 
   batch
+}
+
+// The last sync can fail after the batch has been renamed into place.
+fn may_have_saved(out: cli.File, e: error.Error) -> Bool {
+  e.code == "other" and (io.exists("{out.path()}/{map_name}") catch _ { true })
 }
 
 fn batch_failure(out: cli.File, e: error.Error) -> Failure {

@@ -1017,7 +1017,7 @@ test "a checksum counts an omitted byte as its fill, and is refused if it has no
     expect run_command(command) == failed(1, "c covers 0x00000104, which is empty, and has no fill")
 
     write_file("fields.txt", "{fields_file} fill=0x35")
-    expect run_command(command).stderr == omitted_note("1 byte")
+    expect run_command(command).stderr == covers_note("c", "0x00000104") + omitted_note("1 byte")
     expect run_command("check batch/A1.hex --fields fields.txt")
       == CommandResult { stdout: "c 0xA12B ok\n" }
     expect run_command("merge batch/A1.hex --omit 0x104-0x104").stderr == omitted_note("0 bytes")
@@ -1040,6 +1040,28 @@ test "stamp notes a checksum that covers omitted bytes" with scenarios {
   })
 }
 
+test "those notes are in the order of the checksums, and each has the lowest address"
+    with scenarios {
+  with_tool(() => {
+    write_file(
+      "fields.txt",
+      """
+        high 0x40 crc32le range=0x0-0x1 fill=0xFF
+        over_a_gap 0x30 crc32le range=0x5-0xF,0x20-0x23 fill=0xFF
+        low 0x20 crc32le range=0x12-0x12,0x40-0x43,0x2-0x4 fill=0xFF
+        {declared}
+        """,
+    )
+    omit = "--omit 0x12-0x12,0x3-0xF,0x1-0x1"
+    count = omitted_note("4 bytes")
+    expect run_command("{stamp_command} {omit}").stderr
+      == covers_note("low", "0x00000003") + covers_note("high", "0x00000001") + count
+    expect run_command("{stamp_command} {omit}")
+      == failed(2, "batch already exists, and isn't an empty folder")
+    expect run_command("map loader.hex app.s19 --fields fields.txt {omit}").stderr == count
+  })
+}
+
 test "however the disk fails, that note is printed just when a batch is written" with scenarios {
   with_tool(() => {
     write_file("fields.txt", "{declared}c 0x20 crc32le range=0x0-0x4 fill=0xFF\n")
@@ -1048,7 +1070,9 @@ test "however the disk fails, that note is printed just when a batch is written"
       stderr = run_command("{stamp_command} --omit 0x1-0x1").stderr
     })
 
+    // If the disk also fails when stamp looks for its batch, it has to assume that it's there.
+    cannot_tell = last Fs.stat_path returned :failed(:other)
     expect stderr.contains(covers_note("c", "0x00000001"))
-      == (read_file("batch/A1.hex") is not none)
+      == (read_file("batch/A1.hex") is not none or cannot_tell)
   })
 }

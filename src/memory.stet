@@ -93,6 +93,18 @@ pub fn Image.is_used(self, address: Int) -> Bool {
   later > 0 and address < @runs[later - 1].end()
 }
 
+// The lowest address in the range that has a byte.
+pub fn Image.first_used(self, range: Range) -> Address? {
+  claim if result is some(address) {
+    range.first <= address <= range.last and @byte_at(address) is not none
+  }
+
+  claim every address in range.first..(result else (range.last + 1)) { @byte_at(address) is none }
+
+  run = try @runs.get(@runs.partition_point(each => each.end() <= range.first))
+  if run.start <= range.last { max(run.start, range.first) } else { none }
+}
+
 // The byte at this address, or none if it's empty.
 pub spec fn Image.byte_at(self, address: Int) -> u8? {
   opaque

@@ -1,4 +1,5 @@
 // The addresses that --omit leaves out of the output.
+import ./fields { Field }
 import ./memory { Address, Image, Range, address_count, puts }
 
 // `ranges` are as the user gave them. `kept` has all the other addresses, in order, so that they
@@ -111,4 +112,42 @@ pub fn Omission.remove_from(self, edit image: Image) -> Int {
   parts = @kept.flat_map(range => image.between(range.first, range.last + 1))
   image = memory.assemble(parts) catch _ { panic("the parts of one image agree") }
   before - image.size()
+}
+
+// The bytes that `remove_from` would remove.
+fn Omission.part_of(self, image: Image) -> Image {
+  claim every address: Int {
+    every byte: u8 {
+      puts(result.runs, address, byte) == (puts(image.runs, address, byte) and @has(address))
+    }
+  }
+
+  claim never panics
+
+  // Unlike the user's ranges, these don't overlap, so no byte is copied twice.
+  omitted = Omission.new(@kept).kept
+  parts = omitted.flat_map(range => image.between(range.first, range.last + 1))
+  memory.assemble(parts) catch _ { panic("the parts of one image agree") }
+}
+
+// A checksum that covers omitted bytes, and the lowest address of those.
+pub data Affected { name: Text, from: Address }
+
+// Whether the field is a checksum that covers an omitted byte of the image at this address.
+pub spec fn Omission.affects(self, field: Field, image: Image, address: Int) -> Bool {
+  field.encoding is :checksum(checksum)
+    and covers(checksum.ranges, address)
+    and @has(address)
+    and image.byte_at(address) is not none
+}
+
+// The checksums that may be wrong once the image's omitted bytes are programmed, in the order
+// given.
+pub fn Omission.affected(self, declared: [Field], image: Image) -> List<Affected> {
+  lost = @part_of(image)
+  declared.filter_map(field => {
+    :checksum(checksum) = field.encoding else return none
+    from = try checksum.ranges.filter_map(range => lost.first_used(range)).min()
+    Affected { name: field.name, from }
+  })
 }

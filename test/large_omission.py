@@ -35,3 +35,12 @@ for size, step in [(128, 128), (1, 64)]:
     assert result.stdout == run("map merged").stdout.replace("merged", "firmware")
     assert result.stdout.endswith(f"Bytes used: {left}\n")
     assert run(f"map batch{size}/1.srec").stdout.endswith(f"Bytes used: {left + 1}\n")
+
+# A checksum for each page of that last image, of which only some have lost a byte.
+pages = range(BASE, BASE + SIZE, 256)
+checksums = [f"p{i} {4 * i + 4:#x} crc32le range={at:#x}-{at + 255:#x} fill=0xFF\n" for i, at in enumerate(pages)]
+Path("fields").write_text("serial 0x0 u8\n" + "".join(checksums))
+result = run(f"stamp firmware --fields fields --units units -o pages --omit {ranges_text(OMITTED)}")
+assert result.stderr.splitlines()[:-1] == [
+    f"hexstamp: note: p{(at - BASE) // 256} covers omitted bytes, from 0x{at:08X}" for [at] in reversed(OMITTED)
+]

@@ -40,6 +40,14 @@ mkdir batch
 expect_exit 0 "$PROGRAM" stamp loader.hex --fields fields.txt --units units.csv -o batch
 expect_text batch/7.hex :0100100007E8
 
+# A batch comes with its notes about omitted bytes, even if the line that follows can't be printed.
+echo 'sum 0x20 crc32le range=0x0-0x3 fill=0xFF' >> fields.txt
+to_full_device() { "$@" > /dev/full; }
+expect_exit 3 to_full_device "$PROGRAM" stamp loader.hex --fields fields.txt --units units.csv \
+  -o noted --omit 0x1-0x2
+test -f noted/7.hex
+expect_text err 'sum covers omitted bytes, from 0x00000001'
+
 expect_exit 2 "$PROGRAM" merge missing
 expect_text err 'no such file or folder'
 
