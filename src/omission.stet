@@ -117,9 +117,7 @@ pub fn Omission.remove_from(self, edit image: Image) -> Int {
 // The bytes that `remove_from` would remove.
 fn Omission.part_of(self, image: Image) -> Image {
   claim every address: Int {
-    every byte: u8 {
-      puts(result.runs, address, byte) == (puts(image.runs, address, byte) and @has(address))
-    }
+    result.byte_at(address) == if @has(address) { image.byte_at(address) } else { none }
   }
 
   claim never panics
@@ -127,7 +125,14 @@ fn Omission.part_of(self, image: Image) -> Image {
   // Unlike the user's ranges, these don't overlap, so no byte is copied twice.
   omitted = Omission.new(@kept).kept
   parts = omitted.flat_map(range => image.between(range.first, range.last + 1))
-  memory.assemble(parts) catch _ { panic("the parts of one image agree") }
+  lost = memory.assemble(parts) catch _ { panic("the parts of one image agree") }
+  prove every address: Int {
+    every byte: u8 {
+      (lost.byte_at(address) == byte) == (@has(address) and image.byte_at(address) == byte)
+    }
+  }
+
+  lost
 }
 
 // A checksum that covers omitted bytes, and the lowest address of those.
@@ -144,10 +149,54 @@ pub spec fn Omission.affects(self, field: Field, image: Image, address: Int) -> 
 // The checksums that may be wrong once the image's omitted bytes are programmed, in the order
 // given.
 pub fn Omission.affected(self, declared: [Field], image: Image) -> List<Affected> {
+  // None is left out, and no lower address is passed over.
+  claim every field in declared {
+    every address: Int {
+      if @affects(field, image, address) {
+        any found in result { found.name == field.name and found.from <= address }
+      }
+    }
+  }
+
+  // There's no false alarm.
+  claim every found in result {
+    any field in declared {
+      field.name == found.name and @affects(field, image, found.from)
+    }
+  }
+
   lost = @part_of(image)
-  declared.filter_map(field => {
-    :checksum(checksum) = field.encoding else return none
-    from = try checksum.ranges.filter_map(range => lost.first_used(range)).min()
-    Affected { name: field.name, from }
-  })
+  var checksums = List<Affected>()
+  for done, field in declared {
+    invariant every earlier in declared[..done] {
+      every address: Int {
+        if @affects(earlier, image, address) {
+          any found in checksums { found.name == earlier.name and found.from <= address }
+        }
+      }
+    }
+
+    invariant every found in checksums {
+      any earlier in declared {
+        earlier.name == found.name and @affects(earlier, image, found.from)
+      }
+    }
+
+    if field.encoding is :checksum(checksum) and lowest_used(lost, checksum.ranges) is some(from) {
+      checksums.push(Affected { name: field.name, from })
+    }
+  }
+
+  checksums
+}
+
+fn lowest_used(image: Image, ranges: [Range]) -> Address? {
+  claim if result is some(lowest) { covers(ranges, lowest) and image.byte_at(lowest) is not none }
+  claim every address: Int {
+    if covers(ranges, address) and image.byte_at(address) is not none {
+      result is some(lowest) and lowest <= address
+    }
+  }
+
+  ranges.filter_map(range => image.first_used(range)).min()
 }
