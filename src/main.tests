@@ -44,6 +44,28 @@ test "merge writes the first file's format, unless it's told otherwise" with sce
   })
 }
 
+fn only_hex(name: Str) -> CommandResult {
+  failed(2, "\"{name}\" names a binary file, but only hex formats are written")
+}
+
+test "merge doesn't write hex text to fw.bin, and fw.S3 gets S-records" with scenarios {
+  with_tool(() => {
+    write_file("loader.hex", module_loader)
+    expect run_command("merge loader.hex -o fw.bin") == only_hex("fw.bin")
+    expect run_command("merge absent units.csv -o fw.bin") == only_hex("fw.bin")
+    expect read_file("fw.bin") is none
+    expect run_command("merge loader.hex -o fw.S3") == CommandResult {}
+    expect run_command("merge fw.S3").stdout == """
+      S0030000FC
+      S315080000000020002009000008FEE700BF00BF00BF6F
+      S315080000106C6F6164657220312E30000000000000AC
+      S5030002FA
+      S70508000000F2
+
+      """
+  })
+}
+
 test "a disagreement is refused, with the line of each byte" with scenarios {
   with_tool(() => {
     write_file("old.hex", "\u{feff}\n:01000400AA51\n:00000001FF\n")
