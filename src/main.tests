@@ -66,6 +66,38 @@ test "merge doesn't write hex text to fw.bin, and fw.S3 gets S-records" with sce
   })
 }
 
+// What a programmer takes a file to hold, from its name.
+table Promise | names: Str {
+  binary      | "a.bin a.elf a.hex.bin .bin"
+  ihex        | "a.hex a.ihex a.ihx a.bin.hex"
+  srec        | "a.srec a.s19 a.s28 a.s37 a.mot a.s1 a.s2 a.s3 a.sx"
+  nothing     | "a.txt a.s4 a.bin2 cabin bin a.bin/b"
+}
+
+test "without --format, a merged file holds what its name promises, or is left alone"
+    with scenarios {
+  promise = each(Promise.all)
+  names = each(copy promise.names, promise.names.upper_ascii())
+  (inputs, as_first) =
+    each(("loader.hex app.s19", merged_ihex), ("app.s19 loader.hex", merged_srec))
+  with_tool(() => {
+    for name in names.words() {
+      write_file(name, "earlier")
+      expect run_command("merge {inputs} -o {name}")
+        == if promise is :binary { only_hex(name) } else { CommandResult {} }
+      expect read_file(name) == match promise {
+        :binary => "earlier"
+        :ihex => merged_ihex
+        :srec => merged_srec
+        :nothing => as_first
+      }
+
+      expect run_command("merge {inputs} -o {name} --format ihex") == CommandResult {}
+      expect read_file(name) == merged_ihex
+    }
+  })
+}
+
 test "a disagreement is refused, with the line of each byte" with scenarios {
   with_tool(() => {
     write_file("old.hex", "\u{feff}\n:01000400AA51\n:00000001FF\n")
