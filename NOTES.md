@@ -79,6 +79,8 @@
   on a terminal, `stamp`'s line on standard output comes between them and the count. A checksum that
   only covers such a checksum gets no note.
 - If several fields have an omitted address, the refusal gives the lowest such address.
+- `merge` refuses a name that ends in `.bin` or `.elf` before it reads any file. `stamp -o` names a
+  folder, so its ending means nothing.
 - `merge -o` replaces an existing file, unless it's an input. `stamp -o` needs the folder's parent
   to exist, and can't be `.` or a link, since the finished folder is renamed into place. So an empty
   folder that was there is replaced, and loses its group and any access list.

@@ -15,6 +15,7 @@ pub table Format | extension: Str {
 pub table format_for_extension(extension: Str) -> Format? {
   "hex" or "ihex" or "ihx"                   => :ihex
   "srec" or "s19" or "s28" or "s37" or "mot" => :srec
+  "s1" or "s2" or "s3" or "sx"               => :srec
   else                                       => none
 }
 

@@ -302,11 +302,12 @@ fn merge(files: Files, options: MergeOptions) {
   }
 
   omission = read_omission(options.omit)
+  asked_format = options.format else format_of_name(options.out)
   inputs = read_inputs(files)
   if options.out is some(out) { refuse_to_replace(files, out) }
   var combined = combine(inputs)
   omitted_bytes = omission.remove_from(edit combined.image)
-  format = options.format else format_of_name(options.out) else inputs[0].format
+  format = asked_format else inputs[0].format
   text = format.write(combined.image, combined.start())
   io.save_or_print(options.out?.path(), add => add(text)) catch e {
     fail Failure.write_failed(e.unquoted())
@@ -330,8 +331,13 @@ fn refuse_to_replace(files: [cli.File], out: cli.File) {
 }
 
 fn format_of_name(file: cli.File?) -> Format? {
-  (_, extension) = (try file).text().cut_last('.')
-  firmware.format_for_extension((try extension).lower_ascii())
+  name = (try file).text()
+  extension = (try name.cut_last('.').1).lower_ascii()
+  if extension is "bin" | "elf" {
+    fail Failure.cannot_start("\"{name}\" names a binary file, but only hex formats are written")
+  }
+
+  firmware.format_for_extension(extension)
 }
 
 fn print_map(files: Files, options: MapOptions) {
