@@ -1,0 +1,44 @@
+#!/usr/bin/env python3
+"""Stamps one unit of a sensor of 640 by 480 pixels, whose table has a column for each pixel."""
+import os
+import resource
+import shutil
+import struct
+import subprocess
+from pathlib import Path
+
+from model import read
+
+PIXELS = range(640 * 480)
+BASE = 0x0800_0000
+MAX_SECONDS = 5
+
+
+def value(pixel):
+    return pixel % 65521 - 32768
+
+
+def limit_time():
+    """The limit is on CPU time, which a busy machine or a slow disk hardly changes."""
+    resource.setrlimit(resource.RLIMIT_CPU, (MAX_SECONDS, MAX_SECONDS))
+
+
+def stamp(pixels):
+    """Declares a field for each of these pixels, in this order, and checks the unit's bytes."""
+    lines = [f"p{pixel} {BASE + 2 * pixel:#x} i16le\n" for pixel in pixels]
+    Path("fields").write_text("serial 0x0 u8\n" + "".join(lines))
+    command = "stamp firmware --fields fields --units units -o batch".split()
+    subprocess.run([os.environ["PROGRAM"], *command], check=True, capture_output=True, preexec_fn=limit_time)
+    memory, _ = read(Path("batch/1.hex").read_text())
+    shutil.rmtree("batch")
+    for pixel in pixels:
+        at = BASE + 2 * pixel
+        assert bytes([memory[at], memory[at + 1]]) == struct.pack("<h", value(pixel)), pixel
+
+
+Path("firmware").write_text(":00000001FF\n")
+titles = ",".join(f"p{pixel}" for pixel in PIXELS)
+values = ",".join(str(value(pixel)) for pixel in PIXELS)
+Path("units").write_text(f"serial,{titles}\n1,{values}\n")
+
+stamp(PIXELS)
