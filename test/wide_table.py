@@ -1,6 +1,7 @@
 #!/usr/bin/env python3
 """Stamps one unit of a sensor of 640 by 480 pixels, whose table has a column for each pixel."""
 import os
+import random
 import resource
 import shutil
 import struct
@@ -23,9 +24,10 @@ def limit_time():
     resource.setrlimit(resource.RLIMIT_CPU, (MAX_SECONDS, MAX_SECONDS))
 
 
-def stamp(pixels):
+def stamp(pixels, checksums=0):
     """Declares a field for each of these pixels, in this order, and checks the unit's bytes."""
     lines = [f"p{pixel} {BASE + 2 * pixel:#x} i16le\n" for pixel in pixels]
+    lines += [f"c{i} {2 * i + 1:#x} ccitt16le range=0x0-0x0\n" for i in range(checksums)]
     Path("fields").write_text("serial 0x0 u8\n" + "".join(lines))
     command = "stamp firmware --fields fields --units units -o batch".split()
     subprocess.run([os.environ["PROGRAM"], *command], check=True, capture_output=True, preexec_fn=limit_time)
@@ -42,3 +44,11 @@ values = ",".join(str(value(pixel)) for pixel in PIXELS)
 Path("units").write_text(f"serial,{titles}\n1,{values}\n")
 
 stamp(PIXELS)
+
+# The order of the fields doesn't matter.
+stamp(PIXELS[::-1])
+stamp(random.Random(0).sample(PIXELS, len(PIXELS)))
+
+# Nor do columns that have no field, or fields that have no column.
+stamp(PIXELS[::2])
+stamp([], checksums=len(PIXELS) // 4)
