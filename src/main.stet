@@ -248,8 +248,9 @@ fn read_batch(options: StampOptions, layout: Layout) -> Batch {
     fail refusal(options.units, mistake.line, mistake.message)
   }
 
+  checksum_names = Set.of(layout.checksums.map(field => field.name))
   for column in batch.unused_columns {
-    if layout.checksums.any(field => field.name == column.title) {
+    if checksum_names.has(column.title) {
       fail Failure.refused(
         "{options.units.text()} has a column called {column.title}, but that's a checksum, which is computed"
       )

@@ -63,8 +63,9 @@ pub fn read(text: Str, declared: [Field], serial_column: Str) -> Batch {
 
   rows = read_rows(text)
   header = rows.first() else fail Mistake { line: 1, message: "the table is empty" }
-  serial_at = header.column(serial_column)
-  columns = declared.map(field => header.column(field.name))
+  places = header.places()
+  serial_at = header.column(serial_column, places)
+  columns = declared.map(field => header.column(field.name, places))
   if rows.size == 1 {
     fail Mistake { line: header.line, message: "the table has no units" }
   }
@@ -113,12 +114,11 @@ fn unused_columns(rows: [Row], declared: [Field]) -> List<Column> {
   proved require rows.size > 0, every row in rows { row.cells.size == rows[0].cells.size }
   claim accounts_for_cells(rows, declared, result)
 
+  names = Set.of(declared.map(field => field.name))
   var unused = List<Column>()
   for at, title in rows[0].cells {
     is_blank = rows.all(row => row.cells[at].is_empty())
-    if not is_blank and not declared.any(field => field.name == title) {
-      unused.push(Column { at, title })
-    }
+    if not is_blank and not names.has(title) { unused.push(Column { at, title }) }
   }
 
   unused
@@ -222,17 +222,42 @@ fn read_rows(text: Str) -> List<Row> {
   rows
 }
 
-fn Row.column(self, name: Str) -> Int {
+// The first column that has a title, and whether another has it too.
+type Place { at: Int, is_repeated: Bool }
+
+spec fn are_places(places: Map<Text, Place>, titles: [Text]) -> Bool {
+  every name: Text {
+    places.get(name)?.at == titles.find_where(title => title == name)
+      and (places.get(name)?.is_repeated == true) == (titles.count(title => title == name) > 1)
+  }
+}
+
+fn Row.places(self) -> Map<Text, Place> {
+  claim are_places(result, @cells)
+
+  var places = Map<Text, Place>()
+  for at, title in @cells {
+    invariant are_places(places, @cells[..at])
+
+    first = places.get(title)?.at else at
+    places[title] = Place { at: first, is_repeated: first < at }
+  }
+
+  places
+}
+
+fn Row.column(self, name: Str, places: Map<Text, Place>) -> Int {
+  proved require are_places(places, @cells)
   claim succeeds == @has_one(name)
   claim if succeeds { @cells.find_where(title => title == name) == result }
 
-  at = @cells.find_where(cell => cell == name)
+  place = places.get(name)
     else fail Mistake { line: @line, message: "there's no column called {name}" }
-  if @cells.count(cell => cell == name) > 1 {
+  if place.is_repeated {
     fail Mistake { line: @line, message: "there's more than one column called {name}" }
   }
 
-  at
+  place.at
 }
 
 // A serial number also names its unit's file.
