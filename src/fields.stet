@@ -1,6 +1,7 @@
 // The fields file, in which each line declares a field: NAME ADDRESS TYPE, and perhaps scale=N.
 // A checksum has range=FIRST-LAST,… instead, and perhaps fill=BYTE.
 import graph
+import sorted { SortedMap }
 import ./checksums { Algorithm, Checksum }
 import ./encoding { Encoding, Integer, Length, Order, Scale, Width }
 import ./memory { Address, Range, address_count, address_text, read_address }
@@ -90,8 +91,10 @@ pub data Mistake { line: Int, message: Text }
 type Declaration { line: Int, is_checksum: Bool }
 
 pub fn read(text: Str) -> Layout {
-  var fields = List<Field>(), names = Map<Text, Declaration>()
+  var by_end = SortedMap<Int, Field>(), names = Map<Text, Declaration>()
   for index, line in text.trim_prefix("\u{feff}").lines() {
+    invariant is_by_end(by_end)
+
     // An editor shows a new line there, which a comment would swallow.
     if line.trim().has('\r') {
       fail Mistake { line: index + 1, message: "a CR isn't followed by an LF" }
@@ -109,27 +112,39 @@ pub fn read(text: Str) -> Layout {
       }
     }
 
-    add(edit fields, field, index + 1)
+    add(edit by_end, field, index + 1)
   }
 
+  fields = by_end.values()
   if fields.is_empty() { fail Mistake { line: 1, message: "no field is declared" } }
   checksums = computing_order(fields) catch ring { fail ring.mistake(names) }
   Layout { fields, checksums }
 }
 
-fn add(edit fields: List<Field>, take field: Field, line: Int) {
-  proved require are_in_order(fields)
-  claim are_in_order(fields)
+// Whether each field's key is its end, and no two of them overlap.
+spec fn is_by_end(fields: SortedMap<Int, Field>) -> Bool {
+  fields.is_valid() and every entry in fields.entries() {
+    entry.key == entry.value.end() and every other in fields.entries() {
+      if other.key < entry.key { other.key <= entry.value.start }
+    }
+  }
+}
+
+fn add(edit fields: SortedMap<Int, Field>, take field: Field, line: Int) {
+  proved require is_by_end(fields)
+  claim is_by_end(fields)
 
   // Only a field that really overlaps another is refused.
-  claim fails == any other in old fields { other.start < field.end() and field.start < other.end() }
-
-  at = count_before(fields, field.start)
-  if fields.get(at) is some(next) and next.start < field.end() {
-    fail Mistake { line, message: "{field.name} overlaps {next.name}" }
+  claim fails == any other in (old fields).entries() {
+    other.value.start < field.end() and field.start < other.value.end()
   }
 
-  fields.insert(at, field)
+  var later = fields.iter().greater_than(field.start)
+  if later.next() is some(next) and next.value.start < field.end() {
+    fail Mistake { line, message: "{field.name} overlaps {next.value.name}" }
+  }
+
+  _ = fields.put(field.end(), field)
 }
 
 // Checksums that each cover the next, and whose last covers the first.
