@@ -117,6 +117,12 @@ fn unused_columns(rows: [Row], declared: [Field]) -> List<Column> {
   names = Set.of(declared.map(field => field.name))
   var unused = List<Column>()
   for at, title in rows[0].cells {
+    invariant every earlier in 0..at {
+      (every row in rows { row.cells[earlier].is_empty() })
+        or (any field in declared { rows[0].cells[earlier] == field.name })
+        or any column in unused { column.at == earlier }
+    }
+
     is_blank = rows.all(row => row.cells[at].is_empty())
     if not is_blank and not names.has(title) { unused.push(Column { at, title }) }
   }
