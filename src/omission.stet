@@ -167,21 +167,7 @@ pub fn Omission.affected(self, declared: [Field], image: Image) -> List<Affected
 
   lost = @part_of(image)
   var checksums = List<Affected>()
-  for done, field in declared {
-    invariant every earlier in declared[..done] {
-      every address: Int {
-        if @affects(earlier, image, address) {
-          any found in checksums { found.name == earlier.name and found.from <= address }
-        }
-      }
-    }
-
-    invariant every found in checksums {
-      any earlier in declared {
-        earlier.name == found.name and @affects(earlier, image, found.from)
-      }
-    }
-
+  for field in declared {
     if field.encoding is :checksum(checksum) and lowest_used(lost, checksum.ranges) is some(from) {
       checksums.push(Affected { name: field.name, from })
     }

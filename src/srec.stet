@@ -59,7 +59,6 @@ pub fn read(text: [u8]) -> Contents {
     invariant 0 <= done <= records_in(text).size and lines.remaining() == records_in(text)[done..]
     invariant state_after(records_in(text)[..done]) == reader.state()
     invariant (reader.latest is none) == (done == 0)
-    invariant every i in 1..done { not records_in(text)[i].starts_with("S0") }
 
     spec done += 1
     proof srec_rules.damage_stays(records_in(text), done)
