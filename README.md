@@ -17,8 +17,14 @@ copy to your PATH as `hexstamp`.
 - `check` says whether each checksum is right in a module that's been read back.
 
 `--format ihex` or `--format srec` chooses what's written. Otherwise `merge` goes by the extension of
-`-o`, if it's a usual one, and the default is the first input's format. **List the loader first,**
+`-o`, in capitals or not, and the default is the first input's format. **List the loader first,**
 since the first start address is the one that's kept.
+
+| The name ends in | Without `--format`, `merge` writes |
+|-|-|
+| `.hex`, `.ihex`, `.ihx` | Intel HEX |
+| `.srec`, `.s19`, `.s28`, `.s37`, `.s1`, `.s2`, `.s3`, `.sx`, `.mot` | S-records |
+| `.bin`, `.elf` | Nothing. It's a wrong command line, since only hex formats are written. |
 
 The exit code is 1 if an input is refused or a checksum is wrong, 2 for a wrong command line or a
 file that can't be read, and 3 if the output can't be written. Notes go to standard error, and change
@@ -40,14 +46,15 @@ it's a checksum.
 | `u8`, `i8`, `u16le`, `i16be`, `u24le` … `i64be` | Whole numbers, in decimal or as `0x1F`. `u` is unsigned and `i` is two's complement. `le` and `be` give the byte order. |
 | An integer type with `scale=N` | Decimals, such as `1.0023` or `1.5e-4`. They're multiplied by the whole number N and rounded to the nearest, with a tie going away from zero. |
 | `f32le`, `f32be`, `f64le`, `f64be` | Decimals, stored as the nearest IEEE 754 float. |
-| `text:N` | Up to N printable ASCII characters, padded with zero bytes. A number that a spreadsheet may have shortened, such as `8.61235E+14`, is refused. |
+| `text:N` | Up to N printable ASCII characters, padded with zero bytes. A number that a spreadsheet may have shortened, such as `8.61235E+14`, is refused. So are its errors: `#N/A`, `#REF!`, `#VALUE!`, `#DIV/0!`, `#NAME?`, `#NUM!`, `#NULL!`, `#SPILL!`, `#CALC!`, `#ERROR!`, and a cell of nothing but three or more `#`. |
 | `hex:N` | Exactly N bytes as hex digits, such as a MAC address. |
 
 A field replaces any firmware bytes under it, so look at the map when you declare a new one.
 
 The table of units is CSV in UTF-8, with a header row. Its serial numbers are in the column `serial`,
 or the one that `--serial` names. `stamp` refuses a fields file in which any field of that column is a
-float or has a scale. NOTES.md has the finer rules.
+float or has a scale. A heading may have a line break, but no cell below the header may, since that's
+how two ditto marks join their rows. Write a lone quote as `""""`. NOTES.md has the finer rules.
 
     serial,gain,offset,drift
     SZ27-0001,1.0023,-12,1.5e-4
@@ -112,14 +119,18 @@ the omitted addresses at which any input has a byte. If that's not what you expe
   and leaves those bytes of it out.
 - To a checksum that covers it, an omitted address is empty. So it counts as the `fill`, and without
   one `stamp` refuses it.
+- If an input has a byte there, the module may fail `check` once that byte is programmed. So `stamp`
+  prints a note for each such checksum, with the lowest such address, as in `app_crc covers omitted
+  bytes, from 0x08001020`. They come in the order of the checksums' addresses, before the count. A run
+  that fails has none, unless it may have left its batch in place.
 
 ## What's proved, and what's tested
 These steps of the program are proved, for every input. The list after them says what's only tested.
 - **Reading.** A hex file is refused just when it breaks its format's rules, as with a wrong checksum
   or no end. Otherwise each byte gets the address that the file gives it, with base records, the wrap
   in a segment and all three widths of S-record. Intel HEX is refused if adding its type 02 and type
-  04 bases would move a data record. Those rules are written out apart from the code, in
-  src/hex_rules.stet, src/intel_rules.stet and src/srec_rules.stet.
+  04 bases would move a data record, and S-records if any but the first is a header. Those rules are
+  written out apart from the code, in src/hex_rules.stet, src/intel_rules.stet and src/srec_rules.stet.
 - **Writing.** What's written is valid by the same rules, checksums included. It has every byte of
   the image at its address, and no others, and it reads back the same. It has the start address too,
   unless that's 0 in S-records.
@@ -127,9 +138,9 @@ These steps of the program are proved, for every input. The list after them says
   the refusal names two such records. Otherwise the image has every byte of every input, and no
   others, and the first input that has a start address gives it.
 - **Values.** An integer, text or hex cell is refused just when it's empty, isn't written as its type
-  asks, doesn't fit, or is text in the form of a shortened number. An integer field gets the cell's
-  exact number. A scaled one is rounded once, with a tie going away from zero, so a tiny value
-  becomes 0. Text and hex are there in full. For a float, just the byte order is proved.
+  asks, doesn't fit, or is text that's a shortened number or one of the errors above. An integer field
+  gets the cell's exact number. A scaled one is rounded once, with a tie going away from zero, so a tiny
+  value becomes 0. Text and hex are there in full. For a float, just the byte order is proved.
 - **Units.** Each row after the header becomes a unit, and each of its fields, checksums aside, gets
   that row's cell in the column of that name. A table that keeps NOTES.md's rules is read without a
   refusal. A cell that has no field is empty, or its column is listed as unused.
@@ -145,7 +156,8 @@ These steps of the program are proved, for every input. The list after them says
   So a stamped image passes after it's written in either format and read back, if those steps finish.
 - **Omitting.** No image that's turned into a hex file has a byte at an omitted address. The image that
   `merge` writes has every other byte of every input, at its address, and the first start address.
-  `stamp` refuses a field as omitted just when one of its addresses is.
+  `stamp` refuses a field as omitted just when one of its addresses is. It finds just the checksums
+  that cover an omitted byte, and the lowest such address for each.
 - **The map's** regions list every address once, in order, each with its right use, inputs and field.
   An omitted address is empty.
 - **Saving.** `stamp` starts to write only after the inputs and the table have been accepted, and
@@ -159,11 +171,16 @@ jobs, which are only tested:
   the start address and that unit's own values.
 - Reading the fields file, splitting the CSV into rows and trimmed cells, skipping empty rows, and
   splitting a decimal into its sign, digits and exponent.
+- Refusing a line break in a cell, so that each line below the header is a row of its own.
+- Choosing a format from the output's name, and refusing `.bin` and `.elf`.
 - Finding the nearest float, which may be 0, and refusing `nan`, `inf` or a number too large for one.
 - The arithmetic of the four CRCs, which stamping and checking share. They're compared with the table's
   check values, with models that take a bit at a time, and two of them with Python's on 16 MiB.
 - Which checksums the fields file is refused for, and refusing a column that has a checksum's name.
 - Reading the ranges of `--omit`, counting the omitted bytes, and that `stamp` omits no others.
+- That each batch comes with its notes about checksums, in order, even if the disk or the last print
+  fails.
+- That one unit with a column for each of 640 by 480 pixels takes only seconds.
 - The lines that `check` prints, and its exit code.
 - Finding S-records of mixed widths, and a last row that has no line end.
 - Printing the map, its total and the notes, the line numbers in messages, and that the S-records
@@ -181,6 +198,15 @@ Checked at run time: that each value passed to stamping has its field's size.
   point and digits, and then `E+` and digits. It does so even if that's a real code, such as `1E+3`.
   It accepts `8.61235e+14`, `8,61235E+14` and `861235000000000`, and can't tell that leading zeros
   were lost. Float and scaled fields accept `8.61235E+14`.
+- **A failed lookup.** A text field only refuses a trimmed cell that's exactly one of the errors above.
+  It does so even if that's a real label, such as `###`. It accepts `#n/a`, `##`, `LOT-#N/A`, other
+  errors such as `#BUSY!`, `#NV` and `Err:502`, and a lookup that gave `0`, `N/A` or the wrong row.
+  Columns with no field aren't checked.
+- **Ditto marks.** A line break below the header is refused even in a real remark, in a column with no
+  field. Headings aren't checked, so a stray quote that opens one, and is closed on a later line, still
+  takes the units up to there into the header. Only the count and the note about unused columns show
+  it. A mark that's properly quoted, as a spreadsheet saves it, doesn't repeat the cell above: a text
+  field gets the `"` itself.
 - **Two kinds of base in Intel HEX.** A data record is only refused while the other kind isn't 0, so
   a file that sets one back to 0 before it uses the other is accepted. A record that runs past the end
   of a type 02 segment wraps around, as Intel specifies, although GNU objcopy carries on.
@@ -189,8 +215,11 @@ Checked at run time: that each value passed to stamping has its field's size.
   differs from the first's. Either of the two may be the damaged one, and in a file that was already
   mixed the note may be the same as ever. There's no note if a file's only data record is damaged,
   or if all are damaged alike. Without a count record, there's also none if a header becomes data of
-  the same width as the rest, or if data becomes a header and is lost. That can happen to an S1 record
-  at address 0, an S2 below 0x100 or an S3 below 0x10000.
+  the same width as the rest.
+- **Data that becomes a header.** An S0 is refused unless it's the file's first record. That includes
+  sound files that have several, as when a tool writes one for each module or each line of a comment.
+  In a file with neither a header nor a count, the first record is still lost with no note if its digit
+  becomes 0. That can happen to an S1 record at address 0, an S2 below 0x100 or an S3 below 0x10000.
 - **A table that's cut short.** If no LF follows the last unit's row, the unit is still stamped, and
   a note names it. A whole table that just lacks its last line end gets the same note. There's none if
   the cut came between two rows, or if an editor has since added the line end, so compare the count
@@ -201,7 +230,9 @@ Checked at run time: that each value passed to stamping has its field's size.
   flash. `check` counts any address that's missing from a dump as the fill, so it can accept a partial
   dump although the module has other bytes in those gaps.
 - **Omitted bytes that are programmed later.** A checksum that covers them counts them as its fill, so
-  it's right for the file, but may be wrong on the module once they're there. `merge` knows no fields,
-  so omitting bytes from a file that's already stamped can leave its checksums wrong.
+  it's right for the file, but may be wrong on the module once they're there. `stamp` only notes
+  that for bytes that are in its inputs, and a run that's killed just as its batch appears may not get
+  to. `merge` knows no fields, so omitting bytes from a file that's already stamped can leave its
+  checksums wrong, with no note.
 - **Other damage that leaves a valid file** isn't noticed. That includes a lost line in Intel HEX or
   in S-records that have no count, and S-records that are cut off just after their count.
