@@ -2,45 +2,36 @@
 import server/scenarios {
   CommandResult, check_all_or_nothing, check_concurrent, read_file, run_command, write_file,
 }
+import ./main_samples {
+  Sample, covers_note, cut_short_note, failed, mixed_widths_note, omitted_note, sensor,
+  stamp_command, start_note, tiny, tiny_as_ihex, tiny_as_srec, tiny_map, untrimmed, unwanted,
+}
 import ./samples { Stretch, image_near_edges }
 
-// The loader has 01 02 03 04 at 0. The application has 03 04 05 at 2, and FF FF FF FF at 0x10.
-const loader = ":0400000001020304F2\n:00000001FF\n"
-const application = "S1060002030405EB\nS1070010FFFFFFFFEC\nS9030000FC\n"
-
-const merged_ihex = ":050000000102030405EC\n:04001000FFFFFFFFF0\n:00000001FF\n"
-const merged_srec = "S0030000FC\nS10800000102030405E8\nS1070010FFFFFFFFEC\nS5030002FA\nS9030000FC\n"
-
-const declared = "serial 0x10 text:2\ngain 0x13 i16le scale=100\n"
-const unit_table = "serial,gain\nA1,1.5\nB,-0.02\n"
-
-fn with_tool(scene: fn()) {
+// Runs the scene on a machine that has the program and the sample's four files.
+fn with_sample(sample: Sample, scene: fn()) {
   scenarios.run(
     main,
     autostart: false,
     files: [
-      ("loader.hex", loader),
-      ("app.s19", application),
-      ("fields.txt", declared),
-      ("units.csv", unit_table),
+      ("loader.hex", sample.loader),
+      ("app.srec", sample.application),
+      ("fields.txt", sample.fields),
+      ("units.csv", sample.units),
     ],
     scene,
   )
 }
 
-fn failed(exit_code: Int, message: Str) -> CommandResult {
-  CommandResult { exit_code, stderr: "hexstamp: {message}\n" }
-}
-
 test "merge writes the first file's format, unless it's told otherwise" with scenarios {
-  with_tool(() => {
-    expect run_command("merge loader.hex app.s19") == CommandResult { stdout: merged_ihex }
-    expect run_command("merge app.s19 loader.hex") == CommandResult { stdout: merged_srec }
-    expect run_command("merge loader.hex app.s19 --format srec").stdout == merged_srec
-    expect run_command("merge loader.hex app.s19 -o all.S19") == CommandResult {}
-    expect read_file("all.S19") == merged_srec
-    expect run_command("merge loader.hex app.s19 -o all.S19 --format ihex") == CommandResult {}
-    expect read_file("all.S19") == merged_ihex
+  with_sample(tiny, () => {
+    expect run_command("merge loader.hex app.srec") == CommandResult { stdout: tiny_as_ihex }
+    expect run_command("merge app.srec loader.hex") == CommandResult { stdout: tiny_as_srec }
+    expect run_command("merge loader.hex app.srec --format srec").stdout == tiny_as_srec
+    expect run_command("merge loader.hex app.srec -o all.S19") == CommandResult {}
+    expect read_file("all.S19") == tiny_as_srec
+    expect run_command("merge loader.hex app.srec -o all.S19 --format ihex") == CommandResult {}
+    expect read_file("all.S19") == tiny_as_ihex
   })
 }
 
@@ -49,8 +40,7 @@ fn only_hex(name: Str) -> CommandResult {
 }
 
 test "merge doesn't write hex text to fw.bin, and fw.S3 gets S-records" with scenarios {
-  with_tool(() => {
-    write_file("loader.hex", module_loader)
+  with_sample(sensor, () => {
     expect run_command("merge loader.hex -o fw.bin") == only_hex("fw.bin")
     expect run_command("merge absent units.csv -o fw.bin") == only_hex("fw.bin")
     expect read_file("fw.bin") is none
@@ -79,30 +69,30 @@ test "without --format, a merged file holds what its name promises, or is left a
   promise = each(Promise.all)
   names = each(copy promise.names, promise.names.upper_ascii())
   (inputs, as_first) =
-    each(("loader.hex app.s19", merged_ihex), ("app.s19 loader.hex", merged_srec))
-  with_tool(() => {
+    each(("loader.hex app.srec", tiny_as_ihex), ("app.srec loader.hex", tiny_as_srec))
+  with_sample(tiny, () => {
     for name in names.words() {
       write_file(name, "earlier")
       expect run_command("merge {inputs} -o {name}")
         == if promise is :binary { only_hex(name) } else { CommandResult {} }
       expect read_file(name) == match promise {
         :binary => "earlier"
-        :ihex => merged_ihex
-        :srec => merged_srec
+        :ihex => tiny_as_ihex
+        :srec => tiny_as_srec
         :nothing => as_first
       }
 
       expect run_command("merge {inputs} -o {name} --format ihex") == CommandResult {}
-      expect read_file(name) == merged_ihex
+      expect read_file(name) == tiny_as_ihex
     }
   })
 }
 
 test "a disagreement is refused, with the line of each byte" with scenarios {
-  with_tool(() => {
+  with_sample(tiny, () => {
     write_file("old.hex", "\u{feff}\n:01000400AA51\n:00000001FF\n")
-    expect run_command("merge loader.hex old.hex app.s19 -o all.hex")
-      == failed(1, "the inputs disagree at 0x00000004: old.hex:2 has 0xAA, but app.s19:1 has 0x05")
+    expect run_command("merge loader.hex old.hex app.srec -o all.hex")
+      == failed(1, "the inputs disagree at 0x00000004: old.hex:2 has 0xAA, but app.srec:1 has 0x05")
     expect read_file("all.hex") is none
 
     write_file("twice.hex", ":01000400AA51\n:01000400AB50\n:00000001FF\n")
@@ -114,7 +104,7 @@ test "a disagreement is refused, with the line of each byte" with scenarios {
 }
 
 test "the first start address is kept, and any other is reported" with scenarios {
-  with_tool(() => {
+  with_sample(tiny, () => {
     write_file("a.hex", ":04000005080001C12D\n:00000001FF\n")
     write_file("b.s19", "S9031234B6\n")
     expect run_command("merge a.hex b.s19 a.hex") == CommandResult {
@@ -125,25 +115,25 @@ test "the first start address is kept, and any other is reported" with scenarios
 }
 
 test "each failure of merge has its message and exit code" with scenarios {
-  with_tool(() => {
-    write_file("bad.hex", loader.replace("F2", "F3"))
+  with_sample(tiny, () => {
+    write_file("bad.hex", tiny.loader.replace("F2", "F3"))
     write_file("empty.hex", "")
     expect run_command("merge bad.hex") == failed(1, "bad.hex:1: the record's checksum is wrong")
     expect run_command("merge empty.hex")
       == failed(1, "empty.hex:1: the file is neither Intel HEX nor S-records")
     expect run_command("merge absent") == failed(2, "absent: no such file or folder")
     expect run_command("merge").exit_code == 2
-    expect run_command("merge loader.hex app.s19 -o ./app.s19")
-      == failed(2, "./app.s19 is one of the inputs")
-    expect read_file("app.s19") == application
+    expect run_command("merge loader.hex app.srec -o ./app.srec")
+      == failed(2, "./app.srec is one of the inputs")
+    expect read_file("app.srec") == tiny.application
     expect run_command("merge loader.hex -o absent/all.hex")
       == failed(3, "absent/all.hex: no such file or folder")
   })
 }
 
 test "Intel HEX has to set one kind of base back to 0 before it uses the other" with scenarios {
-  with_tool(() => {
-    write_file("app.hex", ":020000040800F2\n:020000020000FC\n{loader}")
+  with_sample(tiny, () => {
+    write_file("app.hex", ":020000040800F2\n:020000020000FC\n{tiny.loader}")
     expect run_command("merge app.hex -o all.hex") == failed(
       1,
       "app.hex:3: the other kind of base (type 02 or 04) wasn't set back to 0, so tools disagree on this record's address",
@@ -152,52 +142,36 @@ test "Intel HEX has to set one kind of base back to 0 before it uses the other" 
 
     write_file(
       "app.hex",
-      ":020000021000EC\n:01000000AA55\n:020000020000FC\n:020000040800F2\n{loader}",
+      ":020000021000EC\n:01000000AA55\n:020000020000FC\n:020000040800F2\n{tiny.loader}",
     )
     expect run_command("merge app.hex")
-      == CommandResult { stdout: ":020000040001F9\n:01000000AA55\n:020000040800F2\n{loader}" }
+      == CommandResult { stdout: ":020000040001F9\n:01000000AA55\n:020000040800F2\n{tiny.loader}" }
   })
 }
 
 test "none of the inputs can be the output" with scenarios {
-  with_tool(() => {
-    write_file("third.hex", loader)
-    for out in ["loader.hex", "app.s19", "third.hex"] {
-      expect run_command("merge loader.hex app.s19 third.hex -o {out}")
+  with_sample(tiny, () => {
+    write_file("third.hex", tiny.loader)
+    for out in ["loader.hex", "app.srec", "third.hex"] {
+      expect run_command("merge loader.hex app.srec third.hex -o {out}")
         == failed(2, "{out} is one of the inputs")
     }
   })
 }
 
 test "whatever fails, a merged file is whole or isn't there" with scenarios {
-  with_tool(() => check_all_or_nothing("merge loader.hex app.s19 -o all.hex"))
+  with_sample(tiny, () => check_all_or_nothing("merge loader.hex app.srec -o all.hex"))
 }
 
-const map_with_fields = """
-  First       Last             Bytes  Use    Contents
-  0x00000000  0x00000001           2  used   loader.hex
-  0x00000002  0x00000003           2  used   loader.hex, app.s19
-  0x00000004  0x00000004           1  used   app.s19
-  0x00000005  0x0000000F          11  empty
-  0x00000010  0x00000011           2  field  serial (text:2), over app.s19
-  0x00000012  0x00000012           1  used   app.s19
-  0x00000013  0x00000013           1  field  gain (i16le scale=100), over app.s19
-  0x00000014  0x00000014           1  field  gain (i16le scale=100), in a gap
-  0x00000015  0xFFFFFFFF  4294967275  empty
-
-  Bytes used: 10
-
-  """
-
 test "the map shows inputs, overlaps, gaps and fields" with scenarios {
-  with_tool(() => {
-    expect run_command("map loader.hex app.s19 --fields fields.txt")
-      == CommandResult { stdout: map_with_fields }
+  with_sample(tiny, () => {
+    expect run_command("map loader.hex app.srec --fields fields.txt")
+      == CommandResult { stdout: tiny_map }
   })
 }
 
 test "the map of a file that has only a start address" with scenarios {
-  with_tool(() => {
+  with_sample(tiny, () => {
     write_file("start.s19", "S9031234B6\n")
     expect run_command("map start.s19").stdout == """
       First       Last             Bytes  Use    Contents
@@ -211,32 +185,31 @@ test "the map of a file that has only a start address" with scenarios {
 }
 
 test "map refuses what the other commands do" with scenarios {
-  with_tool(() => {
+  with_sample(tiny, () => {
     write_file("old.hex", ":01000400AA51\n:00000001FF\n")
-    expect run_command("map old.hex app.s19").exit_code == 1
+    expect run_command("map old.hex app.srec").exit_code == 1
     write_file("fields.txt", "a 0x0 u16le\nb 0x1 u8")
-    expect run_command("map app.s19 --fields fields.txt") == failed(1, "fields.txt:2: b overlaps a")
+    expect run_command("map app.srec --fields fields.txt")
+      == failed(1, "fields.txt:2: b overlaps a")
     write_file("fields.txt", [0xd0, 0xf2])
-    expect run_command("map app.s19 --fields fields.txt")
+    expect run_command("map app.srec --fields fields.txt")
       == failed(1, "fields.txt isn't UTF-8, so save it as that")
   })
 }
 
-const stamp_command = "stamp loader.hex app.s19 --fields fields.txt --units units.csv -o batch"
-
 test "stamp writes a file for each unit, and the map" with scenarios {
-  with_tool(() => {
+  with_sample(tiny, () => {
     expect run_command(stamp_command) == CommandResult { stdout: "Wrote 2 units and map.txt\n" }
     expect read_file("batch/A1.hex")
       == ":050000000102030405EC\n:050010004131FF9600E4\n:00000001FF\n"
     expect read_file("batch/B.hex") == ":050000000102030405EC\n:050010004200FFFEFFAD\n:00000001FF\n"
-    expect read_file("batch/map.txt") == map_with_fields
+    expect read_file("batch/map.txt") == tiny_map
   })
 }
 
 test "stamp takes another format and serial column, and reports columns that it leaves out"
     with scenarios {
-  with_tool(() => {
+  with_sample(tiny, () => {
     write_file("fields.txt", "编号 0x5 u8")
     write_file("units.csv", "编号,gain,date\n6,1,\n")
     expect run_command("{stamp_command} --serial 编号 --format srec") == CommandResult {
@@ -250,7 +223,7 @@ test "stamp takes another format and serial column, and reports columns that it 
 }
 
 test "stamp reports a column that has values but no name" with scenarios {
-  with_tool(() => {
+  with_sample(tiny, () => {
     // The decimal comma in 1,5 pushes the 5 into one of the blank columns that a spreadsheet left.
     write_file("units.csv", "serial,gain,,\nA1,1,5,\nB,2,,\n")
     expect run_command(stamp_command).stderr
@@ -259,7 +232,7 @@ test "stamp reports a column that has values but no name" with scenarios {
 }
 
 test "a note is one line, whatever a heading holds" with scenarios {
-  with_tool(() => {
+  with_sample(tiny, () => {
     write_file("units.csv", "serial,gain,\"temp\n(C)\",\u{1b}[8m,offset\nA1,1,,,\n")
     expect run_command(stamp_command).stderr
       == "hexstamp: note: these columns have no field, and aren't stamped: temp\\x0a(C), \\x1b[8m, offset\n"
@@ -267,16 +240,17 @@ test "a note is one line, whatever a heading holds" with scenarios {
 }
 
 test "stamp writes the first file's format" with scenarios {
-  with_tool(() => {
-    expect run_command(stamp_command.replace("loader.hex app.s19", "app.s19 loader.hex")).exit_code
-      == 0
+  with_sample(tiny, () => {
+    expect run_command(
+      stamp_command.replace("loader.hex app.srec", "app.srec loader.hex")
+    ).exit_code == 0
     expect read_file("batch/B.srec") is some(text) and text.starts_with("S0")
   })
 }
 
 test "one bad row stops the whole batch" with scenarios {
-  with_tool(() => {
-    write_file("units.csv", "{unit_table}C,327.68\n")
+  with_sample(tiny, () => {
+    write_file("units.csv", "{tiny.units}C,327.68\n")
     expect run_command(stamp_command)
       == failed(1, `units.csv:4: gain (i16le scale=100): "327.68" is out of range`)
     expect read_file("batch/A1.hex") is none
@@ -284,7 +258,7 @@ test "one bad row stops the whole batch" with scenarios {
 }
 
 test "ditto marks can't give a unit its neighbor's values" with scenarios {
-  with_tool(() => {
+  with_sample(tiny, () => {
     write_file("fields.txt", "serial 0x10 u8\ngain 0x20 u8\n")
     write_file("units.csv", "serial,remark,gain\n1,reworked,10\n2,\",20\n3,\",30\n")
     expect run_command(stamp_command) == failed(
@@ -296,7 +270,7 @@ test "ditto marks can't give a unit its neighbor's values" with scenarios {
 }
 
 test "the serial number has to be stamped" with scenarios {
-  with_tool(() => {
+  with_sample(tiny, () => {
     write_file("fields.txt", "gain 0x13 f32le")
     expect run_command(stamp_command) == failed(
       1,
@@ -308,7 +282,7 @@ test "the serial number has to be stamped" with scenarios {
 const could_round = "could round a serial number, so use text, hex or an integer with no scale"
 
 test "a serial number can't be in a float or a scaled field" with scenarios {
-  with_tool(() => {
+  with_sample(tiny, () => {
     write_file("units.csv", "serial\n20270001\n")
     for type_name in ["f32le", "f64be", "u32le scale=1"] {
       write_file("fields.txt", "serial 0x10 {type_name}\n")
@@ -332,7 +306,7 @@ test "a serial number can't be in a float or a scaled field" with scenarios {
 }
 
 test "a text field refuses a number that a spreadsheet has shortened" with scenarios {
-  with_tool(() => {
+  with_sample(tiny, () => {
     write_file("fields.txt", "serial 0x10 text:4\nimei 0x20 text:15\n")
     write_file("units.csv", "serial,imei\nA1,861235040000017\nA2,8.61235E+14\n")
     expect run_command(stamp_command) == failed(
@@ -348,7 +322,7 @@ test "a text field refuses a number that a spreadsheet has shortened" with scena
 }
 
 test "other text with E+ is stamped, as are exponents in float and scaled fields" with scenarios {
-  with_tool(() => {
+  with_sample(tiny, () => {
     write_file(
       "fields.txt",
       "serial 0x10 text:4\nlot 0x20 text:15\nspan 0x30 f32le\ngain 0x34 u16le scale=10\n",
@@ -362,7 +336,7 @@ test "other text with E+ is stamped, as are exponents in float and scaled fields
 }
 
 test "a text field refuses a failed lookup, with its line and its column" with scenarios {
-  with_tool(() => {
+  with_sample(tiny, () => {
     write_file("fields.txt", "serial 0x10 text:4\nimei 0x20 text:15\n")
     write_file("units.csv", "serial,imei\nA1,861235040000017\nA2, #N/A\n")
     expect run_command(stamp_command)
@@ -377,7 +351,7 @@ test "a text field refuses a failed lookup, with its line and its column" with s
 
 test "other text with # is stamped, and a column with no field may have errors and quoted marks"
     with scenarios {
-  with_tool(() => {
+  with_sample(tiny, () => {
     write_file("fields.txt", "serial 0x10 text:4\nlot 0x20 text:8\n")
     rows = [`A1,#REF!,#12`, `A2,"""",N/A`, `A3,"""",##`, `A4,########,#N/A2`]
     write_file("units.csv", "serial,\"remark\n(free text)\",lot\n{rows.join("\n")}\n")
@@ -386,31 +360,27 @@ test "other text with # is stamped, and a column with no field may have errors a
   })
 }
 
-fn mixed_widths_note(file: Str, line: Int) -> Text {
-  "hexstamp: note: {file}:{line}: the data records' widths are mixed, so a damaged type digit may have moved some bytes\n"
-}
-
 test "every command notes S-records of mixed widths" with scenarios {
-  with_tool(() => {
+  with_sample(tiny, () => {
     write_file(
-      "app.s19",
+      "app.srec",
       "S0030000FC\nS3090800000001020304E4\nS2090800000405060708D0\nS5030002FA\nS70508000001F1\n",
     )
-    stderr = mixed_widths_note("app.s19", 3)
+    stderr = mixed_widths_note("app.srec", 3)
     stdout = """
       First       Last             Bytes  Use    Contents
       0x00000000  0x0007FFFF      524288  empty
-      0x00080000  0x00080004           5  used   app.s19
+      0x00080000  0x00080004           5  used   app.srec
       0x00080005  0x07FFFFFF   133693435  empty
-      0x08000000  0x08000003           4  used   app.s19
+      0x08000000  0x08000003           4  used   app.srec
       0x08000004  0xFFFFFFFF  4160749564  empty
 
       Bytes used: 9
-      Start address: 0x08000001, from app.s19
+      Start address: 0x08000001, from app.srec
 
       """
-    expect run_command("map app.s19") == CommandResult { stdout, stderr }
-    expect run_command("merge app.s19 -o all.hex") == CommandResult { stderr }
+    expect run_command("map app.srec") == CommandResult { stdout, stderr }
+    expect run_command("merge app.srec -o all.hex") == CommandResult { stderr }
     expect run_command(stamp_command)
       == CommandResult { stdout: "Wrote 2 units and map.txt\n", stderr }
   })
@@ -428,7 +398,7 @@ table SrecLine | written: Str       | width: Int? {
 test "each input gets one note, at its first data record of another width" (
   inputs: [(Bool, List<SrecLine>); 2],
 ) with scenarios {
-  with_tool(() => {
+  with_sample(tiny, () => {
     var notes = ""
     for i, (has_header, lines) in inputs {
       header = if has_header { "S0030000FC\n" } else { "" }
@@ -445,9 +415,9 @@ test "each input gets one note, at its first data record of another width" (
 }
 
 test "every command refuses a data record that's been damaged into a header" with scenarios {
-  with_tool(() => {
+  with_sample(tiny, () => {
     write_file(
-      "app.s19",
+      "app.srec",
       """
         S0060000617070B8
         S3150000100001010101010101010101010101010101CA
@@ -458,15 +428,15 @@ test "every command refuses a data record that's been damaged into a header" wit
         """,
     )
     for command in [
-      "merge app.s19",
-      "merge app.s19 -o all.hex",
-      "map app.s19",
-      "check app.s19 --fields fields.txt",
+      "merge app.srec",
+      "merge app.srec -o all.hex",
+      "map app.srec",
+      "check app.srec --fields fields.txt",
       stamp_command,
     ] {
       expect run_command(command) == failed(
         1,
-        "app.s19:3: the header record isn't the file's first, so it may be a damaged data record",
+        "app.srec:3: the header record isn't the file's first, so it may be a damaged data record",
       )
     }
 
@@ -488,7 +458,7 @@ test "a damaged type digit is refused or noted, or does no harm" (
   if lines.count(line => line[1] is '1'..='3') < 2 { return }
   at = position % lines.size
   lines[at] = "S{digit}{lines[at][2..]}"
-  with_tool(() => {
+  with_sample(tiny, () => {
     write_file("app.srec", lines.join("\n"))
     run = run_command("merge app.srec")
     expect run.exit_code == 1 or run.stderr.contains("widths are mixed") or run.stdout == text
@@ -497,12 +467,8 @@ test "a damaged type digit is refused or noted, or does no harm" (
 
 const drift_fields = "serial 0x10 text:12\ndrift 0x20 f32le\n"
 
-fn cut_short_note(line: Int, serial: Str) -> Text {
-  "hexstamp: note: units.csv:{line}: the row of {serial} has no line end, so it may be cut short\n"
-}
-
 test "stamp notes a last row that has no line end" with scenarios {
-  with_tool(() => {
+  with_sample(tiny, () => {
     write_file("fields.txt", drift_fields)
     write_file("units.csv", "serial,drift\nSZ27-0001,1.5e-4\nSZ27-0002,-2.25")
     stdout = "Wrote 2 units and map.txt\n"
@@ -543,7 +509,7 @@ test "wherever a table is cut, a unit is stamped from its whole row, or else get
 
   size = text.size - Int(lost) % text.size
   cut_unit = units.first_where(((start, end, _)) => start < size < end)
-  with_tool(() => {
+  with_sample(tiny, () => {
     write_file("fields.txt", drift_fields)
     write_file("units.csv", text[..size])
     run = run_command(stamp_command)
@@ -557,7 +523,7 @@ test "wherever a table is cut, a unit is stamped from its whole row, or else get
 }
 
 test "an earlier batch is left alone" with scenarios {
-  with_tool(() => {
+  with_sample(tiny, () => {
     expect run_command(stamp_command).exit_code == 0
     before = read_file("batch/A1.hex")
     write_file("units.csv", "serial,gain\nA1,2\nC,3\n")
@@ -569,103 +535,60 @@ test "an earlier batch is left alone" with scenarios {
 }
 
 test "a batch never replaces an input, or a folder of them" with scenarios {
-  with_tool(() => {
-    write_file("inputs/loader.hex", loader)
-    command = "stamp inputs/loader.hex app.s19 --fields fields.txt --units units.csv -o"
+  with_sample(tiny, () => {
+    write_file("inputs/loader.hex", tiny.loader)
+    command = "stamp inputs/loader.hex app.srec --fields fields.txt --units units.csv -o"
     for out in ["inputs", "inputs/loader.hex", "units.csv"] {
       expect run_command("{command} {out}")
         == failed(2, "{out} already exists, and isn't an empty folder")
     }
 
-    expect read_file("inputs/loader.hex") == loader
-    expect read_file("units.csv") == unit_table
+    expect read_file("inputs/loader.hex") == tiny.loader
+    expect read_file("units.csv") == tiny.units
   })
 }
 
 test "each unit's file and the map have the start address" with scenarios {
-  with_tool(() => {
-    write_file("app.s19", "S9031234B6\n")
+  with_sample(tiny, () => {
+    write_file("app.srec", "S9031234B6\n")
     expect run_command(stamp_command).exit_code == 0
     for name in ["A1", "B"] {
       expect (read_file("batch/{name}.hex") else "").ends_with(":0400000500001234B1\n:00000001FF\n")
     }
 
     expect (read_file("batch/map.txt") else "").ends_with(
-      "Start address: 0x00001234, from app.s19\n"
+      "Start address: 0x00001234, from app.srec\n"
     )
   })
 }
 
 test "inputs that disagree stop the batch, even under a field" with scenarios {
-  with_tool(() => {
+  with_sample(tiny, () => {
     write_file("loader.hex", ":01001000AA45\n:00000001FF\n")
     expect run_command(stamp_command) == failed(
       1,
-      "the inputs disagree at 0x00000010: loader.hex:1 has 0xAA, but app.s19:2 has 0xFF",
+      "the inputs disagree at 0x00000010: loader.hex:1 has 0xAA, but app.srec:2 has 0xFF",
     )
     expect read_file("batch/map.txt") is none
   })
 }
 
 test "whatever fails, a batch is whole or isn't there" with scenarios {
-  with_tool(() => check_all_or_nothing(stamp_command))
+  with_sample(tiny, () => check_all_or_nothing(stamp_command))
 }
 
 test "two runs at once don't mix their batches" with scenarios {
-  with_tool(() => check_concurrent(stamp_command, "{stamp_command} --format srec", busy: ["busy"]))
+  with_sample(tiny, () => check_concurrent(stamp_command, "{stamp_command} --format srec", busy: [
+    "busy",
+  ]))
 }
-
-const module_loader = """
-  :020000040800F2
-  :100000000020002009000008FEE700BF00BF00BF7D
-  :100010006C6F6164657220312E30000000000000BA
-  :0400000508000000EF
-  :00000001FF
-
-  """
-
-const module_application = """
-  S0030000FC
-  S315080010000020002009100008FEE700BF00BF00BF4F
-  S315080010103F3F3F3F3F3F3F3F3F3F3F3F617070206D
-  S30908001020322E33002B
-  S70508001000E2
-
-  """
-
-const module_fields = """
-  serial 0x08001010 text:12
-  gain 0x0800FC00 u16le scale=32768
-  offset 0x0800FC02 i16le
-  drift 0x0800FC04 f32le
-
-  """
-
-const module_units = """
-  serial,gain,offset,drift
-  SZ27-0001,1.0023,-12,1.5e-4
-  SZ27-0002,0.9981,7,-2.25e-4
-
-  """
 
 const app_crc = "app_crc 0x08001020 stm32le range=0x0800FC00-0x0800FC0B,0x08001000-0x0800101F,0x08001024-0x0800103F fill=0xFF"
 const cal_crc = "cal_crc 0x0800FC08 modbus16le range=0x0800FC00-0x0800FC07"
-const stamp_modules = "stamp loader.hex app.srec --fields fields.txt --units units.csv -o batch"
-const start_note = "hexstamp: note: kept the start address 0x08000000 of loader.hex, and not 0x08001000 of app.srec\n"
-
-fn with_module(fields_file: Str, scene: fn()) {
-  with_tool(() => {
-    write_file("loader.hex", module_loader)
-    write_file("app.srec", module_application)
-    write_file("fields.txt", fields_file)
-    write_file("units.csv", module_units)
-    scene()
-  })
-}
 
 test "stamp computes each unit's checksums, and check accepts them" with scenarios {
-  with_module("{app_crc}\n{module_fields}{cal_crc}\n", () => {
-    expect run_command(stamp_modules)
+  with_sample(Sample { ..sensor, fields: "{app_crc}\n{sensor.fields}{cal_crc}\n" }, () => {
+    expect run_command(stamp_command)
       == CommandResult { stdout: "Wrote 2 units and map.txt\n", stderr: start_note }
     expect run_command("merge batch/SZ27-0002.hex").stdout == """
       :020000040800F2
@@ -685,8 +608,13 @@ test "stamp computes each unit's checksums, and check accepts them" with scenari
 }
 
 test "stamp refuses an empty address in a range with no fill, and map accepts it" with scenarios {
-  with_module("{module_fields}app_crc 0x08001FFC crc32le range=0x08001000-0x08001FFB\n", () => {
-    expect run_command(stamp_modules) == CommandResult {
+  sample = Sample {
+    ..sensor,
+    fields: "{sensor.fields}app_crc 0x08001FFC crc32le range=0x08001000-0x08001FFB\n",
+  }
+
+  with_sample(sample, () => {
+    expect run_command(stamp_command) == CommandResult {
       exit_code: 1,
       stderr: "{start_note}hexstamp: app_crc covers 0x08001024, which is empty, and has no fill\n",
     }
@@ -724,9 +652,9 @@ const ring = """
   """
 
 test "every command refuses checksums that cover each other" with scenarios {
-  with_module(module_fields + ring, () => {
+  with_sample(Sample { ..sensor, fields: sensor.fields + ring }, () => {
     for command in [
-      stamp_modules,
+      stamp_command,
       "map loader.hex --fields fields.txt",
       "check loader.hex --fields fields.txt",
     ] {
@@ -739,19 +667,24 @@ test "every command refuses checksums that cover each other" with scenarios {
 }
 
 test "a checksum has no column" with scenarios {
-  with_module("{module_fields}cal_crc 0x0800FC08 crc32le range=0x0800FC00-0x0800FC07\n", () => {
+  sample = Sample {
+    ..sensor,
+    fields: "{sensor.fields}cal_crc 0x0800FC08 crc32le range=0x0800FC00-0x0800FC07\n",
+  }
+
+  with_sample(sample, () => {
     for cell in ["0x1234", ""] {
       write_file(
         "units.csv",
         "serial,gain,offset,drift,cal_crc\nSZ27-0001,1.0023,-12,1.5e-4,{cell}\n",
       )
-      expect run_command(stamp_modules) == failed(
+      expect run_command(stamp_command) == failed(
         1,
         "units.csv has a column called cal_crc, but that's a checksum, which is computed",
       )
     }
 
-    expect run_command("{stamp_modules} --serial cal_crc")
+    expect run_command("{stamp_command} --serial cal_crc")
       == failed(1, "fields.txt: the field cal_crc is a checksum, so it can't hold a serial number")
     expect read_file("batch/map.txt") is none
   })
@@ -769,7 +702,7 @@ fn check_with(fields_file: Str, other_inputs: Str = "") -> CommandResult {
 
 test "check prints each checksum in address order, and exits with 1 if any is wrong"
     with scenarios {
-  with_tool(() => {
+  with_sample(tiny, () => {
     fields_file = """
       d 0x11A modbus16le range=0x100-0x107
       c 0x118 ccitt16be range=0x100-0x103,0x104-0x107
@@ -789,7 +722,7 @@ test "check prints each checksum in address order, and exits with 1 if any is wr
 }
 
 test "check reads the stored bytes of a checksum that another covers" with scenarios {
-  with_tool(() => {
+  with_sample(tiny, () => {
     expect check_with("a 0x110 crc32le range=0x11A-0x11B\nd 0x11A modbus16le range=0x100-0x107")
       == CommandResult {
         exit_code: 1,
@@ -799,20 +732,20 @@ test "check reads the stored bytes of a checksum that another covers" with scena
 }
 
 test "check prints no lines if a byte that it needs is empty, even in a field" with scenarios {
-  with_tool(() => {
+  with_sample(tiny, () => {
     right = "b 0x114 stm32be range=0x100-0x107\nv 0x108 u8\n"
     expect check_with(right) == CommandResult { stdout: "b 0xFEFC54F9 ok\n" }
     expect check_with("{right}c 0x118 ccitt16be range=0x100-0x108")
       == failed(1, "c covers 0x00000108, which is empty, and has no fill")
     expect check_with("{right}c 0x11B ccitt16be range=0x100-0x107 fill=0xFF")
       == failed(1, "c isn't all there, since 0x0000011C is empty")
-    expect check_with(declared) == failed(1, "fields.txt declares no checksum")
+    expect check_with(tiny.fields) == failed(1, "fields.txt declares no checksum")
     expect run_command("check dump.srec").exit_code == 2
   })
 }
 
 test "check combines its inputs" with scenarios {
-  with_tool(() => {
+  with_sample(tiny, () => {
     write_file("crc.hex", ":020000002BA132\n:00000001FF\n")
     fields_file = "\u{1b}c 0x0 ccitt16le range=0x100-0x107"
     expect check_with(fields_file, "crc.hex") == CommandResult { stdout: "\u{fffd}c 0xA12B ok\n" }
@@ -823,42 +756,8 @@ test "check combines its inputs" with scenarios {
   })
 }
 
-// Both files have option bytes at 0x1FFFF800, and the application has a section in RAM.
-const release_loader = """
-  :020000040800F2
-  :1000000000500020090000080D0000080F00000843
-  :020000041FFFDC
-  :10F8000000FF55AAFF00FF00FF00FF00FF00FF0000
-  :0400000508000009E6
-  :00000001FF
-
-  """
-
-const release_application = """
-  S0030000FC
-  S31508001000404142434445464748494A4B4C4D4E4F5A
-  S31508001010505152535455565758595A5B5C5D5E5F4A
-  S3091FFFF80000FF55AAE2
-  S30920000000DEADBEEF9E
-  S5030004F8
-  S70500000000FA
-
-  """
-
-const unwanted = "0x1FFFF800-0x1FFFF80F,0x20000000-0xFFFFFFFF"
-
-fn with_release(scene: fn()) {
-  with_tool(() => {
-    write_file("loader.hex", release_loader)
-    write_file("app.srec", release_application)
-    scene()
-  })
-}
-
-fn omitted_note(count: Str) -> Text { "hexstamp: note: omitted {count}\n" }
-
 test "merge leaves out the omitted addresses, and counts each of them once" with scenarios {
-  with_release(() => {
+  with_sample(untrimmed, () => {
     stdout = """
       :020000040800F2
       :1000000000500020090000080D0000080F00000843
@@ -877,7 +776,7 @@ test "merge leaves out the omitted addresses, and counts each of them once" with
 }
 
 test "omitted ranges may overlap, split a record and cover the start address" with scenarios {
-  with_tool(() => {
+  with_sample(tiny, () => {
     write_file(
       "app.srec",
       """
@@ -906,7 +805,7 @@ test "omitted ranges may overlap, split a record and cover the start address" wi
 }
 
 test "all of the bytes may be omitted, or one, or none" with scenarios {
-  with_release(() => {
+  with_sample(untrimmed, () => {
     expect run_command("merge loader.hex --omit 0x0-0xFFFFFFFF") == CommandResult {
       stdout: ":0400000508000009E6\n:00000001FF\n",
       stderr: omitted_note("32 bytes"),
@@ -916,18 +815,18 @@ test "all of the bytes may be omitted, or one, or none" with scenarios {
       == "S0030000FC\nS5030000FC\nS70508000009E9\n"
     expect run_command("merge loader.hex --omit 0x0-0x08000000").stderr == omitted_note("1 byte")
     expect run_command("merge loader.hex --omit 0x08000010-0x1FFFF7FF")
-      == CommandResult { stdout: release_loader, stderr: omitted_note("0 bytes") }
+      == CommandResult { stdout: untrimmed.loader, stderr: omitted_note("0 bytes") }
   })
 }
 
 test "a wrong range is a wrong command line, whatever the files hold" with scenarios {
-  with_release(() => {
+  with_sample(untrimmed, () => {
     write_file("app.srec", "damaged")
     for command in [
       "merge loader.hex",
       "merge app.srec -o all.hex",
       "map app.srec",
-      stamp_modules,
+      stamp_command,
     ] {
       expect run_command("{command} --omit 0x20000000-0x2000FFFF,0x1FFFF80F-0x1FFFF800")
         == failed(2, "--omit: the range 0x1FFFF80F-0x1FFFF800 is backward")
@@ -944,35 +843,35 @@ test "a wrong range is a wrong command line, whatever the files hold" with scena
 }
 
 test "inputs that disagree are refused, even at an omitted address" with scenarios {
-  with_tool(() => {
+  with_sample(tiny, () => {
     write_file("loader.hex", ":01001000AA45\n:00000001FF\n")
     write_file("fields.txt", "serial 0x20 text:2\n")
     write_file("units.csv", "serial\nA1\n")
-    for command in ["merge loader.hex app.s19", "map loader.hex app.s19", stamp_command] {
+    for command in ["merge loader.hex app.srec", "map loader.hex app.srec", stamp_command] {
       expect run_command("{command} --omit 0x10-0x10") == failed(
         1,
-        "the inputs disagree at 0x00000010: loader.hex:1 has 0xAA, but app.s19:2 has 0xFF",
+        "the inputs disagree at 0x00000010: loader.hex:1 has 0xAA, but app.srec:2 has 0xFF",
       )
     }
   })
 }
 
 test "a run that can't write doesn't say that it omitted anything" with scenarios {
-  with_tool(() => {
+  with_sample(tiny, () => {
     expect run_command("merge loader.hex -o absent/all.hex --omit 0x0-0x1")
       == failed(3, "absent/all.hex: no such file or folder")
   })
 }
 
 test "check doesn't take --omit" with scenarios {
-  with_tool(() => {
+  with_sample(tiny, () => {
     run = check_with("b 0x114 stm32be range=0x100-0x107", "--omit 0x0-0x1")
     expect run.exit_code == 2 and run.stderr.contains("unknown option --omit")
   })
 }
 
 test "the map shows omitted addresses as empty, like any other gap" with scenarios {
-  with_release(() => {
+  with_sample(untrimmed, () => {
     stdout = """
       First       Last             Bytes  Use    Contents
       0x00000000  0x07FFFFFF   134217728  empty
@@ -994,35 +893,25 @@ test "the map shows omitted addresses as empty, like any other gap" with scenari
 
 test "the map shows omitted addresses as empty even in a field, and only inputs are counted"
     with scenarios {
-  with_tool(() => {
+  with_sample(tiny, () => {
     stdout = """
       First       Last             Bytes  Use    Contents
       0x00000000  0x00000010          17  empty
-      0x00000011  0x00000011           1  field  serial (text:2), over app.s19
-      0x00000012  0x00000012           1  used   app.s19
+      0x00000011  0x00000011           1  field  serial (text:2), over app.srec
+      0x00000012  0x00000012           1  used   app.srec
       0x00000013  0xFFFFFFFF  4294967277  empty
 
       Bytes used: 2
 
       """
-    expect run_command("map app.s19 --fields fields.txt --omit 0x1-0x10,0x13-0x14")
+    expect run_command("map app.srec --fields fields.txt --omit 0x1-0x10,0x13-0x14")
       == CommandResult { stdout, stderr: omitted_note("5 bytes") }
   })
 }
 
 test "stamp leaves the omitted addresses out of each unit's file and the map" with scenarios {
-  with_release(() => {
-    write_file(
-      "fields.txt",
-      """
-        serial 0x08001010 text:12
-        gain 0x0800FC00 u16le scale=32768
-        cal_crc 0x0800FC02 modbus16le range=0x0800FC00-0x0800FC01
-
-        """,
-    )
-    write_file("units.csv", "serial,gain\nSZ27-0001,1.0023\nSZ27-0002,0.9981\n")
-    expect run_command("{stamp_modules} --omit {unwanted}")
+  with_sample(untrimmed, () => {
+    expect run_command("{stamp_command} --omit {unwanted}")
       == CommandResult { stdout: "Wrote 2 units and map.txt\n", stderr: omitted_note("20 bytes") }
     stdout = """
       :020000040800F2
@@ -1041,14 +930,14 @@ test "stamp leaves the omitted addresses out of each unit's file and the map" wi
 }
 
 test "stamp refuses to omit any byte of a value or a checksum" with scenarios {
-  with_module("{module_fields}{cal_crc}\n", () => {
+  with_sample(Sample { ..sensor, fields: "{sensor.fields}{cal_crc}\n" }, () => {
     for (ranges, name, address) in [
       ("0x0-0xFFFFFFFF", "serial", "0x08001010"),
       ("0x0800FC00-0x0800FC01,0x0800101B-0x0800101F", "serial", "0x0800101B"),
       ("0x0800FC05-0x0800FC05", "drift", "0x0800FC05"),
       ("0x0800FC08-0x0800FC09", "cal_crc", "0x0800FC08"),
     ] {
-      expect run_command("{stamp_modules} --omit {ranges}") == failed(
+      expect run_command("{stamp_command} --omit {ranges}") == failed(
         1,
         "fields.txt: the field {name} has a byte at {address}, which --omit leaves out",
       )
@@ -1056,14 +945,14 @@ test "stamp refuses to omit any byte of a value or a checksum" with scenarios {
 
     expect read_file("batch/map.txt") is none
     around_fields = "0x0-0x0800100F,0x0800101C-0x0800FBFF,0x0800FC0A-0xFFFFFFFF"
-    expect run_command("{stamp_modules} --omit {around_fields}").exit_code == 0
+    expect run_command("{stamp_command} --omit {around_fields}").exit_code == 0
   })
 }
 
 test "a checksum counts an omitted byte as its fill, and is refused if it has none" with scenarios {
-  with_tool(() => {
+  with_sample(tiny, () => {
     // The text is 1234?678, and the fill is a 5.
-    write_file("app.s19", "S10B0100313233343F36373845\nS9030000FC\n")
+    write_file("app.srec", "S10B0100313233343F36373845\nS9030000FC\n")
     write_file("units.csv", "serial\nA1\n")
     fields_file = "serial 0x10 text:2\nc 0x20 ccitt16be range=0x100-0x107"
     command = "{stamp_command} --omit 0x104-0x104"
@@ -1078,15 +967,11 @@ test "a checksum counts an omitted byte as its fill, and is refused if it has no
   })
 }
 
-fn covers_note(name: Str, address: Str) -> Text {
-  "hexstamp: note: {name} covers omitted bytes, from {address}\n"
-}
-
 test "stamp notes a checksum that covers omitted bytes" with scenarios {
   checksum = "app_crc 0x0800FC00 crc32le range=0x08000F00-0x08007FFF fill=0xFF"
-  with_module("serial 0x08001010 text:12\n{checksum}\n", () => {
+  with_sample(Sample { ..sensor, fields: "serial 0x08001010 text:12\n{checksum}\n" }, () => {
     write_file("units.csv", "serial\nSZ27-0001\n")
-    expect run_command("{stamp_modules} --omit 0x08001020-0x0800102F,0x08000010-0x08000FFF")
+    expect run_command("{stamp_command} --omit 0x08001020-0x0800102F,0x08000010-0x08000FFF")
       == CommandResult {
         stdout: "Wrote 1 unit and map.txt\n",
         stderr: start_note + covers_note("app_crc", "0x08001020") + omitted_note("20 bytes"),
@@ -1096,14 +981,14 @@ test "stamp notes a checksum that covers omitted bytes" with scenarios {
 
 test "those notes are in the order of the checksums, and each has the lowest address"
     with scenarios {
-  with_tool(() => {
+  with_sample(tiny, () => {
     write_file(
       "fields.txt",
       """
         high 0x40 crc32le range=0x0-0x1 fill=0xFF
         over_a_gap 0x30 crc32le range=0x5-0xF,0x20-0x23 fill=0xFF
         low 0x20 crc32le range=0x12-0x12,0x40-0x43,0x2-0x4 fill=0xFF
-        {declared}
+        {tiny.fields}
         """,
     )
     omit = "--omit 0x12-0x12,0x3-0xF,0x1-0x1"
@@ -1112,13 +997,13 @@ test "those notes are in the order of the checksums, and each has the lowest add
       == covers_note("low", "0x00000003") + covers_note("high", "0x00000001") + count
     expect run_command("{stamp_command} {omit}")
       == failed(2, "batch already exists, and isn't an empty folder")
-    expect run_command("map loader.hex app.s19 --fields fields.txt {omit}").stderr == count
+    expect run_command("map loader.hex app.srec --fields fields.txt {omit}").stderr == count
   })
 }
 
 test "however the disk fails, that note is printed just when a batch is written" with scenarios {
-  with_tool(() => {
-    write_file("fields.txt", "{declared}c 0x20 crc32le range=0x0-0x4 fill=0xFF\n")
+  with_sample(tiny, () => {
+    write_file("fields.txt", "{tiny.fields}c 0x20 crc32le range=0x0-0x4 fill=0xFF\n")
     var stderr = ""
     simulate(only: [:error], () => {
       stderr = run_command("{stamp_command} --omit 0x1-0x1").stderr
