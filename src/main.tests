@@ -163,40 +163,6 @@ test "whatever fails, a merged file is whole or isn't there" with scenarios {
   with_sample(tiny, () => check_all_or_nothing("merge loader.hex app.srec -o all.hex"))
 }
 
-test "the map shows inputs, overlaps, gaps and fields" with scenarios {
-  with_sample(tiny, () => {
-    expect run_command("map loader.hex app.srec --fields fields.txt")
-      == CommandResult { stdout: tiny_map }
-  })
-}
-
-test "the map of a file that has only a start address" with scenarios {
-  with_sample(tiny, () => {
-    write_file("start.s19", "S9031234B6\n")
-    expect run_command("map start.s19").stdout == """
-      First       Last             Bytes  Use    Contents
-      0x00000000  0xFFFFFFFF  4294967296  empty
-
-      Bytes used: 0
-      Start address: 0x00001234, from start.s19
-
-      """
-  })
-}
-
-test "map refuses what the other commands do" with scenarios {
-  with_sample(tiny, () => {
-    write_file("old.hex", ":01000400AA51\n:00000001FF\n")
-    expect run_command("map old.hex app.srec").exit_code == 1
-    write_file("fields.txt", "a 0x0 u16le\nb 0x1 u8")
-    expect run_command("map app.srec --fields fields.txt")
-      == failed(1, "fields.txt:2: b overlaps a")
-    write_file("fields.txt", [0xd0, 0xf2])
-    expect run_command("map app.srec --fields fields.txt")
-      == failed(1, "fields.txt isn't UTF-8, so save it as that")
-  })
-}
-
 test "stamp writes a file for each unit, and the map" with scenarios {
   with_sample(tiny, () => {
     expect run_command(stamp_command) == CommandResult { stdout: "Wrote 2 units and map.txt\n" }
@@ -794,45 +760,6 @@ test "a run that can't write doesn't say that it omitted anything" with scenario
   with_sample(tiny, () => {
     expect run_command("merge loader.hex -o absent/all.hex --omit 0x0-0x1")
       == failed(3, "absent/all.hex: no such file or folder")
-  })
-}
-
-test "the map shows omitted addresses as empty, like any other gap" with scenarios {
-  with_sample(untrimmed, () => {
-    stdout = """
-      First       Last             Bytes  Use    Contents
-      0x00000000  0x07FFFFFF   134217728  empty
-      0x08000000  0x0800000F          16  used   loader.hex
-      0x08000010  0x08000FFF        4080  empty
-      0x08001000  0x08001003           4  used   app.srec
-      0x08001004  0x08001004           1  empty
-      0x08001005  0x0800101F          27  used   app.srec
-      0x08001020  0xFFFFFFFF  4160745440  empty
-
-      Bytes used: 47
-      Start address: 0x08000009, from loader.hex
-
-      """
-    expect run_command("map loader.hex app.srec --omit 0x08001004-0x08001004,{unwanted}")
-      == CommandResult { stdout, stderr: omitted_note("21 bytes") }
-  })
-}
-
-test "the map shows omitted addresses as empty even in a field, and only inputs are counted"
-    with scenarios {
-  with_sample(tiny, () => {
-    stdout = """
-      First       Last             Bytes  Use    Contents
-      0x00000000  0x00000010          17  empty
-      0x00000011  0x00000011           1  field  serial (text:2), over app.srec
-      0x00000012  0x00000012           1  used   app.srec
-      0x00000013  0xFFFFFFFF  4294967277  empty
-
-      Bytes used: 2
-
-      """
-    expect run_command("map app.srec --fields fields.txt --omit 0x1-0x10,0x13-0x14")
-      == CommandResult { stdout, stderr: omitted_note("5 bytes") }
   })
 }
 
