@@ -57,6 +57,15 @@ test "check prints no lines if a byte that it needs is empty, even in a field" w
   })
 }
 
+test "check counts an empty address in a dump as the fill" with scenarios {
+  with_sample(tiny, () => {
+    write_file("dump.hex", ":040100003132333431\n:0301050036373852\n:02011000A12B21\n:00000001FF\n")
+    write_file("fields.txt", "crc 0x110 ccitt16be range=0x100-0x107 fill=0x35\n")
+    expect run_command("check dump.hex --fields fields.txt")
+      == CommandResult { stdout: "crc 0xA12B ok\n" }
+  })
+}
+
 test "check combines its inputs" with scenarios {
   with_sample(tiny, () => {
     write_file("crc.hex", ":020000002BA132\n:00000001FF\n")

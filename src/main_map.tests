@@ -1,12 +1,39 @@
 // The map command.
 import server/scenarios { CommandResult, run_command, write_file }
 import ./main { with_sample }
-import ./main_samples { failed, omitted_note, tiny, tiny_map, untrimmed, unwanted }
+import ./main_samples { failed, loader_at_0x100, omitted_note, tiny, tiny_map, untrimmed, unwanted }
 
 test "the map shows inputs, overlaps, gaps and fields" with scenarios {
   with_sample(tiny, () => {
     expect run_command("map loader.hex app.srec --fields fields.txt")
       == CommandResult { stdout: tiny_map }
+  })
+}
+
+test "the map splits a field where an input ends, and gives the first start address"
+    with scenarios {
+  with_sample(tiny, () => {
+    write_file("loader.hex", loader_at_0x100)
+    write_file("app.srec", "S0030000FC\nS10D01041415161718191A1B1C1DF8\nS5030001FB\nS9030108F3\n")
+    write_file("fields.txt", "serial 0x10C text:4\n")
+    stdout = """
+      First       Last             Bytes  Use    Contents
+      0x00000000  0x000000FF         256  empty
+      0x00000100  0x00000103           4  used   loader.hex
+      0x00000104  0x00000107           4  used   loader.hex, app.srec
+      0x00000108  0x0000010B           4  used   app.srec
+      0x0000010C  0x0000010D           2  field  serial (text:4), over app.srec
+      0x0000010E  0x0000010F           2  field  serial (text:4), in a gap
+      0x00000110  0xFFFFFFFF  4294967024  empty
+
+      Bytes used: 16
+      Start address: 0x00000100, from loader.hex
+
+      """
+    expect run_command("map loader.hex app.srec --fields fields.txt") == CommandResult {
+      stdout,
+      stderr: "hexstamp: note: kept the start address 0x00000100 of loader.hex, and not 0x00000108 of app.srec\n",
+    }
   })
 }
 

@@ -2,7 +2,8 @@
 import server/scenarios { CommandResult, check_all_or_nothing, read_file, run_command, write_file }
 import ./main { with_sample }
 import ./main_samples {
-  failed, omitted_note, sensor, tiny, tiny_as_ihex, tiny_as_srec, untrimmed, unwanted,
+  failed, loader_at_0x100, omitted_note, sensor, tiny, tiny_as_ihex, tiny_as_srec, untrimmed,
+  unwanted,
 }
 
 fn only_hex(name: Str) -> CommandResult {
@@ -180,6 +181,17 @@ test "all of the bytes may be omitted, or one, or none" with scenarios {
     expect run_command("merge loader.hex --omit 0x0-0x08000000").stderr == omitted_note("1 byte")
     expect run_command("merge loader.hex --omit 0x08000010-0x1FFFF7FF")
       == CommandResult { stdout: untrimmed.loader, stderr: omitted_note("0 bytes") }
+  })
+}
+
+test "omitting all of two inputs doesn't hide that they disagree" with scenarios {
+  with_sample(tiny, () => {
+    write_file("loader.hex", loader_at_0x100)
+    write_file("old.srec", "S0030000FC\nS105010616AA33\nS5030001FB\nS9030000FC\n")
+    expect run_command("merge loader.hex old.srec --omit 0x100-0x1FF") == failed(
+      1,
+      "the inputs disagree at 0x00000107: loader.hex:1 has 0x17, but old.srec:2 has 0xAA",
+    )
   })
 }
 

@@ -106,6 +106,9 @@ pub const untrimmed = Sample {
 
 pub const unwanted = "0x1FFFF800-0x1FFFF80F,0x20000000-0xFFFFFFFF"
 
+// A loader for tests that write their other files. It has 10 to 17 at 0x100, and starts there.
+pub const loader_at_0x100 = ":0801000010111213141516175B\n:0400000500000100F6\n:00000001FF\n"
+
 pub fn failed(exit_code: Int, message: Str) -> CommandResult {
   CommandResult { exit_code, stderr: "hexstamp: {message}\n" }
 }

@@ -4,8 +4,8 @@ import server/scenarios {
 }
 import ./main { with_sample }
 import ./main_samples {
-  Sample, covers_note, failed, omitted_note, sensor, stamp_command, start_note, tiny, tiny_map,
-  untrimmed, unwanted,
+  Sample, covers_note, failed, loader_at_0x100, omitted_note, sensor, stamp_command, start_note,
+  tiny, tiny_map, untrimmed, unwanted,
 }
 
 const app_crc = "app_crc 0x08001020 stm32le range=0x0800FC00-0x0800FC0B,0x08001000-0x0800101F,0x08001024-0x0800103F fill=0xFF"
@@ -35,6 +35,48 @@ test "stamp takes another format and serial column, and reports columns that it 
 
     expect read_file("batch/6.srec")
       == "S0030000FC\nS1090000010203040506E1\nS1070010FFFFFFFFEC\nS5030002FA\nS9030000FC\n"
+  })
+}
+
+test "a spreadsheet's table is stamped into fields of every kind, but not twice" with scenarios {
+  with_sample(tiny, () => {
+    write_file("loader.hex", loader_at_0x100)
+    write_file(
+      "fields.txt",
+      """
+        id 0x200 text:4
+        id 0x204 u24be
+        mac 0x208 hex:6
+        trim 0x20E i16be scale=100
+        span 0x210 f64le
+        crc 0x218 ccitt16be range=0x200-0x217 fill=0xFF
+
+        """,
+    )
+    write_file(
+      "units.csv",
+      "\u{feff}mac,id,trim,span,operator\r\n00a1B2c3D4e5, 258 ,-1.005,0.1,Li\r\n\r\n00A1B2C3D4E6,259,1.005,-2,Li\r\n,,,,\r\n",
+    )
+    command = "stamp loader.hex --fields fields.txt --units units.csv -o batch --serial id"
+    unused_note = "hexstamp: note: these columns have no field, and aren't stamped: operator\n"
+    expect run_command("{command} --format srec")
+      == CommandResult { stdout: "Wrote 2 units and map.txt\n", stderr: unused_note }
+    expect run_command(command) == CommandResult {
+      exit_code: 2,
+      stderr: "{unused_note}hexstamp: batch already exists, and isn't an empty folder\n",
+    }
+
+    stdout = """
+      S0030000FC
+      S10B0100101112131415161757
+      S10A02003235380000010251
+      S10B020800A1B2C3D4E5FF9B81
+      S10D02109A9999999999B93FCDA8DC
+      S5030004F8
+      S9030100FB
+
+      """
+    expect run_command("merge batch/258.srec") == CommandResult { stdout }
   })
 }
 
@@ -196,6 +238,17 @@ test "stamp refuses to omit any byte of a value or a checksum" with scenarios {
     expect read_file("batch/map.txt") is none
     around_fields = "0x0-0x0800100F,0x0800101C-0x0800FBFF,0x0800FC0A-0xFFFFFFFF"
     expect run_command("{stamp_command} --omit {around_fields}").exit_code == 0
+  })
+}
+
+test "an omitted field is refused before a value that doesn't fit it" with scenarios {
+  with_sample(tiny, () => {
+    write_file("loader.hex", loader_at_0x100)
+    write_file("fields.txt", "serial 0x200 u16le\ngain 0x210 u32le\n")
+    write_file("units.csv", "serial,gain\n1,-1\n")
+    expect run_command(
+      "stamp loader.hex --fields fields.txt --units units.csv -o batch --omit 0x212-0x2FF"
+    ) == failed(1, "fields.txt: the field gain has a byte at 0x00000212, which --omit leaves out")
   })
 }
 

@@ -1,7 +1,7 @@
 // What the stamp command makes of the table of units.
 import server/scenarios { CommandResult, read_file, run_command, write_file }
 import ./main { with_sample }
-import ./main_samples { cut_short_note, failed, stamp_command, tiny }
+import ./main_samples { cut_short_note, failed, loader_at_0x100, stamp_command, tiny }
 
 const could_round = "could round a serial number, so use text, hex or an integer with no scale"
 
@@ -67,6 +67,16 @@ test "the serial number has to be stamped" with scenarios {
       1,
       "fields.txt has no field called serial, so declare one, or name another with --serial",
     )
+  })
+}
+
+test "007 repeats 7 in an integer field" with scenarios {
+  with_sample(tiny, () => {
+    write_file("loader.hex", loader_at_0x100)
+    write_file("fields.txt", "serial 0x200 u16le\n")
+    write_file("units.csv", "serial\n7\n8\n007\n")
+    expect run_command("stamp loader.hex --fields fields.txt --units units.csv -o batch")
+      == failed(1, "units.csv:4: the serial number 007 repeats 7, on line 2")
   })
 }
 
