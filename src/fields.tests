@@ -50,6 +50,13 @@ test "mistakes are refused, with their line" {
   expect mistake("a 0xFFFFFFFF u16le") == "1: a runs past address 0xFFFFFFFF"
 }
 
+test "a value's surplus options are refused before its address, and a checksum's after" {
+  expect mistake("a 1000 int scale=2 fill=0xFF").starts_with("1: only a checksum")
+  expect mistake("a 1000 int scale=2 more").starts_with("1: expected NAME")
+  expect mistake(each("a 1000 int scale=0", "a 1000 crc32le scale=2 more more"))
+    .starts_with("1: 1000 isn't an address")
+}
+
 test "a comment can't swallow the lines after a lone CR" {
   expect mistake("serial 0x0 text:4 # the label\rgain 0x4 u8\r")
     == "1: a CR isn't followed by an LF"

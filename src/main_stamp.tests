@@ -4,8 +4,8 @@ import server/scenarios {
 }
 import ./main { with_sample }
 import ./main_samples {
-  Sample, covers_note, failed, loader_at_0x100, omitted_note, sensor, stamp_command, start_note,
-  tiny, tiny_map, untrimmed, unwanted,
+  Sample, covers_note, cut_short_note, failed, loader_at_0x100, mixed_widths_note, omitted_note,
+  sensor, stamp_command, start_note, tiny, tiny_map, untrimmed, unwanted,
 }
 
 const app_crc = "app_crc 0x08001020 stm32le range=0x0800FC00-0x0800FC0B,0x08001000-0x0800101F,0x08001024-0x0800103F fill=0xFF"
@@ -356,4 +356,52 @@ test "two runs at once don't mix their batches" with scenarios {
   with_sample(tiny, () => check_concurrent(stamp_command, "{stamp_command} --format srec", busy: [
     "busy",
   ]))
+}
+
+// The order of refusals and notes
+
+test "of several faults, stamp refuses the one that it meets first" with scenarios {
+  with_sample(tiny, () => {
+    // Every file starts out wrong, and each step mends just what the one before was refused for.
+    write_file("loader.hex", "damaged")
+    write_file("fields.txt", "gain 0x13")
+    write_file("units.csv", [0xff])
+    write_file("batch/earlier.hex", "")
+    command = "{stamp_command} --omit 0x30-0x30"
+    expect run_command(command).stderr.contains("neither Intel HEX nor S-records")
+
+    checksum = "c 0x20 crc32le range=0x0-0x5"
+    for (file, contents, refusal) in [
+      ("loader.hex", ":01001000AA45\n:00000001FF\n", "fields.txt:1: expected NAME"),
+      ("fields.txt", "gain 0x30 u8", "which --omit leaves out"),
+      ("fields.txt", "gain 0x13 u8", "has no field called serial"),
+      ("fields.txt", "serial 0x10 f32le", "could round a serial number"),
+      ("fields.txt", "serial 0x10 u8\n{checksum}", "units.csv isn't UTF-8"),
+      ("units.csv", "serial,c\n256,1\n", "is out of range"),
+      ("units.csv", "serial,c\n1,1\n", "has a column called c"),
+      ("units.csv", "serial\n1\n", "the inputs disagree"),
+      ("loader.hex", tiny.loader, "which is empty, and has no fill"),
+      ("fields.txt", "serial 0x10 u8\n{checksum} fill=0xFF", "batch already exists"),
+    ] {
+      write_file(file, contents)
+      expect run_command(command).stderr.contains(refusal)
+    }
+  })
+}
+
+test "a run that has every kind of note prints them in order" with scenarios {
+  with_sample(sensor, () => {
+    write_file("app.srec", sensor.application.replace("S705", "S204000000FB\nS705"))
+    write_file("fields.txt", "serial 0x0 u8\nc 0x4 crc32le range=0x08000000-0x08000003 fill=0xFF")
+    write_file("units.csv", "serial,remark\n1,new")
+    expect run_command("{stamp_command} --omit 0x08000001-0x08000001").stderr
+      == [
+        mixed_widths_note("app.srec", 5),
+        "hexstamp: note: these columns have no field, and aren't stamped: remark\n",
+        cut_short_note(2, "1"),
+        start_note,
+        covers_note("c", "0x08000001"),
+        omitted_note("1 byte"),
+      ].join("")
+  })
 }
