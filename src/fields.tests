@@ -1,3 +1,5 @@
+import ./samples { LineEnd }
+
 test "fields are read, and comments are skipped" {
   layout = read(
     "\u{feff}# name address type\r\n\r\n序列号\t0x10 text:4 # the label\ngain 0XfC  i16le  scale=100"
@@ -224,12 +226,13 @@ test "ranges are refused just when one is backward or not whole words, or two ov
   }
 }
 
-type Few = Int where 1 <= it <= 4
+// A range this short reaches at most two of the next test's checksums.
+type RangeSize = Int where 1 <= it <= 4
 
 // Each checksum has two bytes, and the ranges lie among them.
 test "checksums are put in order, unless one can reach its own bytes" (
-  last_range: (Offset, Few),
-  earlier_ranges: List<(Offset, Few)>,
+  last_range: (Offset, RangeSize),
+  earlier_ranges: List<(Offset, RangeSize)>,
 ) {
   var ranges = copy earlier_ranges, text = ""
   ranges.push(last_range)
@@ -258,15 +261,6 @@ test "checksums are put in order, unless one can reach its own bytes" (
   order = layout.checksums.map(field => field.start / 3)
   expect order.sorted() == List.filled_by(ranges.size, i => i)
   for at, i in order { expect not order[at..].any(later => covers[i][later]) }
-}
-
-// The ways that editors and transfers end a line. Reading may refuse the unusual ones.
-table LineEnd | written: Str | is_usual: Bool {
-  lf          | "\n"         | true
-  cr_lf       | "\r\n"       | true
-  cr          | "\r"         | false
-  cr_cr_lf    | "\r\r\n"     | false
-  lf_cr       | "\n\r"       | false
 }
 
 table Comment | written: Str {

@@ -1,4 +1,4 @@
-import ./samples { block }
+import ./samples { Low, block }
 
 test "blocks are sorted, and those that touch are joined" {
   image = assemble([block(9, [9]), block(2, [3, 4]), block(5, []), block(0, [1, 2])])
@@ -27,11 +27,10 @@ test "overwriting changes just the bytes that it's given" {
   expect image.runs == [block(0, [7, 2]), block(3, [3, 8, 9]), block(7, [6])]
 }
 
-// With so few addresses and values, blocks often overlap, and often agree when they do.
-type LowAddress = Int where 0 <= it < 24
+// With so few values, blocks often agree where they overlap.
 type Bit = u8 where it <= 1
 
-test "assembling matches a map of single bytes" (parts: List<(LowAddress, List<Bit>)>) {
+test "assembling matches a map of single bytes" (parts: List<(Low, List<Bit>)>) {
   var expected = Map<Int, u8>(), disagree = false
   for (start, bytes) in parts {
     for i, byte in bytes {

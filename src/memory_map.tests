@@ -1,13 +1,11 @@
 import ./records { Contents }
-import ./samples { Span, ranges_of }
+import ./samples { Few, Low, Span, ranges_of }
 
-type LowAddress = Int where 0 <= it < 24
-type Few = Int where 1 <= it <= 6
 type File = a | b | c
 
 test "each address is listed once, with what fills it" (
-  parts: List<(File, LowAddress, Few)>,
-  field_at: LowAddress,
+  parts: List<(File, Low, Few)>,
+  field_at: Low,
   field_size: Few,
   omitted: List<Span>,
 ) {

@@ -1,4 +1,4 @@
-// Images for the tests of several modules.
+// Images, addresses and line ends for the tests of several modules.
 import ./memory { Address, Block, Image, Range }
 
 pub fn block(start: Address, bytes: [u8]) -> Block { Block { start, bytes } }
@@ -31,6 +31,7 @@ pub fn image_near_edges(stretches: [Stretch], salt: u8) -> Image {
   }))
 }
 
+// With so few addresses, whatever is put at them often overlaps.
 pub type Low = Int where 0 <= it < 24
 pub type Few = Int where 1 <= it <= 6
 
@@ -41,4 +42,13 @@ pub fn Span.has(self, address: Int) -> Bool { @start <= address < @start + @size
 
 pub fn ranges_of(spans: [Span]) -> List<Range> {
   spans.map(span => Range { first: span.start, last: span.start + span.size - 1 })
+}
+
+// The ways that editors and transfers end a line. Reading may refuse the unusual ones.
+pub table LineEnd | written: Str | is_usual: Bool {
+  lf              | "\n"         | true
+  cr_lf           | "\r\n"       | true
+  cr              | "\r"         | false
+  cr_cr_lf        | "\r\r\n"     | false
+  lf_cr           | "\n\r"       | false
 }

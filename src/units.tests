@@ -1,3 +1,5 @@
+import ./samples { LineEnd }
+
 fn batch(text: Str, serial_type: Str = "u16be") -> Batch {
   read(text, fields.read("serial 0x0 {serial_type}\ngain 0x10 u8 scale=10").fields, "serial")
 }
@@ -101,15 +103,11 @@ table TypedLine | written: Str   | has_value: Bool | is_sound: Bool {
   only_a_ditto  | `"`            | true            | false
 }
 
-// An editor shows a new line after a lone CR too.
-table LineEnd | written: Str {
-  lf          | "\n"
-  cr_lf       | "\r\n"
-  cr          | "\r"
-}
+// An editor shows each of these as one new line, so the test can tell each unit's line number.
+type OneLineEnd = LineEnd where it is :lf | :cr_lf | :cr
 
 test "each line that has a value becomes a unit with its own values, or the table is refused" (
-  lines: List<(TypedLine, LineEnd)>,
+  lines: List<(TypedLine, OneLineEnd)>,
 ) {
   declared = fields.read("serial 0x0 u16be\ngain 0x10 u16be").fields
   var text = "serial,remark,gain\n", expected = List<Unit>()
