@@ -2,10 +2,10 @@
 import codec
 import printf
 import ./checksums { Checksum }
-import ./fields { Field, Unfilled }
+import ./fields { Field }
 import ./firmware { Format, Input }
 import ./memory { Address, Image, address_text }
-import ./template { Template, are_right }
+import ./template { Template, Unfilled, are_right }
 
 // Both values have their most significant byte first.
 pub data Verdict { name: Text, stored: List<u8>, computed: List<u8> }

@@ -5,6 +5,7 @@ import sorted { SortedMap }
 import ./checksums { Algorithm, Checksum }
 import ./encoding { Encoding, Integer, Length, Order, Scale, Width }
 import ./memory { Address, Range, address_count, address_text, read_address }
+import ./mistake { Mistake }
 
 // `name` is the column that the field's values come from, unless it's a checksum. `type_name` is
 // its type and options as written.
@@ -26,13 +27,6 @@ pub fn Field.covers(self, address: Int) -> Bool {
 // Whether this is a checksum that's computed from any of the other field's bytes.
 pub spec fn Field.reads(self, other: Field) -> Bool {
   @encoding is :checksum(checksum) and checksum.covers_any(other.start, other.end())
-}
-
-// A checksum meets an empty address, and has no fill.
-pub data Unfilled { name: Text, address: Address }
-
-pub fn Unfilled.message(self) -> Text {
-  "{@name} covers {address_text(@address)}, which is empty, and has no fill"
 }
 
 // Whether the fields are in the order of their addresses, and no address is in two of them.
@@ -84,9 +78,6 @@ fn count_before(fields: [Field], address: Int) -> Int {
 
   fields.partition_point(field => field.end() <= address)
 }
-
-// What's wrong with a line of the fields file or of the table of units.
-pub data Mistake { line: Int, message: Text }
 
 type Declaration { line: Int, is_checksum: Bool }
 

@@ -362,7 +362,7 @@ fn check_dump(files: Files, options: CheckOptions) {
   verdicts = dump.verdicts(combined.image, layout.fields) catch e {
     fail Failure.refused(match e {
       dump.Unstored(unstored) => unstored.message()
-      fields.Unfilled(unfilled) => unfilled.message()
+      template.Unfilled(unfilled) => unfilled.message()
     })
   }
 

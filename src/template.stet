@@ -1,7 +1,7 @@
 // Stamping: the firmware, with one unit's values in its fields, and the checksums for them.
 import ./checksums
-import ./fields { Field, Layout, Unfilled }
-import ./memory { Block, Image, address_count, puts }
+import ./fields { Field, Layout }
+import ./memory { Address, Block, Image, address_count, address_text, puts }
 
 // `blank` is what every unit's copy starts as: the firmware, with zeros in its fields.
 pub type Template {
@@ -35,6 +35,13 @@ spec fn is_blank(image: Image, firmware: Image, declared: [Field]) -> Bool {
 
 pub spec fn is_declared(declared: [Field], address: Int) -> Bool {
   any field in declared { field.covers(address) }
+}
+
+// A checksum meets an empty address, and has no fill.
+pub data Unfilled { name: Text, address: Address }
+
+pub fn Unfilled.message(self) -> Text {
+  "{@name} covers {address_text(@address)}, which is empty, and has no fill"
 }
 
 pub fn Template.new(firmware: Image, layout: Layout) -> Template {

@@ -1,7 +1,8 @@
 // The table of units: CSV with a header row, and then a row for each unit.
 import csv
 import ./encoding { is_spreadsheet_error, looks_shortened }
-import ./fields { Field, Mistake }
+import ./fields { Field }
+import ./mistake { Mistake }
 
 // `values` has the bytes of each field, in the order of those that `read` was given.
 pub data Unit { serial: Text, line: Int, values: List<List<u8>> }
