@@ -1,7 +1,7 @@
 // The fields file, in which each line declares a field: NAME ADDRESS TYPE, and perhaps scale=N.
 // A checksum has range=FIRST-LAST,… instead, and perhaps fill=BYTE.
-import graph
 import sorted { SortedMap }
+import ./checksum_order { Ring, computing_order, is_computing_order }
 import ./checksums { Algorithm, Checksum }
 import ./encoding { Encoding, Integer, Length, Order, Scale, Width }
 import ./memory { Address, Range, address_count, address_text, read_address }
@@ -36,17 +36,6 @@ pub spec fn are_in_order(fields: [Field]) -> Bool {
   }
 }
 
-// Whether these are just the checksums among the fields, and none reads itself or a later one.
-pub spec fn is_computing_order(checksums: [Field], fields: [Field]) -> Bool {
-  (every field in checksums { field.is_checksum() and fields.has(field) })
-    and (every field in fields {
-      if field.is_checksum() { checksums.has(field) }
-    })
-    and every i in 0..checksums.size {
-      every j in i..checksums.size { not checksums[i].reads(checksums[j]) }
-    }
-}
-
 // `checksums` has those of the fields again, each after any others that it covers.
 pub type Layout { pub readonly fields: List<Field>, pub readonly checksums: List<Field> }
   claim are_in_order(@fields)
@@ -71,7 +60,7 @@ pub fn Layout.field_at(self, address: Int) -> Field? {
 }
 
 // How many fields lie wholly below this address.
-fn count_before(fields: [Field], address: Int) -> Int {
+pub fn count_before(fields: [Field], address: Int) -> Int {
   proved require are_in_order(fields)
   claim 0 <= result <= fields.size
   claim every i, field in fields { (i < result) == (field.end() <= address) }
@@ -108,7 +97,7 @@ pub fn read(text: Str) -> Layout {
 
   fields = by_end.values()
   if fields.is_empty() { fail Mistake { line: 1, message: "no field is declared" } }
-  checksums = computing_order(fields) catch ring { fail ring.mistake(names) }
+  checksums = computing_order(fields) catch ring { fail ring_mistake(ring, names) }
   Layout { fields, checksums }
 }
 
@@ -138,78 +127,12 @@ fn add(edit fields: SortedMap<Int, Field>, take field: Field, line: Int) {
   _ = fields.put(field.end(), field)
 }
 
-// Checksums that each cover the next, and whose last covers the first.
-type Ring { names: List<Text> }
-
-fn Ring.mistake(self, declarations: Map<Text, Declaration>) -> Mistake {
-  lines = @names.map(name => declarations[name].line)
+fn ring_mistake(ring: Ring, declarations: Map<Text, Declaration>) -> Mistake {
+  lines = ring.names.map(name => declarations[name].line)
   last = lines.find_max_by(line => line) else panic("a ring has a checksum")
-  others = @names[last + 1..] + @names[..last]
+  others = ring.names[last + 1..] + ring.names[..last]
   path = if others.is_empty() { "" } else { ", through {others.join(", ")}" }
-  Mistake { line: lines[last], message: "{@names[last]} covers its own bytes{path}" }
-}
-
-fn computing_order(fields: [Field]) -> List<Field> {
-  proved require are_in_order(fields)
-  claim if succeeds { is_computing_order(result, fields) }
-
-  checksums = fields.filter(field => field.is_checksum())
-  var edges = List<(Int, Int)>()
-  for reader, field in checksums {
-    invariant every i in 0..reader {
-      every j, other in checksums {
-        if checksums[i].reads(other) { edges.has((i, j)) }
-      }
-    }
-
-    covered = covered_by(field, checksums)
-
-    // This doesn't wait for the graph, which is huge if many checksums all cover the whole chip.
-    if covered.has(reader) { fail Ring { names: [field.name] } }
-    edges.append(covered.map(other => (reader, other)))
-  }
-
-  needs =
-    graph.Graph.from_edges(checksums.size, edges) else panic("a graph has room for 2^30 edges")
-  order = needs.reverse_toposort() catch cycle {
-    fail Ring { names: cycle.nodes.map(node => checksums[node].name) }
-  }
-
-  // The order has as many items as there are nodes, and has them all, so it has none twice.
-  proof pigeonhole(range_list(0, checksums.size), node => node, order.map(node => Int(node)))
-  prove every i in 0..order.size {
-    every j in 0..i { order[i] != order[j] }
-  }
-
-  prove every i, node in order {
-    every j, other in checksums {
-      if checksums[node].reads(other) {
-        any k in 0..i { order[k] == j }
-      }
-    }
-  }
-
-  order.map(node => checksums[node])
-}
-
-// The positions of the fields that this one is computed from. One may be listed twice.
-fn covered_by(reader: Field, fields: [Field]) -> List<Int> {
-  proved require are_in_order(fields)
-  claim every at in result { 0 <= at < fields.size and reader.reads(fields[at]) }
-  claim every at, field in fields {
-    if reader.reads(field) { result.has(at) }
-  }
-
-  :checksum(checksum) = reader.encoding else return []
-  var covered = List<Int>()
-  for range in checksum.ranges {
-    for at in count_before(fields, range.first)..fields.size {
-      if fields[at].start > range.last { break }
-      covered.push(at)
-    }
-  }
-
-  covered
+  Mistake { line: lines[last], message: "{ring.names[last]} covers its own bytes{path}" }
 }
 
 const usual_form = "expected NAME ADDRESS TYPE, and perhaps scale=N"
