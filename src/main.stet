@@ -5,8 +5,9 @@ import file_trees
 import io
 import system
 import ./dump
-import ./fields { Layout }
+import ./fields_file
 import ./firmware { Firmware, Format, Input }
+import ./layout { Layout }
 import ./memory { address_text }
 import ./memory_map
 import ./omission { Affected, Omission }
@@ -118,7 +119,7 @@ fn read_text(file: cli.File) -> Text {
 
 fn read_layout(file: cli.File) -> Layout {
   text = read_text(file)
-  fields.read(text) catch mistake { fail refusal(file, mistake.line, mistake.message) }
+  fields_file.read(text) catch mistake { fail refusal(file, mistake.line, mistake.message) }
 }
 
 // The option is text and not a type that cli reads, since cli's messages never quote a value.

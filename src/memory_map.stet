@@ -1,7 +1,8 @@
 // The map of used and empty addresses. It lists every address once.
 import printf
-import ./fields { Field, Layout }
+import ./fields { Field }
 import ./firmware { Firmware, Input }
+import ./layout { Layout }
 import ./memory { Address, Image, address_count, address_text, puts }
 import ./omission { Omission }
 

@@ -1,3 +1,4 @@
+import ./fields_file
 import ./records { Contents }
 import ./samples { Few, Low, Span, ranges_of }
 
@@ -18,7 +19,7 @@ test "each address is listed once, with what fills it" (
     Input { name: file.name, format: :ihex, contents }
   })
 
-  layout = fields.read("x 0x{field_at.hex(1)} hex:{field_size}")
+  layout = fields_file.read("x 0x{field_at.hex(1)} hex:{field_size}")
   found = regions(inputs, layout, Omission.new(ranges_of(omitted)))
   expect found.sum(region => region.size()) == 1 << 32
 

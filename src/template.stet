@@ -1,6 +1,7 @@
 // Stamping: the firmware, with one unit's values in its fields, and the checksums for them.
 import ./checksums
-import ./fields { Field, Layout }
+import ./fields { Field }
+import ./layout { Layout }
 import ./memory { Address, Block, Image, address_count, address_text, puts }
 
 // `blank` is what every unit's copy starts as: the firmware, with zeros in its fields.

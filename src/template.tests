@@ -1,7 +1,8 @@
+import ./fields_file
 import ./samples { block, image_of }
 
 fn stamped(blocks: [Block], declared: Str, values: [List<u8>]) -> List<Block> {
-  Template.new(image_of(blocks), fields.read(declared)).stamp(values).runs
+  Template.new(image_of(blocks), fields_file.read(declared)).stamp(values).runs
 }
 
 test "a field replaces the bytes under it" {

@@ -1,7 +1,8 @@
+import ./fields_file
 import ./samples { LineEnd }
 
 fn batch(text: Str, serial_type: Str = "u16be") -> Batch {
-  read(text, fields.read("serial 0x0 {serial_type}\ngain 0x10 u8 scale=10").fields, "serial")
+  read(text, fields_file.read("serial 0x0 {serial_type}\ngain 0x10 u8 scale=10").fields, "serial")
 }
 
 fn mistake(text: Str, serial_type: Str = "u16be") -> Text {
@@ -109,7 +110,7 @@ type OneLineEnd = LineEnd where it is :lf | :cr_lf | :cr
 test "each line that has a value becomes a unit with its own values, or the table is refused" (
   lines: List<(TypedLine, OneLineEnd)>,
 ) {
-  declared = fields.read("serial 0x0 u16be\ngain 0x10 u16be").fields
+  declared = fields_file.read("serial 0x0 u16be\ngain 0x10 u16be").fields
   var text = "serial,remark,gain\n", expected = List<Unit>()
   for i, (typed, end) in [(TypedLine.plain, LineEnd.lf)] + lines {
     line = i + 2
@@ -129,7 +130,7 @@ test "each line that has a value becomes a unit with its own values, or the tabl
 }
 
 test "a serial number can't repeat in any of its fields" {
-  declared = fields.read("serial 0x0 text:4\nserial 0x4 u8").fields
+  declared = fields_file.read("serial 0x0 text:4\nserial 0x4 u8").fields
   expect read("serial\n7\n8", declared, "serial").units.size == 2
   expect read("serial\n7\n8\n07", declared, "serial") fails Mistake { line: 4, .. }
 }
