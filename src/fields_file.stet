@@ -6,7 +6,7 @@ import ./checksums { Algorithm, Checksum }
 import ./encoding { Encoding, Integer, Length, Order, Scale, Width }
 import ./fields { Field }
 import ./layout { Layout }
-import ./memory { Range, address_count, address_text, read_address }
+import ./memory { Address, Range, address_count, address_text, read_address, read_hex }
 import ./mistake { Mistake }
 
 type Declaration { line: Int, is_checksum: Bool }
@@ -80,21 +80,11 @@ const usual_form = "expected NAME ADDRESS TYPE, and perhaps scale=N"
 fn read_field(words: [Str], line: Int) -> Field {
   [name, address, kind, ..] = words else fail Mistake { line, message: usual_form }
   options = words[3..]
-  checksum_type = read_checksum_type(kind)
-  if checksum_type is none and options.any(option => option.cut('=').0 is "range" | "fill") {
-    fail Mistake {
-      line,
-      message: "only a checksum, such as crc32le, can have a range or a fill, and {kind} isn't one",
-    }
-  }
-
-  if checksum_type is none and options.size > 1 { fail Mistake { line, message: usual_form } }
-  start = read_address(address)
-    else fail Mistake { line, message: "{address} isn't an address from 0x0 to 0xFFFFFFFF" }
-  encoding: Encoding = if checksum_type is some((algorithm, order)) {
-    :checksum(read_checksum(algorithm, order, options, line))
+  (start, encoding) = if read_checksum_type(kind) is some((algorithm, order)) {
+    (read_start(address, line), Encoding.checksum(read_checksum(algorithm, order, options, line)))
   } else {
-    read_value_type(kind, options.first(), line)
+    scale_option = only_option(kind, options, line)
+    (read_start(address, line), read_value_type(kind, scale_option, line))
   }
 
   if start + encoding.size() > address_count {
@@ -102,6 +92,24 @@ fn read_field(words: [Str], line: Int) -> Field {
   }
 
   Field { name, start, encoding, type_name: words[2..].join(" ") }
+}
+
+fn read_start(word: Str, line: Int) -> Address {
+  read_address(word)
+    else fail Mistake { line, message: "{word} isn't an address from 0x0 to 0xFFFFFFFF" }
+}
+
+// A field that holds a value has at most one option, which should be its scale.
+fn only_option(kind: Str, options: [Str], line: Int) -> Str? {
+  if options.any(option => option.cut('=').0 is "range" | "fill") {
+    fail Mistake {
+      line,
+      message: "only a checksum, such as crc32le, can have a range or a fill, and {kind} isn't one",
+    }
+  }
+
+  if options.size > 1 { fail Mistake { line, message: usual_form } }
+  options.first()
 }
 
 fn read_value_type(kind: Str, scale_option: Str?, line: Int) -> Encoding {
@@ -169,7 +177,7 @@ fn read_checksum(algorithm: Algorithm, order: Order, options: [Str], line: Int) 
   Checksum { algorithm, order, ranges, fill }
 }
 
-fn read_byte(word: Str) -> u8? { u8.of(try read_address(word)) }
+fn read_byte(word: Str) -> u8? { u8.of(try read_hex(word)) }
 
 fn read_range(written: Str, algorithm: Algorithm, line: Int) -> Range {
   range = Range.read(written) catch wrong { fail Mistake { line, message: wrong.message } }

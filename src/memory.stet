@@ -8,9 +8,9 @@ pub type Address = Int where 0 <= it < address_count
 pub fn address_text(address: Address) -> Text { "0x{address.hex(8).upper_ascii()}" }
 
 // The 0x is required, so that 08001000 can't be meant as hex and read as decimal.
-pub fn read_address(word: Str) -> Address? {
-  Address.of(try (try word.lower_ascii().strip_prefix("0x")).parse_digits(16))
-}
+pub fn read_hex(word: Str) -> Int? { (try word.lower_ascii().strip_prefix("0x")).parse_digits(16) }
+
+pub fn read_address(word: Str) -> Address? { Address.of(try read_hex(word)) }
 
 // It includes both of its ends.
 pub data Range { first: Address, last: Address } where first <= last
