@@ -1,7 +1,8 @@
 // The CRCs that a loader checks, and the addresses that each of them is computed from.
 import crc
+import ./addresses { Address, Range }
 import ./encoding { Order, Width }
-import ./memory { Address, Gap, Image, Range }
+import ./memory { Gap, Image }
 
 // `size` is that of the CRC, in bytes, and `word_size` is how many bytes it reads at a time.
 pub table Algorithm | size: Width | word_size: Width {

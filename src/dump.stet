@@ -1,10 +1,11 @@
 // Checking the checksums in an image that was read back from a module.
 import codec
 import printf
+import ./addresses { Address, address_text }
 import ./checksums { Checksum }
 import ./fields { Field }
 import ./firmware { Format, Input }
-import ./memory { Address, Image, address_text }
+import ./memory { Image }
 import ./template { Template, Unfilled, are_right }
 
 // Both values have their most significant byte first.

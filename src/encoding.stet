@@ -2,14 +2,14 @@
 import big
 import codec
 import decimal
+import ./addresses { address_count }
 import ./checksums { Checksum }
 import ./hex_rules
-import ./memory
 import ./number_rules
 
 pub type Order = little | big
 pub type Width = Int where 1 <= it <= 8  // in bytes
-pub type Length = Int where 1 <= it <= memory.address_count
+pub type Length = Int where 1 <= it <= address_count
 pub type Scale = Int where it >= 1
 
 pub data Integer { width: Width, is_signed: Bool, order: Order }

@@ -1,6 +1,6 @@
 // A field: some addresses at which each unit gets a value of its own, or a checksum.
+import ./addresses { Address, address_count }
 import ./encoding { Encoding }
-import ./memory { Address, address_count }
 
 // `name` is the column that the field's values come from, unless it's a checksum. `type_name` is
 // its type and options as written.

@@ -1,12 +1,12 @@
 // The fields file, in which each line declares a field: NAME ADDRESS TYPE, and perhaps scale=N.
 // A checksum has range=FIRST-LAST,… instead, and perhaps fill=BYTE.
 import sorted { SortedMap }
+import ./addresses { Address, Range, address_count, address_text, read_address, read_hex }
 import ./checksum_order { Ring }
 import ./checksums { Algorithm, Checksum }
 import ./encoding { Encoding, Integer, Length, Order, Scale, Width }
 import ./fields { Field }
 import ./layout { Layout }
-import ./memory { Address, Range, address_count, address_text, read_address, read_hex }
 import ./mistake { Mistake }
 
 type Declaration { line: Int, is_checksum: Bool }

@@ -1,8 +1,9 @@
 // Hex files of either format, and the firmware that several of them make up.
+import ./addresses { Address, address_text }
 import ./hex_rules { Meaning }
 import ./intel
 import ./intel_rules
-import ./memory { Address, Image, address_text, puts }
+import ./memory { Image, puts }
 import ./records { Contents, Damage }
 import ./srec
 import ./srec_rules

@@ -1,7 +1,8 @@
 // Intel HEX. A record is a colon, a byte count, a 16-bit offset, a type, its data and a checksum.
+import ./addresses { Address }
 import ./hex_rules { Meaning, capital_hex, ends_a_line, placed_from, records_in, with_checksum }
 import ./intel_rules { State, state_after }
-import ./memory { Address, Image }
+import ./memory { Image }
 import ./records { Contents, Damage, Problem, number_in, placed_by }
 
 // The cases are in the order of their type numbers, 00 to 05.

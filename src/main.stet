@@ -4,15 +4,16 @@ import error
 import file_trees
 import io
 import system
+import ./addresses { address_text }
 import ./dump
 import ./fields_file
 import ./firmware { Firmware, Format, Input }
 import ./layout { Layout }
-import ./memory { address_text }
 import ./memory_map
 import ./omission { Affected, Omission }
 import ./template { Template }
 import ./units { Batch }
+import ./memory
 
 // Combines Intel HEX and S-record files, and stamps each unit's values into its own copy.
 type Command =

@@ -1,9 +1,10 @@
 // The map of used and empty addresses. It lists every address once.
 import printf
+import ./addresses { Address, address_count, address_text }
 import ./fields { Field }
 import ./firmware { Firmware, Input }
 import ./layout { Layout }
-import ./memory { Address, Image, address_count, address_text, puts }
+import ./memory { Image, puts }
 import ./omission { Omission }
 
 // Addresses that the same inputs fill, and that are all in one field or in none.

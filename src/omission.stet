@@ -1,6 +1,7 @@
 // The addresses that --omit leaves out of the output.
+import ./addresses { Address, Range, address_count }
 import ./fields { Field }
-import ./memory { Address, Image, Range, address_count, puts }
+import ./memory { Image, puts }
 
 // `ranges` are as the user gave them. `kept` has all the other addresses, in order, so that they
 // can be searched.

@@ -1,4 +1,4 @@
-import ./memory { WrongRange }
+import ./addresses { WrongRange }
 import ./samples { Span, block, image_of, ranges_of }
 
 test "a range includes both of its ends, even those of memory" {

@@ -1,10 +1,11 @@
 // What the two formats share. In both, a line is a record: a marker, and then bytes in hex, the
 // last of which is a checksum.
 import codec
+import ./addresses { Address }
 import ./hex_rules {
   Meaning, Placed, bytes_of, placed_from, capital_hex, records_in, with_checksum,
 }
-import ./memory { Address, Block, Image, puts }
+import ./memory { Block, Image, puts }
 
 // The data of one record, and the line that it's on.
 pub data Piece { block: Block, line: Int }

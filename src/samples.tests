@@ -1,5 +1,6 @@
 // Images, addresses and line ends for the tests of several modules.
-import ./memory { Address, Block, Image, Range }
+import ./addresses { Address, Range }
+import ./memory { Block, Image }
 
 pub fn block(start: Address, bytes: [u8]) -> Block { Block { start, bytes } }
 

@@ -1,7 +1,8 @@
 // Motorola S-records. A record is an S, a type digit, a byte count, an address, its data and a
 // checksum.
+import ./addresses { Address }
 import ./hex_rules { Meaning, capital_hex, ends_a_line, records_in, with_checksum }
-import ./memory { Address, Image }
+import ./memory { Image }
 import ./records { Contents, Damage, Problem, number_in, placed_by }
 import ./srec_rules { State, state_after }
 

@@ -1,8 +1,9 @@
 // Stamping: the firmware, with one unit's values in its fields, and the checksums for them.
+import ./addresses { Address, address_count, address_text }
 import ./checksums
 import ./fields { Field }
 import ./layout { Layout }
-import ./memory { Address, Block, Image, address_count, address_text, puts }
+import ./memory { Block, Image, puts }
 
 // `blank` is what every unit's copy starts as: the firmware, with zeros in its fields.
 pub type Template {
