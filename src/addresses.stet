@@ -32,3 +32,41 @@ pub fn Range.read(written: Str) -> Range {
 
   Range { first, last }
 }
+
+pub spec fn covers(ranges: [Range], address: Int) -> Bool {
+  any range in ranges { range.first <= address <= range.last }
+}
+
+// Whether the ranges are in order, with a gap between each and the next.
+pub spec fn are_apart(ranges: [Range]) -> Bool {
+  every j in 0..ranges.size {
+    every i in 0..j { ranges[i].last + 1 < ranges[j].first }
+  }
+}
+
+// The addresses that are in none of these ranges, which may come in any order, and may overlap.
+pub fn complement(ranges: [Range]) -> List<Range> {
+  claim are_apart(result)
+  claim every address in 0..address_count { covers(result, address) == not covers(ranges, address) }
+  claim never panics
+
+  in_order = ranges.sorted_by(range => range.first)
+  var gaps = List<Range>(), next = 0
+  for done, range in in_order {
+    invariant every gap in gaps {
+      gap.last + 1 < next
+        and every later in done..in_order.size { gap.last < in_order[later].first }
+    }
+
+    invariant every earlier in in_order[..done] { earlier.last < next }
+    invariant every address in 0..next {
+      covers(gaps, address) == not covers(in_order[..done], address)
+    }
+
+    if next < range.first { gaps.push(Range { first: next, last: range.first - 1 }) }
+    next = max(next, range.last + 1)
+  }
+
+  if next < address_count { gaps.push(Range { first: next, last: address_count - 1 }) }
+  gaps
+}

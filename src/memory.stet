@@ -1,5 +1,5 @@
 // A sparse memory image: the bytes at some addresses, and gaps at all the others.
-import ./addresses { Address, Range, address_count }
+import ./addresses { Address, Range, address_count, covers }
 
 // Bytes at consecutive addresses.
 pub data Block { start: Address, bytes: List<u8> } where start + bytes.size <= address_count
@@ -161,6 +161,31 @@ pub fn Image.between(self, start: Int, end: Int) -> List<Block> {
   }
 
   parts
+}
+
+// The part of the image that lies in these ranges.
+pub fn Image.within(self, ranges: [Range]) -> Image {
+  claim every address: Int {
+    every byte: u8 {
+      puts(result.runs, address, byte) == (puts(@runs, address, byte) and covers(ranges, address))
+    }
+  }
+
+  claim every address: Int {
+    result.byte_at(address) == if covers(ranges, address) { @byte_at(address) } else { none }
+  }
+
+  claim never panics
+
+  parts = ranges.flat_map(range => @between(range.first, range.last + 1))
+  part = assemble(parts) catch _ { panic("the parts of one image agree") }
+  prove every address: Int {
+    every byte: u8 {
+      (part.byte_at(address) == byte) == (covers(ranges, address) and @byte_at(address) == byte)
+    }
+  }
+
+  part
 }
 
 // Two blocks put different bytes at this address.

@@ -1,24 +1,14 @@
 // The addresses that --omit leaves out of the output.
-import ./addresses { Address, Range, address_count }
+import ./addresses { Address, Range, address_count, are_apart, complement, covers }
 import ./fields { Field }
 import ./memory { Image, puts }
 
-// `ranges` are as the user gave them. `kept` has all the other addresses, in order, so that they
-// can be searched.
-pub type Omission { pub readonly ranges: List<Range>, kept: List<Range> }
-  claim are_apart(@kept)
+// `ranges` are as the user gave them. `omitted` has the same addresses and `kept` has all the
+// others, both in order, so that they can be searched and no address is met twice.
+pub type Omission { pub readonly ranges: List<Range>, kept: List<Range>, omitted: List<Range> }
+  claim are_apart(@kept) and are_apart(@omitted)
   claim every address in 0..address_count { covers(@kept, address) == not covers(@ranges, address) }
-
-pub spec fn covers(ranges: [Range], address: Int) -> Bool {
-  any range in ranges { range.first <= address <= range.last }
-}
-
-// Whether the ranges are in order, with a gap between each and the next.
-spec fn are_apart(ranges: [Range]) -> Bool {
-  every j in 0..ranges.size {
-    every i in 0..j { ranges[i].last + 1 < ranges[j].first }
-  }
-}
+  claim every address: Int { covers(@omitted, address) == covers(@ranges, address) }
 
 pub spec fn Omission.has(self, address: Int) -> Bool { covers(@ranges, address) }
 
@@ -33,25 +23,10 @@ pub fn Omission.new(ranges: [Range]) -> Omission {
   claim result.ranges == ranges
   claim never panics
 
-  in_order = ranges.sorted_by(range => range.first)
-  var kept = List<Range>(), next = 0
-  for done, range in in_order {
-    invariant every part in kept {
-      part.last + 1 < next
-        and every later in done..in_order.size { part.last < in_order[later].first }
-    }
+  kept = complement(ranges)
 
-    invariant every earlier in in_order[..done] { earlier.last < next }
-    invariant every address in 0..next {
-      covers(kept, address) == not covers(in_order[..done], address)
-    }
-
-    if next < range.first { kept.push(Range { first: next, last: range.first - 1 }) }
-    next = max(next, range.last + 1)
-  }
-
-  if next < address_count { kept.push(Range { first: next, last: address_count - 1 }) }
-  Omission { ranges, kept }
+  // The complement of that has the user's addresses again, but sorted, and with overlaps joined.
+  Omission { ranges, kept, omitted: complement(kept) }
 }
 
 // Reads FIRST-LAST,FIRST-LAST,…
@@ -110,30 +85,8 @@ pub fn Omission.remove_from(self, edit image: Image) -> Int {
   if @ranges.is_empty() { return 0 }
 
   before = image.size()
-  parts = @kept.flat_map(range => image.between(range.first, range.last + 1))
-  image = memory.assemble(parts) catch _ { panic("the parts of one image agree") }
+  image = image.within(@kept)
   before - image.size()
-}
-
-// The bytes that `remove_from` would remove.
-fn Omission.part_of(self, image: Image) -> Image {
-  claim every address: Int {
-    result.byte_at(address) == if @has(address) { image.byte_at(address) } else { none }
-  }
-
-  claim never panics
-
-  // Unlike the user's ranges, these don't overlap, so no byte is copied twice.
-  omitted = Omission.new(@kept).kept
-  parts = omitted.flat_map(range => image.between(range.first, range.last + 1))
-  lost = memory.assemble(parts) catch _ { panic("the parts of one image agree") }
-  prove every address: Int {
-    every byte: u8 {
-      (lost.byte_at(address) == byte) == (@has(address) and image.byte_at(address) == byte)
-    }
-  }
-
-  lost
 }
 
 // A checksum that covers omitted bytes, and the lowest address of those.
@@ -166,7 +119,7 @@ pub fn Omission.affected(self, declared: [Field], image: Image) -> List<Affected
     }
   }
 
-  lost = @part_of(image)
+  lost = image.within(@omitted)
   var checksums = List<Affected>()
   for field in declared {
     if field.encoding is :checksum(checksum) and lowest_used(lost, checksum.ranges) is some(from) {
