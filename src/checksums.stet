@@ -73,7 +73,7 @@ pub fn Checksum.message(self, image: Image) -> List<u8> {
       == addresses_in(@ranges[..done])
         + range_list(range.first, range.last + 1)
         + addresses_in(@ranges[done + 1..])
-    part = image.read(range.first, range.last + 1, @fill) catch gap {
+    part = image.read(range, @fill) catch gap {
       prove @addresses()[bytes.size + gap.address - range.first] == gap.address
       prove every i in 0..bytes.size + gap.address - range.first {
         image.byte_at(@addresses()[i]) is not none

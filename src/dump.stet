@@ -51,7 +51,7 @@ fn verdict_on(image: Image, field: Field, checksum: Checksum) -> Verdict {
     == (checksum.can_read(image)
       and every address in field.start..field.end() { image.byte_at(address) is not none })
 
-  own = image.read(field.start, field.end(), none) catch gap {
+  own = image.read(field.range(), none) catch gap {
     fail Unstored { name: field.name, address: gap.address }
   }
 

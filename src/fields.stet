@@ -1,5 +1,5 @@
 // A field: some addresses at which each unit gets a value of its own, or a checksum.
-import ./addresses { Address, address_count }
+import ./addresses { Address, Range, address_count }
 import ./encoding { Encoding }
 
 // `name` is the column that the field's values come from, unless it's a checksum. `type_name` is
@@ -9,6 +9,8 @@ pub data Field { name: Text, start: Address, encoding: Encoding, type_name: Text
 
 // The address after the field's last byte.
 pub fn Field.end(self) -> Int { @start + @encoding.size() }
+
+pub fn Field.range(self) -> Range { Range { first: @start, last: @end() - 1 } }
 
 pub fn Field.is_checksum(self) -> Bool { @encoding is :checksum(_) }
 

@@ -216,7 +216,7 @@ fn refuse_omitted_fields(file: cli.File, layout: Layout, omission: Omission) {
   }
 
   for field in layout.fields {
-    if omission.first_between(field.start, field.end()) is some(address) {
+    if omission.first_in(field.range()) is some(address) {
       fail Failure.refused(
         "{file.text()}: the field {field.name} has a byte at {address_text(address)}, which --omit leaves out"
       )

@@ -17,6 +17,13 @@ pub fn Block.byte_at(self, address: Int) -> u8? {
   if @start <= address < @end() { @bytes[address - @start] } else { none }
 }
 
+// Those of its bytes that lie in a range that it reaches.
+fn Block.bytes_in(self, range: Range) -> [u8] {
+  proved require @start <= range.last and range.first < @end()
+
+  @bytes[max(range.first, @start) - @start..min(range.last + 1, @end()) - @start]
+}
+
 pub spec fn Block.puts(self, address: Int, byte: u8) -> Bool {
   @start <= address < @start + @bytes.size and @bytes[address - @start] == byte
 }
@@ -87,39 +94,42 @@ pub spec fn Image.byte_at(self, address: Int) -> u8? {
 // An empty address, where a byte was needed.
 pub data Gap { address: Address }
 
-// The bytes from `start` up to `end`, with `fill` standing for each empty address.
-pub fn Image.read(self, start: Address, end: Int, fill: u8?) -> List<u8> {
-  proved require start <= end <= address_count
+// The bytes in the range, with `fill` standing for each empty address.
+pub fn Image.read(self, range: Range, fill: u8?) -> List<u8> {
   claim if succeeds {
-    result.size == end - start
-      and every i, byte in result { (@byte_at(start + i) else fill) == byte }
+    result.size == range.size()
+      and every i, byte in result { (@byte_at(range.first + i) else fill) == byte }
   }
 
   claim if fails Gap { address } {
     fill is none
-      and start <= address < end
+      and range.first <= address <= range.last
       and @byte_at(address) is none
-      and every earlier in start..address { @byte_at(earlier) is not none }
+      and every earlier in range.first..address { @byte_at(earlier) is not none }
   }
 
   var bytes = List<u8>()
-  first = @runs.partition_point(run => run.end() <= start)
-  for done, run in @runs[first..] {
+  skipped = @runs.partition_point(run => run.end() <= range.first)
+  for done, run in @runs[skipped..] {
     invariant bytes.size
-      == if done == 0 { 0 } else { min(end, @runs[first + done - 1].end()) - start }
+      == if done == 0 {
+        0
+      } else {
+        min(range.size(), @runs[skipped + done - 1].end() - range.first)
+      }
 
-    if run.start >= end { break }
-    next = start + bytes.size
+    if run.start > range.last { break }
+    next = range.first + bytes.size
     if next < run.start {
-      bytes.grow_to(run.start - start, fill else fail Gap { address: next })
+      bytes.grow_to(run.start - range.first, fill else fail Gap { address: next })
     }
 
-    bytes.extend(run.bytes[max(start, run.start) - run.start..min(end, run.end()) - run.start])
+    bytes.extend(run.bytes_in(range))
   }
 
-  next = start + bytes.size
-  if next < end {
-    bytes.grow_to(end - start, fill else fail Gap { address: next })
+  next = range.first + bytes.size
+  if next <= range.last {
+    bytes.grow_to(range.size(), fill else fail Gap { address: next })
   }
 
   bytes
@@ -141,23 +151,19 @@ pub fn Image.overwrite(edit self, start: Int, bytes: [u8]) {
   @runs[at].bytes[offset..offset + bytes.size].copy_from(bytes)
 }
 
-// The bytes at the addresses from `start` up to `end`.
-pub fn Image.between(self, start: Int, end: Int) -> List<Block> {
+// The parts of the runs that lie in the range.
+pub fn Image.blocks_in(self, range: Range) -> List<Block> {
   claim every address: Int {
     every byte: u8 {
-      puts(result, address, byte) == (puts(@runs, address, byte) and start <= address < end)
+      puts(result, address, byte)
+        == (puts(@runs, address, byte) and range.first <= address <= range.last)
     }
   }
 
-  first = @runs.partition_point(run => run.end() <= start)
   var parts = List<Block>()
-  for run in @runs[first..] {
-    if run.start >= end { break }
-    from = max(start, run.start)
-    to = min(end, run.end())
-    if from < to {
-      parts.push(Block { start: from, bytes: run.bytes[from - run.start..to - run.start] })
-    }
+  for run in @runs[@runs.partition_point(each => each.end() <= range.first)..] {
+    if run.start > range.last { break }
+    parts.push(Block { start: max(range.first, run.start), bytes: run.bytes_in(range) })
   }
 
   parts
@@ -177,7 +183,7 @@ pub fn Image.within(self, ranges: [Range]) -> Image {
 
   claim never panics
 
-  parts = ranges.flat_map(range => @between(range.first, range.last + 1))
+  parts = ranges.flat_map(range => @blocks_in(range))
   part = assemble(parts) catch _ { panic("the parts of one image agree") }
   prove every address: Int {
     every byte: u8 {

@@ -141,7 +141,7 @@ fn field_edges(field: Field, omission: Omission) -> List<Int> {
   claim every edge in result { 0 <= edge <= address_count }
   claim divide(result, field, omission)
 
-  omission.kept_between(field.start, field.end()).flat_map(part => [part.first, part.last + 1])
+  omission.kept_in(field.range()).flat_map(part => [part.first, part.last + 1])
 }
 
 proof fn layers_name_inputs(layers: [Layer], inputs: [Input], address: Int, omission: Omission) {

@@ -37,36 +37,34 @@ pub fn Omission.read(text: Str) -> Omission {
 pub fn Omission.omits(self, address: Address) -> Bool {
   claim result == @has(address)
 
-  @kept_between(address, address + 1).is_empty()
+  @kept_in(Range { first: address, last: address }).is_empty()
 }
 
-// The addresses from `start` up to `end` that aren't omitted.
-pub fn Omission.kept_between(self, start: Address, end: Int) -> List<Range> {
-  proved require start < end <= address_count
+// The parts of the range that aren't omitted.
+pub fn Omission.kept_in(self, range: Range) -> List<Range> {
   claim are_apart(result)
   claim every address: Int {
-    covers(result, address) == (start <= address < end and not @has(address))
+    covers(result, address) == (range.first <= address <= range.last and not @has(address))
   }
 
   claim never panics
 
   var parts = List<Range>()
-  for range in @kept[@kept.partition_point(each => each.last < start)..] {
-    if range.first >= end { break }
-    parts.push(Range { first: max(start, range.first), last: min(end - 1, range.last) })
+  for kept in @kept[@kept.partition_point(each => each.last < range.first)..] {
+    if kept.first > range.last { break }
+    parts.push(Range { first: max(range.first, kept.first), last: min(range.last, kept.last) })
   }
 
   parts
 }
 
-// The lowest omitted address from `start` up to `end`.
-pub fn Omission.first_between(self, start: Address, end: Int) -> Address? {
-  proved require start < end <= address_count
-  claim if result is some(address) { start <= address < end and @has(address) }
-  claim every address in start..(result else end) { not @has(address) }
+// The lowest omitted address in the range.
+pub fn Omission.first_in(self, range: Range) -> Address? {
+  claim if result is some(address) { range.first <= address <= range.last and @has(address) }
+  claim every address in range.first..(result else (range.last + 1)) { not @has(address) }
 
-  part = @kept_between(start, end).first() else return start
-  if part.first > start { start } else if part.last + 1 < end { part.last + 1 } else { none }
+  next = try @omitted.get(@omitted.partition_point(each => each.last < range.first))
+  if next.first <= range.last { max(next.first, range.first) } else { none }
 }
 
 // Empties the omitted addresses, and returns how many of them had a byte.

@@ -43,6 +43,6 @@ test "the first omitted address is the lowest one" (field: Span, omitted: List<S
   lowest = List
     .filled_by(field.size, i => field.start + i)
     .first_where(address => omitted.any(span => span.has(address)))
-  found = Omission.new(ranges_of(omitted)).first_between(field.start, field.start + field.size)
+  found = Omission.new(ranges_of(omitted)).first_in(field.range())
   expect found.map(address => Int(address)) == lowest
 }

@@ -41,9 +41,9 @@ pub data Span { start: Low, size: Few }
 
 pub fn Span.has(self, address: Int) -> Bool { @start <= address < @start + @size }
 
-pub fn ranges_of(spans: [Span]) -> List<Range> {
-  spans.map(span => Range { first: span.start, last: span.start + span.size - 1 })
-}
+pub fn Span.range(self) -> Range { Range { first: @start, last: @start + @size - 1 } }
+
+pub fn ranges_of(spans: [Span]) -> List<Range> { spans.map(span => span.range()) }
 
 // The ways that editors and transfers end a line. Reading may refuse the unusual ones.
 pub table LineEnd | written: Str | is_usual: Bool {

@@ -1,5 +1,5 @@
 // Stamping: the firmware, with one unit's values in its fields, and the checksums for them.
-import ./addresses { Address, address_count, address_text }
+import ./addresses { Address, address_text, complement }
 import ./checksums
 import ./fields { Field }
 import ./layout { Layout }
@@ -74,23 +74,8 @@ fn blank_of(firmware: Image, layout: Layout) -> Image {
   claim is_blank(result, firmware, layout.fields)
   claim never panics
 
-  var kept = List<Block>(), start = 0
-  for done, field in layout.fields {
-    invariant start == if done == 0 { 0 } else { layout.fields[done - 1].end() }
-    invariant every address: Int {
-      every byte: u8 {
-        puts(kept, address, byte)
-          == (puts(firmware.runs, address, byte)
-            and address < start
-            and not is_declared(layout.fields, address))
-      }
-    }
-
-    kept.append(firmware.between(start, field.start))
-    start = field.end()
-  }
-
-  kept.append(firmware.between(start, address_count))
+  outside_fields = complement(layout.fields.map(field => field.range()))
+  kept = outside_fields.flat_map(range => firmware.blocks_in(range))
   zeros = layout.fields.map(field => Block {
     start: field.start,
     bytes: List.filled(field.encoding.size(), u8(0)),
