@@ -1,6 +1,6 @@
 // The map of used and empty addresses. It lists every address once.
 import printf
-import ./addresses { Address, address_count, address_text }
+import ./addresses { Range, address_count, address_text }
 import ./fields { Field }
 import ./firmware { Firmware, Input }
 import ./layout { Layout }
@@ -8,9 +8,7 @@ import ./memory { Image, puts }
 import ./omission { Omission }
 
 // Addresses that the same inputs fill, and that are all in one field or in none.
-pub data Region { first: Address, last: Address, inputs: List<Text>, field: Field? }
-
-pub fn Region.size(self) -> Int { @last - @first + 1 }
+pub data Region { range: Range, inputs: List<Text>, field: Field? }
 
 type Use = empty | used | field
 
@@ -190,36 +188,31 @@ fn edges_of(layers: [Layer], declared: [Field], omission: Omission) -> List<Int>
   edges
 }
 
-// Describes the addresses from `start` up to `end`, by looking at the first of them.
-fn region_between(
-  start: Int,
-  end: Int,
-  layers: [Layer],
-  layout: Layout,
-  omission: Omission,
-) -> Region {
-  proved require 0 <= start < end <= address_count
+// Describes the addresses in the range, by looking at the first of them.
+fn region_of(range: Range, layers: [Layer], layout: Layout, omission: Omission) -> Region {
   proved require every field in layout.fields {
-    every address in start..end {
-      shows(field, address, omission) == shows(field, start, omission)
+    every address in range.first..=range.last {
+      shows(field, address, omission) == shows(field, range.first, omission)
     }
   }
 
   proved require every layer in layers {
-    every run in layer.image.runs { not start < run.start < end and not start < run.end() < end }
+    every run in layer.image.runs {
+      not range.first < run.start <= range.last and not range.first < run.end() <= range.last
+    }
   }
 
-  claim result.first == start and result.last == end - 1
-  claim every address in start..end {
+  claim result.range == range
+  claim every address in range.first..=range.last {
     result.inputs == layers.filter(layer => layer.image.is_used(address)).map(layer => layer.name)
       and result.field == field_at(layout.fields, address, omission)
   }
 
+  first = range.first
   Region {
-    first: start,
-    last: end - 1,
-    inputs: layers.filter_map(layer => if layer.image.is_used(start) { layer.name } else { none }),
-    field: if omission.omits(start) { none } else { layout.field_at(start) },
+    range,
+    inputs: layers.filter_map(layer => if layer.image.is_used(first) { layer.name } else { none }),
+    field: if omission.omits(first) { none } else { layout.field_at(first) },
   }
 }
 
@@ -228,14 +221,17 @@ pub fn regions(inputs: [Input], layout: Layout, omission: Omission) -> List<Regi
   claim never panics
 
   // The regions run from the first address to the last, each beginning where the one before ends.
-  claim result.size > 0 and result[0].first == 0 and result[result.size - 1].last == 0xffff_ffff
+  claim result.size > 0
+    and result[0].range.first == 0
+    and result[result.size - 1].range.last == 0xffff_ffff
   claim every i, region in result {
-    region.first <= region.last and (i == 0 or region.first == result[i - 1].last + 1)
+    region.range.first <= region.range.last
+      and (i == 0 or region.range.first == result[i - 1].range.last + 1)
   }
 
   // What a region says is true of every address in it.
   claim every region in result {
-    every address in region.first..=region.last {
+    every address in region.range.first..=region.range.last {
       region.describes(address, inputs, layout.fields, omission)
     }
   }
@@ -251,8 +247,8 @@ pub fn regions(inputs: [Input], layout: Layout, omission: Omission) -> List<Regi
   edges = edges_of(layers, layout.fields, omission)
   List.filled_by(edges.size - 1, i => {
     prove every edge in edges { not edges[i] < edge < edges[i + 1] }
-    region = region_between(edges[i], edges[i + 1], layers, layout, omission)
-    prove every address in region.first..=region.last {
+    region = region_of(Range { first: edges[i], last: edges[i + 1] - 1 }, layers, layout, omission)
+    prove every address in region.range.first..=region.range.last {
       region.describes(address, inputs, layout.fields, omission)
     }
 
@@ -266,13 +262,13 @@ pub fn text(inputs: [Input], combined: Firmware, layout: Layout, omission: Omiss
   var out = row("First", "Last", "Bytes", "Use", "Contents"), used = 0
   for region in regions(inputs, layout, omission) {
     out += row(
-      address_text(region.first),
-      address_text(region.last),
-      "{region.size()}",
+      address_text(region.range.first),
+      address_text(region.range.last),
+      "{region.range.size()}",
       region.use().name,
       region.contents(),
     )
-    if region.use() is not :empty { used += region.size() }
+    if region.use() is not :empty { used += region.range.size() }
   }
 
   out += "\nBytes used: {used}\n"

@@ -21,7 +21,7 @@ test "each address is listed once, with what fills it" (
 
   layout = fields_file.read("x 0x{field_at.hex(1)} hex:{field_size}")
   found = regions(inputs, layout, Omission.new(ranges_of(omitted)))
-  expect found.sum(region => region.size()) == 1 << 32
+  expect found.sum(region => region.range.size()) == 1 << 32
 
   // No gap or other region is listed in two parts.
   for i in 1..found.size {
@@ -29,8 +29,8 @@ test "each address is listed once, with what fills it" (
   }
 
   for address in 0..32 {
-    [region] =
-      found.filter(each => each.first <= address <= each.last) else panic("one region has it")
+    [region] = found.filter(each => each.range.first <= address <= each.range.last)
+      else panic("one region has it")
     if omitted.any(span => span.has(address)) {
       expect region.use() is :empty and region.contents() == ""
       continue
