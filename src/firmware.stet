@@ -13,13 +13,6 @@ pub table Format | extension: Str {
   srec           | "srec"
 }
 
-pub table format_for_extension(extension: Str) -> Format? {
-  "hex" or "ihex" or "ihx"                   => :ihex
-  "srec" or "s19" or "s28" or "s37" or "mot" => :srec
-  "s1" or "s2" or "s3" or "sx"               => :srec
-  else                                       => none
-}
-
 // What a file of this format says, or none if it's damaged or unfinished.
 pub spec fn Format.meaning(self, text: [u8]) -> Meaning? {
   match self {

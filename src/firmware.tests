@@ -28,15 +28,3 @@ test "each different start address is listed once, with the first input that has
     combine([input("a", [], none), input("b", [], 8), input("c", [], 0), input("d", [], 8)])
   expect combined.starts == [Start { address: 8, input: "b" }, Start { address: 0, input: "c" }]
 }
-
-test format_for_extension {
-  "hex"  => :ihex
-  "ihex" => :ihex
-  "ihx"  => :ihex
-  "srec" => :srec
-  "s19"  => :srec
-  "s28"  => :srec
-  "s37"  => :srec
-  "mot"  => :srec
-  "txt"  => none
-}

@@ -11,6 +11,7 @@ import ./firmware { Firmware, Format, Input }
 import ./layout { Layout }
 import ./memory_map
 import ./omission { Affected, Omission }
+import ./output_name
 import ./template { Template }
 import ./units { Batch }
 import ./memory
@@ -334,13 +335,9 @@ fn refuse_to_replace(files: [cli.File], out: cli.File) {
 }
 
 fn format_of_name(file: cli.File?) -> Format? {
-  name = (try file).text()
-  extension = (try name.cut_last('.').1).lower_ascii()
-  if extension is "bin" | "elf" {
-    fail Failure.cannot_start("\"{name}\" names a binary file, but only hex formats are written")
+  output_name.format_of((try file).text()) catch binary {
+    fail Failure.cannot_start(binary.message())
   }
-
-  firmware.format_for_extension(extension)
 }
 
 fn print_map(files: Files, options: MapOptions) {
