@@ -5,7 +5,9 @@ import file_trees
 import io
 import system
 import ./addresses { address_text }
+import ./batch_checks
 import ./dump
+import ./failure { Failure }
 import ./fields_file
 import ./firmware { Firmware, Format, Input }
 import ./layout { Layout }
@@ -83,10 +85,6 @@ claim before Format.write(_, image, _) {
 
 const map_name = "map.txt"
 
-// The ways that a run can fail. Each one holds the message for the user, unless that's been
-// printed.
-type Failure = refused(Text) | cannot_start(Text) | write_failed(Text) | wrong_checksum
-
 fn read_whole(file: cli.File) -> List<u8> {
   io.reader(file.path()).read_all() catch e { fail Failure.cannot_start(e.unquoted()) }
 }
@@ -130,6 +128,17 @@ fn read_omission(option: Text?) -> Omission {
   Omission.read(text) catch wrong { fail Failure.cannot_start("--omit: {wrong.message}") }
 }
 
+fn note_table(file: Str, batch: Batch) {
+  if not batch.unused_columns.is_empty() {
+    labels = batch.unused_columns.map(column => column.label())
+    note("these columns have no field, and aren't stamped: {labels.join(", ")}")
+  }
+
+  if batch.unended is some(unit) {
+    note("{file}:{unit.line}: the row of {unit.serial} has no line end, so it may be cut short")
+  }
+}
+
 fn note_affected(checksums: [Affected]) {
   for checksum in checksums {
     note("{checksum.name} covers omitted bytes, from {address_text(checksum.from)}")
@@ -159,8 +168,10 @@ fn stamp(files: Files, options: StampOptions) {
   // Nothing is written until every input and every row has been accepted.
   claim before file_trees.save_tree_with(_, _, _) {
     firmware.combine returned _
+      and batch_checks.refuse_unfit_serial_fields returned _
       and read_batch returned _
       and units.read returned _
+      and batch_checks.refuse_checksum_columns returned _
       and Template.new returned _
   }
 
@@ -172,8 +183,11 @@ fn stamp(files: Files, options: StampOptions) {
   omission = read_omission(options.omit)
   inputs = read_inputs(files)
   layout = read_layout(options.fields)
-  refuse_omitted_fields(options.fields, layout, omission)
-  batch = read_batch(options, layout)
+  batch_checks.refuse_omitted_fields(options.fields.text(), layout, omission)
+  batch_checks.refuse_unfit_serial_fields(options.fields.text(), layout, options.serial)
+  batch = read_batch(options.units, layout, options.serial)
+  batch_checks.refuse_checksum_columns(options.units.text(), layout, batch)
+  note_table(options.units.text(), batch)
   var combined = combine(inputs)
   affected = omission.affected(layout.fields, combined.image)
 
@@ -210,68 +224,15 @@ fn stamp(files: Files, options: StampOptions) {
   note_omitted(omission, omitted_bytes)
 }
 
-// A unit's file has to hold all of its values and checksums, and can't have an omitted byte.
-fn refuse_omitted_fields(file: cli.File, layout: Layout, omission: Omission) {
-  claim succeeds == every field in layout.fields {
-    every address in field.start..field.end() { not omission.has(address) }
+fn read_batch(file: cli.File, layout: Layout, serial_column: Str) -> Batch {
+  proved require every field in layout.fields {
+    if field.name == serial_column { not field.encoding.may_round() }
   }
 
-  for field in layout.fields {
-    if omission.first_in(field.range()) is some(address) {
-      fail Failure.refused(
-        "{file.text()}: the field {field.name} has a byte at {address_text(address)}, which --omit leaves out"
-      )
-    }
+  text = read_text(file)
+  units.read(text, layout.value_fields(), serial_column) catch mistake {
+    fail refusal(file, mistake.line, mistake.message)
   }
-}
-
-fn read_batch(options: StampOptions, layout: Layout) -> Batch {
-  if not layout.fields.any(field => field.name == options.serial) {
-    fail Failure.refused(
-      "{options.fields.text()} has no field called {options.serial}, so declare one, or name another with --serial"
-    )
-  }
-
-  for field in layout.fields {
-    if field.name == options.serial and field.is_checksum() {
-      fail Failure.refused(
-        "{options.fields.text()}: the field {field.name} is a checksum, so it can't hold a serial number"
-      )
-    }
-
-    if field.name == options.serial and field.encoding.may_round() {
-      fail Failure.refused(
-        "{options.fields.text()}: the field {field.name} ({field.type_name}) could round a serial number, so use text, hex or an integer with no scale"
-      )
-    }
-  }
-
-  text = read_text(options.units)
-  batch = units.read(text, layout.value_fields(), options.serial) catch mistake {
-    fail refusal(options.units, mistake.line, mistake.message)
-  }
-
-  checksum_names = Set.of(layout.checksums.map(field => field.name))
-  for column in batch.unused_columns {
-    if checksum_names.has(column.title) {
-      fail Failure.refused(
-        "{options.units.text()} has a column called {column.title}, but that's a checksum, which is computed"
-      )
-    }
-  }
-
-  if not batch.unused_columns.is_empty() {
-    labels = batch.unused_columns.map(column => column.label())
-    note("these columns have no field, and aren't stamped: {labels.join(", ")}")
-  }
-
-  if batch.unended is some(unit) {
-    note(
-      "{options.units.text()}:{unit.line}: the row of {unit.serial} has no line end, so it may be cut short"
-    )
-  }
-
-  batch
 }
 
 // The last sync can fail after the batch has been renamed into place.
