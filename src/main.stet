@@ -4,18 +4,18 @@ import error
 import file_trees
 import io
 import system
-import ./addresses { address_text }
 import ./batch_checks
 import ./dump
 import ./failure { Failure }
-import ./fields_file
 import ./firmware { Firmware, Format, Input }
 import ./layout { Layout }
 import ./memory_map
-import ./omission { Affected, Omission }
+import ./notes
+import ./omission { Omission }
 import ./output_name
+import ./reading { read_batch, read_inputs, read_layout }
 import ./template { Template }
-import ./units { Batch }
+import ./units
 import ./memory
 
 // Combines Intel HEX and S-record files, and stamps each unit's values into its own copy.
@@ -85,82 +85,15 @@ claim before Format.write(_, image, _) {
 
 const map_name = "map.txt"
 
-fn read_whole(file: cli.File) -> List<u8> {
-  io.reader(file.path()).read_all() catch e { fail Failure.cannot_start(e.unquoted()) }
-}
-
-fn refusal(file: cli.File, line: Int, message: Str) -> Failure {
-  :refused("{file.text()}:{line}: {message}")
-}
-
-fn read_inputs(files: [cli.File]) -> List<Input> {
-  claim if succeeds { result.size == files.size }
-
-  files.map(file => {
-    text = read_whole(file)
-    input = Input.read(file.text(), text) catch damage {
-      fail refusal(file, damage.line, damage.problem.message)
-    }
-
-    if input.contents.mixed_width_line is some(line) {
-      note(
-        "{input.name}:{line}: the data records' widths are mixed, so a damaged type digit may have moved some bytes"
-      )
-    }
-
-    input
-  })
-}
-
-fn read_text(file: cli.File) -> Text {
-  read_whole(file).into_text()
-    else fail Failure.refused("{file.text()} isn't UTF-8, so save it as that")
-}
-
-fn read_layout(file: cli.File) -> Layout {
-  text = read_text(file)
-  fields_file.read(text) catch mistake { fail refusal(file, mistake.line, mistake.message) }
-}
-
 // The option is text and not a type that cli reads, since cli's messages never quote a value.
 fn read_omission(option: Text?) -> Omission {
   text = option else return Omission.new([])
   Omission.read(text) catch wrong { fail Failure.cannot_start("--omit: {wrong.message}") }
 }
 
-fn note_table(file: Str, batch: Batch) {
-  if not batch.unused_columns.is_empty() {
-    labels = batch.unused_columns.map(column => column.label())
-    note("these columns have no field, and aren't stamped: {labels.join(", ")}")
-  }
-
-  if batch.unended is some(unit) {
-    note("{file}:{unit.line}: the row of {unit.serial} has no line end, so it may be cut short")
-  }
-}
-
-fn note_affected(checksums: [Affected]) {
-  for checksum in checksums {
-    note("{checksum.name} covers omitted bytes, from {address_text(checksum.from)}")
-  }
-}
-
-// The count has no commas, like those in the map.
-fn note_omitted(omission: Omission, count: Int) {
-  if omission.ranges.is_empty() { return }
-  note("omitted {count} {if count == 1 { "byte" } else { "bytes" }}")
-}
-
 fn combine(inputs: [Input]) -> Firmware {
   combined = firmware.combine(inputs) catch clash { fail Failure.refused(clash.message()) }
-  if combined.starts is [kept, ..] {
-    for other in combined.starts[1..] {
-      note(
-        "kept the start address {address_text(kept.address)} of {kept.input}, and not {address_text(other.address)} of {other.input}"
-      )
-    }
-  }
-
+  notes.dropped_starts(combined.starts)
   combined
 }
 
@@ -187,7 +120,7 @@ fn stamp(files: Files, options: StampOptions) {
   batch_checks.refuse_unfit_serial_fields(options.fields.text(), layout, options.serial)
   batch = read_batch(options.units, layout, options.serial)
   batch_checks.refuse_checksum_columns(options.units.text(), layout, batch)
-  note_table(options.units.text(), batch)
+  notes.about_table(options.units.text(), batch)
   var combined = combine(inputs)
   affected = omission.affected(layout.fields, combined.image)
 
@@ -214,25 +147,14 @@ fn stamp(files: Files, options: StampOptions) {
       tree.add_file("{unit.serial}.{format.extension}", add => add(text))
     }
   }) catch e {
-    if may_have_saved(options.out, e) { note_affected(affected) }
+    if may_have_saved(options.out, e) { notes.affected_checksums(affected) }
     fail batch_failure(options.out, e)
   }
 
   // No batch may lack these notes, and a print can fail or end the program.
-  note_affected(affected)
+  notes.affected_checksums(affected)
   print("Wrote {batch.units.size.with_noun("unit", "units")} and {map_name}\n")
-  note_omitted(omission, omitted_bytes)
-}
-
-fn read_batch(file: cli.File, layout: Layout, serial_column: Str) -> Batch {
-  proved require every field in layout.fields {
-    if field.name == serial_column { not field.encoding.may_round() }
-  }
-
-  text = read_text(file)
-  units.read(text, layout.value_fields(), serial_column) catch mistake {
-    fail refusal(file, mistake.line, mistake.message)
-  }
+  notes.omitted_bytes(omission, omitted_bytes)
 }
 
 // The last sync can fail after the batch has been renamed into place.
@@ -278,7 +200,7 @@ fn merge(files: Files, options: MergeOptions) {
     fail Failure.write_failed(e.unquoted())
   }
 
-  note_omitted(omission, omitted_bytes)
+  notes.omitted_bytes(omission, omitted_bytes)
 }
 
 fn refuse_to_replace(files: [cli.File], out: cli.File) {
@@ -308,7 +230,7 @@ fn print_map(files: Files, options: MapOptions) {
   var combined = combine(inputs)
   omitted_bytes = omission.remove_from(edit combined.image)
   print(memory_map.text(inputs, combined, layout, omission))
-  note_omitted(omission, omitted_bytes)
+  notes.omitted_bytes(omission, omitted_bytes)
 }
 
 fn check_dump(files: Files, options: CheckOptions) {
@@ -342,8 +264,6 @@ fn run(command: Command) {
 fn print(text: Str) {
   io.with_stdout(add => add(text)) catch e { fail Failure.write_failed(e.unquoted()) }
 }
-
-fn note(message: Str) { Log.line("hexstamp: note: {system.unquoted_line(message)}") }
 
 // Prints the message on standard error, with any control characters escaped, and returns the code.
 fn report(exit_code: u8, message: Str) -> u8 {
