@@ -1,6 +1,5 @@
 // The hexstamp command. This module reads and writes the files, and the others only compute.
 import cli
-import error
 import file_trees
 import io
 import system
@@ -14,6 +13,7 @@ import ./notes
 import ./omission { Omission }
 import ./output_name
 import ./reading { read_batch, read_inputs, read_layout }
+import ./saving { map_name, print }
 import ./template { Template }
 import ./units
 import ./memory
@@ -83,8 +83,6 @@ claim before Format.write(_, image, _) {
   any read_omission returned omission { omission.is_absent_from(image) }
 }
 
-const map_name = "map.txt"
-
 // The option is text and not a type that cli reads, since cli's messages never quote a value.
 fn read_omission(option: Text?) -> Omission {
   text = option else return Omission.new([])
@@ -131,48 +129,21 @@ fn stamp(files: Files, options: StampOptions) {
     fail Failure.refused(unfilled.message())
   }
 
-  // The folder appears whole or not at all, so a production line never sees part of a batch, or
-  // this batch mixed with another.
-  tree_options = system.TreeOptions {
-    max_total_bytes: Size.largest(),
-    max_entries: batch.units.size + 1,
-    mode: 0o666,
-    allow_empty_target: true,
-  }
-
-  file_trees.save_tree_with(options.out.path(), tree_options, tree => {
-    tree.add_file(map_name, add => add(memory_map.text(inputs, combined, layout, omission)))
+  saving.save_batch(options.out, batch.units.size + 1, affected, add_file => {
+    add_file(map_name, memory_map.text(inputs, combined, layout, omission))
     for unit in batch.units {
       text = format.write(blank.stamp(unit.values), combined.start())
-      tree.add_file("{unit.serial}.{format.extension}", add => add(text))
+      add_file("{unit.serial}.{format.extension}", text)
     }
-  }) catch e {
-    if may_have_saved(options.out, e) { notes.affected_checksums(affected) }
-    fail batch_failure(options.out, e)
-  }
+  })
 
-  // No batch may lack these notes, and a print can fail or end the program.
-  notes.affected_checksums(affected)
   print("Wrote {batch.units.size.with_noun("unit", "units")} and {map_name}\n")
   notes.omitted_bytes(omission, omitted_bytes)
 }
 
-// The last sync can fail after the batch has been renamed into place.
-fn may_have_saved(out: cli.File, e: error.Error) -> Bool {
-  e.code == "other" and (io.exists("{out.path()}/{map_name}") catch _ { true })
-}
-
-fn batch_failure(out: cli.File, e: error.Error) -> Failure {
-  if e.code == "exists" {
-    return :cannot_start("{out.text()} already exists, and isn't an empty folder")
-  }
-
-  :write_failed("can't write the batch: {e.operator_message()}")
-}
-
 fn merge(files: Files, options: MergeOptions) {
   // A file is only saved after it has been compared with the inputs.
-  claim before io.save_or_print(_, _) { options.out is none or refuse_to_replace returned _ }
+  claim before io.save_or_print(_, _) { options.out is none or saving.refuse_to_replace returned _ }
 
   // Every byte that isn't omitted is kept at its address, as is the start address.
   claim before Format.write(_, image, start) {
@@ -191,30 +162,12 @@ fn merge(files: Files, options: MergeOptions) {
   omission = read_omission(options.omit)
   asked_format = options.format else format_of_name(options.out)
   inputs = read_inputs(files)
-  if options.out is some(out) { refuse_to_replace(files, out) }
+  if options.out is some(out) { saving.refuse_to_replace(files, out) }
   var combined = combine(inputs)
   omitted_bytes = omission.remove_from(edit combined.image)
   format = asked_format else inputs[0].format
-  text = format.write(combined.image, combined.start())
-  io.save_or_print(options.out?.path(), add => add(text)) catch e {
-    fail Failure.write_failed(e.unquoted())
-  }
-
+  saving.save_or_print(options.out, format.write(combined.image, combined.start()))
   notes.omitted_bytes(omission, omitted_bytes)
-}
-
-fn refuse_to_replace(files: [cli.File], out: cli.File) {
-  claim if succeeds {
-    io.is_same_file.calls.size == files.size and io.is_same_file never returned true
-  }
-
-  is_input = files.any(file => io.is_same_file(file.path(), out.path())) catch e {
-    fail Failure.write_failed(e.unquoted())
-  }
-
-  if is_input {
-    fail Failure.cannot_start("{out.text()} is one of the inputs")
-  }
 }
 
 fn format_of_name(file: cli.File?) -> Format? {
@@ -259,10 +212,6 @@ fn run(command: Command) {
     :map(files, options) => print_map(files, options)
     :check(files, options) => check_dump(files, options)
   }
-}
-
-fn print(text: Str) {
-  io.with_stdout(add => add(text)) catch e { fail Failure.write_failed(e.unquoted()) }
 }
 
 // Prints the message on standard error, with any control characters escaped, and returns the code.
