@@ -1,4 +1,5 @@
-// The hexstamp command. This module reads and writes the files, and the others only compute.
+// The hexstamp command: its command line, and the steps of each subcommand. Input and output go
+// through reading.stet, saving.stet and notes.stet, and the other modules only compute.
 import cli
 import file_trees
 import io
@@ -6,11 +7,12 @@ import system
 import ./batch_checks
 import ./dump
 import ./failure { Failure }
+import ./fields { Field }
 import ./firmware { Firmware, Format, Input }
 import ./layout { Layout }
 import ./memory_map
 import ./notes
-import ./omission { Omission }
+import ./omission { Affected, Omission }
 import ./output_name
 import ./reading { read_batch, read_inputs, read_layout }
 import ./saving { map_name, print }
@@ -95,6 +97,17 @@ fn combine(inputs: [Input]) -> Firmware {
   combined
 }
 
+// The firmware that's left after --omit, and what the notes say about the bytes that it lost.
+data Trimmed { firmware: Firmware, omitted_bytes: Int, affected: List<Affected> }
+
+fn combine_and_omit(inputs: [Input], omission: Omission, declared: [Field] = []) -> Trimmed {
+  var combined = combine(inputs)
+  omitted_bytes = omission.count_in(combined.image)
+  affected = omission.affected(declared, combined.image)
+  omission.remove_from(edit combined.image)
+  Trimmed { firmware: combined, omitted_bytes, affected }
+}
+
 fn stamp(files: Files, options: StampOptions) {
   // Nothing is written until every input and every row has been accepted.
   claim before file_trees.save_tree_with(_, _, _) {
@@ -119,26 +132,24 @@ fn stamp(files: Files, options: StampOptions) {
   batch = read_batch(options.units, layout, options.serial)
   batch_checks.refuse_checksum_columns(options.units.text(), layout, batch)
   notes.about_table(options.units.text(), batch)
-  var combined = combine(inputs)
-  affected = omission.affected(layout.fields, combined.image)
 
   // This comes before stamping, so that each checksum is right for the bytes that are written.
-  omitted_bytes = omission.remove_from(edit combined.image)
+  trimmed = combine_and_omit(inputs, omission, layout.fields)
   format = options.format else inputs[0].format
-  blank = Template.new(combined.image, layout) catch unfilled {
+  blank = Template.new(trimmed.firmware.image, layout) catch unfilled {
     fail Failure.refused(unfilled.message())
   }
 
-  saving.save_batch(options.out, batch.units.size + 1, affected, add_file => {
-    add_file(map_name, memory_map.text(inputs, combined, layout, omission))
+  saving.save_batch(options.out, batch.units.size + 1, trimmed.affected, add_file => {
+    add_file(map_name, memory_map.text(inputs, trimmed.firmware, layout, omission))
     for unit in batch.units {
-      text = format.write(blank.stamp(unit.values), combined.start())
+      text = format.write(blank.stamp(unit.values), trimmed.firmware.start())
       add_file("{unit.serial}.{format.extension}", text)
     }
   })
 
   print("Wrote {batch.units.size.with_noun("unit", "units")} and {map_name}\n")
-  notes.omitted_bytes(omission, omitted_bytes)
+  notes.omitted_bytes(omission, trimmed.omitted_bytes)
 }
 
 fn merge(files: Files, options: MergeOptions) {
@@ -163,11 +174,10 @@ fn merge(files: Files, options: MergeOptions) {
   asked_format = options.format else format_of_name(options.out)
   inputs = read_inputs(files)
   if options.out is some(out) { saving.refuse_to_replace(files, out) }
-  var combined = combine(inputs)
-  omitted_bytes = omission.remove_from(edit combined.image)
+  trimmed = combine_and_omit(inputs, omission)
   format = asked_format else inputs[0].format
-  saving.save_or_print(options.out, format.write(combined.image, combined.start()))
-  notes.omitted_bytes(omission, omitted_bytes)
+  saving.save_or_print(options.out, format.write(trimmed.firmware.image, trimmed.firmware.start()))
+  notes.omitted_bytes(omission, trimmed.omitted_bytes)
 }
 
 fn format_of_name(file: cli.File?) -> Format? {
@@ -180,10 +190,9 @@ fn print_map(files: Files, options: MapOptions) {
   omission = read_omission(options.omit)
   inputs = read_inputs(files)
   layout = if options.fields is some(file) { read_layout(file) } else { Layout.empty() }
-  var combined = combine(inputs)
-  omitted_bytes = omission.remove_from(edit combined.image)
+  combined = combine(inputs)
   print(memory_map.text(inputs, combined, layout, omission))
-  notes.omitted_bytes(omission, omitted_bytes)
+  notes.omitted_bytes(omission, omission.count_in(combined.image))
 }
 
 fn check_dump(files: Files, options: CheckOptions) {

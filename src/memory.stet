@@ -46,16 +46,24 @@ pub type Image { pub readonly runs: List<Block> }
 
 pub Image is Equal
 
-// How many addresses have a byte.
-pub fn Image.size(self) -> Int {
-  claim 0 <= result <= address_count
+// How many addresses in the range have a byte.
+pub fn Image.count_in(self, range: Range) -> Int {
+  claim 0 <= result <= range.size()
   claim never panics
 
   var total = 0
-  for done, run in @runs {
-    invariant 0 <= total <= if done == 0 { 0 } else { @runs[done - 1].end() }
+  skipped = @runs.partition_point(run => run.end() <= range.first)
+  for done, run in @runs[skipped..] {
+    invariant 0
+      <= total
+      <= if done == 0 {
+        0
+      } else {
+        min(range.size(), @runs[skipped + done - 1].end() - range.first)
+      }
 
-    total += run.bytes.size
+    if run.start > range.last { break }
+    total += run.bytes_in(range).size
   }
 
   total

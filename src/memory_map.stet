@@ -85,7 +85,7 @@ fn Layer.of(input: Input, omission: Omission) -> Layer {
   }
 
   spec whole = image
-  _ = omission.remove_from(edit image)
+  omission.remove_from(edit image)
   proof removing_empties(whole, image, omission)
   Layer { name: input.name, image }
 }

@@ -67,8 +67,22 @@ pub fn Omission.first_in(self, range: Range) -> Address? {
   if next.first <= range.last { max(next.first, range.first) } else { none }
 }
 
-// Empties the omitted addresses, and returns how many of them had a byte.
-pub fn Omission.remove_from(self, edit image: Image) -> Int {
+// How many of the omitted addresses have a byte in the image.
+pub fn Omission.count_in(self, image: Image) -> Int {
+  claim never panics
+
+  var total = 0
+  for done, range in @omitted {
+    invariant 0 <= total <= if done == 0 { 0 } else { @omitted[done - 1].last + 1 }
+
+    total += image.count_in(range)
+  }
+
+  total
+}
+
+// Empties the omitted addresses.
+pub fn Omission.remove_from(self, edit image: Image) {
   // No byte is left at an omitted address, and every other byte stays where it was.
   claim every address: Int {
     every byte: u8 {
@@ -80,11 +94,8 @@ pub fn Omission.remove_from(self, edit image: Image) -> Int {
   claim never panics
 
   // This saves a run that has no --omit from copying its image.
-  if @ranges.is_empty() { return 0 }
-
-  before = image.size()
+  if @ranges.is_empty() { return }
   image = image.within(@kept)
-  before - image.size()
 }
 
 // A checksum that covers omitted bytes, and the lowest address of those.
@@ -116,6 +127,9 @@ pub fn Omission.affected(self, declared: [Field], image: Image) -> List<Affected
       field.name == found.name and @affects(field, image, found.from)
     }
   }
+
+  // This saves a run that has no checksums from copying the omitted bytes.
+  if not declared.any(field => field.is_checksum()) { return [] }
 
   lost = image.within(@omitted)
   var checksums = List<Affected>()

@@ -3,7 +3,9 @@ import ./samples { Span, block, image_of, ranges_of }
 
 test "a range includes both of its ends, even those of memory" {
   var image = image_of([block(0, [1, 2, 3, 4, 5]), block(0xffff_fffe, [6, 7])])
-  expect Omission.read("0xFFFFFFFF-0xffffffff,0x2-0x3,0X0-0x0").remove_from(edit image) == 4
+  omission = Omission.read("0xFFFFFFFF-0xffffffff,0x2-0x3,0X0-0x0")
+  expect omission.count_in(image) == 4
+  omission.remove_from(edit image)
   expect image.runs == [block(1, [2]), block(4, [5]), block(0xffff_fffe, [6])]
 }
 
@@ -35,7 +37,9 @@ test "removing matches a model that takes a byte at a time" (
   addresses = List.filled_by(32, i => i).filter(address => used.any(span => span.has(address)))
   left = addresses.filter(address => not omitted.any(span => span.has(address)))
   var image = image_of(addresses.map(address => block(address, [u8(address)])))
-  expect Omission.new(ranges_of(omitted)).remove_from(edit image) == addresses.size - left.size
+  omission = Omission.new(ranges_of(omitted))
+  expect omission.count_in(image) == addresses.size - left.size
+  omission.remove_from(edit image)
   expect image == image_of(left.map(address => block(address, [u8(address)])))
 }
 
