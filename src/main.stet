@@ -10,6 +10,7 @@ import ./failure { Failure }
 import ./fields { Field }
 import ./firmware { Firmware, Format, Input }
 import ./layout { Layout }
+import ./memory
 import ./memory_map
 import ./notes
 import ./omission { Affected, Omission }
@@ -18,7 +19,6 @@ import ./reading { read_batch, read_inputs, read_layout }
 import ./saving { map_name, print }
 import ./template { Template }
 import ./units
-import ./memory
 
 // Combines Intel HEX and S-record files, and stamps each unit's values into its own copy.
 type Command =

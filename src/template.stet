@@ -76,6 +76,13 @@ fn blank_of(firmware: Image, layout: Layout) -> Image {
 
   outside_fields = complement(layout.fields.map(field => field.range()))
   kept = outside_fields.flat_map(range => firmware.blocks_in(range))
+  prove every address: Int {
+    every byte: u8 {
+      puts(kept, address, byte)
+        == (puts(firmware.runs, address, byte) and not is_declared(layout.fields, address))
+    }
+  }
+
   zeros = layout.fields.map(field => Block {
     start: field.start,
     bytes: List.filled(field.encoding.size(), u8(0)),
