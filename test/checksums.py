@@ -3,13 +3,12 @@
 
 The model keeps a dictionary from address to byte, and computes each CRC a bit at a time.
 """
-import os
 import random
-import subprocess
 from collections import namedtuple
 from pathlib import Path
 
 from model import omitted_notes, ranges_text, read, without, write_srec
+from program import run
 
 # bytes, polynomial, initial, reflected, final XOR
 TYPES = {
@@ -78,10 +77,6 @@ def declaration(checksum):
     ranges = ranges_text(checksum.ranges)
     fill = "" if checksum.fill is None else f" fill={checksum.fill:#x}"
     return f"{checksum.name} {checksum.own[0]:#x} {checksum.kind}{checksum.order[0]}e range={ranges}{fill}\n"
-
-
-def run(command):
-    return subprocess.run([os.environ["PROGRAM"], *command.split()], capture_output=True, text=True)
 
 
 def write_memory(rng, name, memory):

@@ -1,17 +1,16 @@
 #!/usr/bin/env python3
 """Stamps and checks the largest checksum, a large batch, and a checksum for each page of a chip."""
 import binascii
-import os
 import random
-import resource
 import shutil
-import subprocess
 import zlib
 from pathlib import Path
 
 from model import srec_line
+from program import succeed
 
 BASE = 0x0800_0000
+MAX_SECONDS = 10
 SERIAL = f"serial {BASE:#x} u32be\n"
 
 
@@ -22,21 +21,12 @@ def write_firmware(size):
     return data
 
 
-def run(command):
-    """Returns the output. The limit is on CPU time, which a busy machine or a slow disk hardly changes."""
-    before = resource.getrusage(resource.RUSAGE_CHILDREN).ru_utime
-    output = subprocess.check_output([os.environ["PROGRAM"], *command.split()], text=True)
-    seconds = resource.getrusage(resource.RUSAGE_CHILDREN).ru_utime - before
-    assert seconds < 10, f"{command} took {seconds:.1f} s"
-    return output
-
-
 def stamp_and_check(checksums, units):
     """Returns the lines that check prints for the last unit."""
     Path("fields").write_text(SERIAL + "".join(f"{line}\n" for line in checksums))
     Path("units").write_text("serial\n" + "".join(f"{n}\n" for n in range(1, units + 1)))
-    run("stamp firmware --fields fields --units units -o batch")
-    lines = run(f"check batch/{units}.srec --fields fields").splitlines()
+    succeed("stamp firmware --fields fields --units units -o batch", MAX_SECONDS)
+    lines = succeed(f"check batch/{units}.srec --fields fields", MAX_SECONDS).stdout.splitlines()
     shutil.rmtree("batch")
     assert len(lines) == len(checksums) and all(line.endswith(" ok") for line in lines)
     return lines

@@ -3,11 +3,10 @@
 
 A thermal sensor of 160 by 120 pixels may have a calibration value for each.
 """
-import os
-import resource
 import shutil
-import subprocess
 from pathlib import Path
+
+from program import succeed
 
 PIXELS = 160 * 120
 BASE = 0x0800_0000
@@ -29,12 +28,9 @@ def write_fields(name, addresses):
 
 
 def seconds(image, fields):
-    """Returns the program's own CPU time, which a busy machine or a slow disk hardly changes."""
-    command = f"stamp {image} --fields {fields} --units {fields}.csv -o batch"
-    before = resource.getrusage(resource.RUSAGE_CHILDREN).ru_utime
-    subprocess.run([os.environ["PROGRAM"], *command.split()], check=True, capture_output=True)
+    result = succeed(f"stamp {image} --fields {fields} --units {fields}.csv -o batch")
     shutil.rmtree("batch")
-    return resource.getrusage(resource.RUSAGE_CHILDREN).ru_utime - before
+    return result.seconds
 
 
 write_image("empty", 0, 1, 1)

@@ -3,12 +3,12 @@
 
 The readers and writers here share nothing with the program's.
 """
-import os
 import random
 import struct
-import subprocess
 from fractions import Fraction
 from pathlib import Path
+
+import program
 
 EDGES = [0x100, 0x1_0000, 0x10_0000, 0x100_0000, 0x8000_0000, 0xFFFF_FF00]
 
@@ -217,7 +217,7 @@ def check_batch(seed, omits):
     option = ["--omit", ranges_text(omitted)] if omits else []
 
     def run_with_option(arguments):
-        return subprocess.run([os.environ["PROGRAM"], *arguments, *option], capture_output=True, text=True)
+        return program.run(" ".join(arguments + option))
 
     run = run_with_option(arguments)
     if line := line_with_two_bases(Path("a.hex").read_text()):

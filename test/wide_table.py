@@ -1,14 +1,12 @@
 #!/usr/bin/env python3
 """Stamps one unit of a sensor of 640 by 480 pixels, whose table has a column for each pixel."""
-import os
 import random
-import resource
 import shutil
 import struct
-import subprocess
 from pathlib import Path
 
 from model import read
+from program import succeed
 
 PIXELS = range(640 * 480)
 BASE = 0x0800_0000
@@ -19,18 +17,12 @@ def value(pixel):
     return pixel % 65521 - 32768
 
 
-def limit_time():
-    """The limit is on CPU time, which a busy machine or a slow disk hardly changes."""
-    resource.setrlimit(resource.RLIMIT_CPU, (MAX_SECONDS, MAX_SECONDS))
-
-
 def stamp(pixels, checksums=0):
     """Declares a field for each of these pixels, in this order, and checks the unit's bytes."""
     lines = [f"p{pixel} {BASE + 2 * pixel:#x} i16le\n" for pixel in pixels]
     lines += [f"c{i} {2 * i + 1:#x} ccitt16le range=0x0-0x0\n" for i in range(checksums)]
     Path("fields").write_text("serial 0x0 u8\n" + "".join(lines))
-    command = "stamp firmware --fields fields --units units -o batch".split()
-    subprocess.run([os.environ["PROGRAM"], *command], check=True, capture_output=True, preexec_fn=limit_time)
+    succeed("stamp firmware --fields fields --units units -o batch", MAX_SECONDS)
     memory, _ = read(Path("batch/1.hex").read_text())
     shutil.rmtree("batch")
     for pixel in pixels:
