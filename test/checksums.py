@@ -7,7 +7,8 @@ import random
 from collections import namedtuple
 from pathlib import Path
 
-from model import omitted_notes, ranges_text, read, without, write_srec
+from hex_files import read, write_srec
+from omitting import omitted_notes, ranges_text, without
 from program import run
 
 # bytes, polynomial, initial, reflected, final XOR

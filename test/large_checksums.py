@@ -6,7 +6,7 @@ import shutil
 import zlib
 from pathlib import Path
 
-from model import srec_line
+from hex_files import s3_file
 from program import succeed
 
 BASE = 0x0800_0000
@@ -16,8 +16,7 @@ SERIAL = f"serial {BASE:#x} u32be\n"
 
 def write_firmware(size):
     data = random.Random(size).randbytes(size)
-    lines = [srec_line(3, 4, BASE + at, data[at : at + 128]) for at in range(0, size, 128)]
-    Path("firmware").write_text("".join(lines) + srec_line(7, 4, 0, b""))
+    Path("firmware").write_text(s3_file((BASE + at, data[at : at + 128]) for at in range(0, size, 128)))
     return data
 
 

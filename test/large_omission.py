@@ -2,7 +2,8 @@
 """Omits as many ranges as one argument can hold from a 16 MiB image, and from one of many runs."""
 from pathlib import Path
 
-from model import ranges_text, srec_line
+from hex_files import s3_file
+from omitting import ranges_text
 from program import succeed
 
 BASE = 0x0800_0000
@@ -15,9 +16,9 @@ OMITTED = [range(start, start + 1) for start in reversed(range(BASE, BASE + SIZE
 Path("fields").write_text("serial 0x0 u8\n")
 Path("units").write_text("serial\n1\n")
 for size, step in [(128, 128), (1, 64)]:
-    lines = [srec_line(3, 4, start, bytes(size)) for start in range(BASE, BASE + SIZE, step)]
-    Path("firmware").write_text("".join(lines) + srec_line(7, 4, 0, b""))
-    left = len(lines) * size - len(OMITTED)
+    blocks = [(start, bytes(size)) for start in range(BASE, BASE + SIZE, step)]
+    Path("firmware").write_text(s3_file(blocks))
+    left = len(blocks) * size - len(OMITTED)
     for command in ["merge -o merged", f"stamp --fields fields --units units -o batch{size}", "map"]:
         result = succeed(f"{command} firmware --omit {ranges_text(OMITTED)}", MAX_SECONDS)
         assert result.stderr == f"hexstamp: note: omitted {len(OMITTED)} bytes\n", result.stderr

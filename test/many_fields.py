@@ -6,6 +6,7 @@ A thermal sensor of 160 by 120 pixels may have a calibration value for each.
 import shutil
 from pathlib import Path
 
+from hex_files import s3_file
 from program import succeed
 
 PIXELS = 160 * 120
@@ -14,11 +15,7 @@ BASE = 0x0800_0000
 
 def write_image(name, count, size, step):
     """Writes `count` records of `size` bytes, `step` addresses apart."""
-    lines = []
-    for address in range(BASE, BASE + count * step, step):
-        frame = bytes([size + 5]) + address.to_bytes(4, "big") + bytes(size)
-        lines.append(f"S3{frame.hex()}{~sum(frame) & 255:02x}\n")
-    Path(name).write_text("".join(lines) + "S70500000000FA\n")
+    Path(name).write_text(s3_file((start, bytes(size)) for start in range(BASE, BASE + count * step, step)))
 
 
 def write_fields(name, addresses):

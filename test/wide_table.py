@@ -5,7 +5,7 @@ import shutil
 import struct
 from pathlib import Path
 
-from model import read
+from hex_files import read
 from program import succeed
 
 PIXELS = range(640 * 480)
