@@ -2,14 +2,22 @@
 """Compares stamp, merge and map with a plain model, which keeps a dictionary from address to byte."""
 import random
 import struct
+from collections import namedtuple
 from fractions import Fraction
 from pathlib import Path
 
-import program
 from hex_files import line_with_two_bases, lines_of_other_widths, read, write_intel, write_srec
 from omitting import omitted_notes, ranges_text, without
+from program import run
 
 EDGES = [0x100, 0x1_0000, 0x10_0000, 0x100_0000, 0x8000_0000, 0xFFFF_FF00]
+
+# `memory` has the inputs' bytes, and `owners` the inputs at each address. `entry` is the start
+# address, which comes from `entry_input`.
+Inputs = namedtuple("Inputs", "memory owners agree entry entry_input")
+
+# `fields` has the field at each address, and `units` has the bytes in them for each serial number.
+Table = namedtuple("Table", "fields units")
 
 
 def expected_map(owners, fields):
@@ -67,11 +75,9 @@ def draw_omitted(rng, edges):
     return ranges
 
 
-def check_batch(seed, omits):
-    """Returns how the run ended."""
-    rng = random.Random(seed)
-    edges = EDGES[: rng.randint(1, len(EDGES))]
-    firmware, owners, entries, agree = {}, {}, [], True
+def draw_inputs(rng, edges):
+    """Writes a.hex and b.s37, which now and then disagree."""
+    memory, owners, entries, agree = {}, {}, [], True
     for name, write in [("a.hex", write_intel), ("b.s37", write_srec)]:
         blocks = []
         for _ in range(rng.randrange(12)):
@@ -79,76 +85,113 @@ def check_batch(seed, omits):
             data = bytes((start + i) % 251 + salt for i in range(rng.randrange(100)))
             blocks.append((start, data))
             for address, byte in enumerate(data, start):
-                agree &= firmware.setdefault(address, byte) == byte
+                agree &= memory.setdefault(address, byte) == byte
         for address in {start + i for start, data in blocks for i in range(len(data))}:
             owners.setdefault(address, []).append(name)
         entry = rng.choice([None, rng.choice(EDGES) - rng.randrange(2)])
         if entry:
             entries.append((entry, name))
         Path(name).write_text(write(rng, blocks, entry))
+    entry, entry_input = entries[0] if entries else (None, None)
+    return Inputs(memory, owners, agree, entry, entry_input)
 
+
+def draw_table(rng, edges):
+    """Writes the fields file and the table of units."""
     names = ["serial"] + [f"c{i}" for i in range(len(COLUMNS))]
     types = ["text:8"] + [kind for kind, _ in COLUMNS]
     starts = [rng.choice(edges) + 8 * slot - 3 for slot in rng.sample(range(-8, 8), len(names))]
     Path("fields").write_text("".join(f"{n} {s:#x} {t}\n" for n, s, t in zip(names, starts, types)))
 
-    rows, expected, fields = [names], {}, {}
+    rows, units, fields = [names], {}, {}
     for serial in ["U1", "U2", "12345678"]:
         values = [(serial, serial.encode().ljust(8, b"\0"))] + [make(rng) for _, make in COLUMNS]
         rows.append([cell for cell, _ in values])
-        expected[serial] = dict(firmware)
+        units[serial] = {}
         for name, kind, start, (_, data) in zip(names, types, starts, values):
-            expected[serial].update(enumerate(data, start))
+            units[serial].update(enumerate(data, start))
             fields.update(dict.fromkeys(range(start, start + len(data)), f"{name} ({kind})"))
     order = rng.sample(range(len(names)), len(names))
     Path("units").write_text("".join(",".join(row[i] for i in order) + "\n" for row in rows))
+    return Table(fields, units)
 
-    out = Path(f"batch{seed}")
-    arguments = f"stamp a.hex b.s37 --fields fields --units units -o {out} --format".split()
-    arguments.append(rng.choice(["ihex", "srec"]))
-    omitted = draw_omitted(rng, edges) if omits else []
-    option = ["--omit", ranges_text(omitted)] if omits else []
 
-    def run_with_option(arguments):
-        return program.run(" ".join(arguments + option))
+def run_on_inputs(command, omitted):
+    option = f"--omit {ranges_text(omitted)}" if omitted else ""
+    return run(f"{command} a.hex b.s37 {option}")
 
-    run = run_with_option(arguments)
+
+def check_omitted_notes(result, inputs, omitted):
+    noted = [line for line in result.stderr.splitlines() if "omitted" in line]
+    assert noted == omitted_notes(inputs.memory, omitted), result
+
+
+def check_merge(inputs, omitted, written):
+    result = run_on_inputs(f"merge --format {written}", omitted)
+    assert read(result.stdout) == (without(inputs.memory, omitted), inputs.entry), result
+    check_omitted_notes(result, inputs, omitted)
+
+
+def check_map(inputs, table, omitted):
+    """Returns the map."""
+    result = run_on_inputs("map --fields fields", omitted)
+    rows, summary = result.stdout.split("\n\n")
+    assert read_map(rows) == without(expected_map(inputs.owners, table.fields), omitted), result
+    used = len(without(inputs.memory | table.fields, omitted))
+    entry_line = f"Start address: 0x{inputs.entry:08X}, from {inputs.entry_input}\n" if inputs.entry else ""
+    assert summary == f"Bytes used: {used}\n{entry_line}", result
+    check_omitted_notes(result, inputs, omitted)
+    return result.stdout
+
+
+def expected_refusal(inputs, table, omitted):
+    """Returns why stamp should refuse, and some words of its message, or None if it shouldn't."""
     if line := line_with_two_bases(Path("a.hex").read_text()):
-        assert run.returncode == 1 and not out.exists(), (seed, run)
-        assert f"a.hex:{line}: the other kind of base" in run.stderr, (seed, run)
-        return "two bases"
+        return "two bases", f"a.hex:{line}: the other kind of base"
+    if lost := table.fields.keys() - without(table.fields, omitted).keys():
+        return "omitted field", f"0x{min(lost):08X}, which --omit leaves out"
+    return None if inputs.agree else ("disagreement", "disagree")
 
-    entry, entry_input = entries[0] if entries else (None, None)
-    if agree:
-        merged = run_with_option(["merge", "a.hex", "b.s37", *arguments[-2:]])
-        assert read(merged.stdout) == (without(firmware, omitted), entry), seed
-        mapped = run_with_option("map a.hex b.s37 --fields fields".split())
-        table, summary = mapped.stdout.split("\n\n")
-        assert read_map(table) == without(expected_map(owners, fields), omitted), seed
-        entry_line = f"Start address: 0x{entry:08X}, from {entry_input}\n" if entry else ""
-        assert summary == f"Bytes used: {len(without(expected['U1'], omitted))}\n{entry_line}", seed
 
-    if lost := fields.keys() - without(fields, omitted).keys():
-        assert run.returncode == 1 and not out.exists(), (seed, run)
-        assert f"0x{min(lost):08X}, which --omit leaves out" in run.stderr, (seed, run)
-        return "omitted field"
+def check_stamp(inputs, table, omitted, written, out):
+    """Returns how the run ended."""
+    result = run_on_inputs(f"stamp --fields fields --units units -o {out} --format {written}", omitted)
+    if refusal := expected_refusal(inputs, table, omitted):
+        ending, words = refusal
+        assert result.returncode == 1 and words in result.stderr and not out.exists(), (words, result)
+        return ending
 
-    if not agree:
-        assert run.returncode == 1 and "disagree" in run.stderr and not out.exists(), (seed, run)
-        return "disagreement"
-
-    assert run.returncode == 0, (seed, run)
-    noted = [line.split()[2] for line in run.stderr.splitlines() if "widths are mixed" in line]
-    assert noted == [f"b.s37:{n}:" for n in lines_of_other_widths(Path("b.s37").read_text())[:1]], seed
-    for each in [run, merged, mapped]:
-        noted = [line for line in each.stderr.splitlines() if "omitted" in line]
-        assert noted == omitted_notes(firmware, omitted), seed
+    assert result.returncode == 0, result
+    noted = [line.split()[2] for line in result.stderr.splitlines() if "widths are mixed" in line]
+    assert noted == [f"b.s37:{n}:" for n in lines_of_other_widths(Path("b.s37").read_text())[:1]], result
+    check_omitted_notes(result, inputs, omitted)
     found = {file.stem: read(file.read_bytes().decode()) for file in out.iterdir() if file.name != "map.txt"}
-    assert found == {serial: (without(memory, omitted), entry) for serial, memory in expected.items()}, seed
-    assert (out / "map.txt").read_text() == mapped.stdout, seed
+    assert found == {
+        serial: (without(inputs.memory | values, omitted), inputs.entry) for serial, values in table.units.items()
+    }
     return "stamped"
 
 
+def check_commands(seed, omits):
+    """Returns how stamp ended."""
+    print("seed", seed)
+    rng = random.Random(seed)
+    edges = EDGES[: rng.randint(1, len(EDGES))]
+    inputs = draw_inputs(rng, edges)
+    table = draw_table(rng, edges)
+    written = rng.choice(["ihex", "srec"])
+    omitted = draw_omitted(rng, edges) if omits else []
+
+    out = Path(f"batch{seed}")
+    ending = check_stamp(inputs, table, omitted, written, out)
+    if inputs.agree and ending != "two bases":
+        check_merge(inputs, omitted, written)
+        printed_map = check_map(inputs, table, omitted)
+        if ending == "stamped":
+            assert (out / "map.txt").read_text() == printed_map
+    return ending
+
+
 endings = {"stamped", "disagreement", "two bases"}
-assert {check_batch(seed, omits=False) for seed in range(240)} == endings
-assert {check_batch(seed, omits=True) for seed in range(240, 600)} == endings | {"omitted field"}
+assert {check_commands(seed, omits=False) for seed in range(240)} == endings
+assert {check_commands(seed, omits=True) for seed in range(240, 600)} == endings | {"omitted field"}
