@@ -57,8 +57,7 @@
 - Cells are trimmed, empty rows are skipped, and the first row that's left is the header. A table
   with no units is refused.
 - The serial column has to have a field, which can't be a checksum. A serial number has ASCII
-  letters, digits, `-`, `_` and `.`, and begins with a letter or a digit. Earlier batches aren't
-  checked for repeats.
+  letters, digits, `-`, `_` and `.`, and begins with a letter or a digit.
 - Columns that have no field are listed in a note, unless they're wholly blank. One whose heading is
   blank is listed by its number. One that has a checksum's name is refused even if all of its cells
   are empty.
@@ -73,17 +72,15 @@
 - `--omit` can only be given once, and has no spaces or empty ranges. Its ranges are read before any
   file, and the first wrong one is quoted.
 - The notes about checksums that cover omitted bytes come first, then `stamp`'s line on standard
-  output, and last of all the count of omitted bytes. Covering another checksum's bytes doesn't pass
-  that one's note on.
+  output, and last of all the count of omitted bytes. A checksum that only covers such a checksum
+  gets no note.
 
 ### Output
 - Hex files have capitals, and at most 16 bytes in a record. A CS:IP start address (type 03) is
   written as a linear one (type 05). S-records use the narrowest addresses that fit, and an empty
   header, so an input's S0 text is dropped.
-- A note names each different start address that's left out.
+- Each start address that's left out gets one note, however many inputs have it.
 - The map covers all 32-bit addresses, since the size of the chip isn't known. All units share it.
-- `merge -o` replaces an existing file, unless it's an input. It refuses a name that ends in `.bin`
-  or `.elf` before it reads any file.
+- `merge` refuses a name that ends in `.bin` or `.elf` before it reads any file.
 - `stamp -o` needs the folder's parent to exist, and can't be `.` or a link, since the finished
   folder is renamed into place. So an empty folder that was there loses its group and any access list.
-- If `stamp` can't print its last line, it exits with 3, although the batch has been written.

@@ -59,7 +59,7 @@ pub fn read(text: Str, declared: [Field], serial_column: Str) -> Batch {
     accounts_for_cells(rows, declared, result.unused_columns)
   }
 
-  // A table is only refused for one of the reasons that NOTES.md gives.
+  // A table is only refused for one of the reasons that README.md and NOTES.md give.
   claim if read_rows(text) returns rows and is_valid(rows, declared, serial_column) { succeeds }
 
   rows = read_rows(text)
