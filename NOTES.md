@@ -71,9 +71,9 @@
 - If several fields have an omitted address, the refusal gives the lowest such address.
 - `--omit` can only be given once, and has no spaces or empty ranges. Its ranges are read before any
   file, and the first wrong one is quoted.
-- The notes about checksums that cover omitted bytes come first, then `stamp`'s line on standard
-  output, and last of all the count of omitted bytes. A checksum that only covers such a checksum
-  gets no note.
+- `stamp`'s line on standard output comes after the notes about checksums that cover omitted bytes,
+  and before the count of those bytes, which is always a run's last note. A checksum that only covers
+  such a checksum gets no note.
 
 ### Output
 - Hex files have capitals, and at most 16 bytes in a record. A CS:IP start address (type 03) is
