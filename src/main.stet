@@ -101,6 +101,8 @@ fn combine(inputs: [Input]) -> Firmware {
 data Trimmed { firmware: Firmware, omitted_bytes: Int, affected: List<Affected> }
 
 fn combine_and_omit(inputs: [Input], omission: Omission, declared: [Field] = []) -> Trimmed {
+  claim if succeeds { omission.is_absent_from(result.firmware.image) }
+
   var combined = combine(inputs)
   omitted_bytes = omission.count_in(combined.image)
   affected = omission.affected(declared, combined.image)
