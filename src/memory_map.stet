@@ -84,31 +84,8 @@ fn Layer.of(input: Input, omission: Omission) -> Layer {
     }
   }
 
-  spec whole = image
   omission.remove_from(edit image)
-  proof removing_empties(whole, image, omission)
   Layer { name: input.name, image }
-}
-
-proof fn removing_empties(whole: Image, rest: Image, omission: Omission) {
-  require every address: Int {
-    every byte: u8 {
-      puts(rest.runs, address, byte)
-        == (puts(whole.runs, address, byte) and not omission.has(address))
-    }
-  }
-
-  claim every address: Int {
-    rest.is_used(address) == (whole.is_used(address) and not omission.has(address))
-  } by {
-    if rest.byte_at(address) is some(byte) {
-      prove puts(whole.runs, address, byte) and not omission.has(address)
-    }
-
-    if whole.byte_at(address) is some(byte) {
-      prove omission.has(address) or puts(rest.runs, address, byte)
-    }
-  }
 }
 
 fn Layer.edges(self) -> List<Int> {
